@@ -1,0 +1,32 @@
+// What a mail rule can see of a message.
+
+pub type Field =
+  | from    // The whole From header, with any display name.
+  | sender  // An address in the From header.
+  | user    // The part of such an address before the @.
+  | domain  // The part after it.
+  | subject
+
+// A field may have no value or several, as in a message with no subject or two authors. Values have
+// their ASCII letters in lower case.
+pub data Message {
+  values: List<(Field, Text)> = [],
+  size: Size = 0,
+  // The ids of the unknown tests that this message passes. Nothing can work these out for a real
+  // message. They're here so that a claim about every message covers whatever those tests answer.
+  passes: List<Int> = [],
+}
+
+// Whether no field has two different values, so there's at most one sender and one subject.
+pub spec fn Message.is_single(self) -> Bool {
+  every a in @values {
+    every b in @values { a.0 != b.0 or a.1 == b.1 }
+  }
+}
+
+// The messages that a conversion has to be right for.
+pub type Scope = any_message | one_sender
+
+pub spec fn Scope.covers(self, message: Message) -> Bool {
+  self is :any_message or message.is_single()
+}
