@@ -1,0 +1,84 @@
+// Makes conditions shorter without changing which messages they match.
+import ./condition { Condition, all_of, nothing }
+import ./message { Message, Scope }
+
+pub fn simplify(condition: Condition, scope: Scope) -> Condition {
+  claim every message: Message {
+    if scope.covers(message) { result.holds(message) == condition.holds(message) }
+  }
+
+  // Shortening one part can settle an earlier one, so go on until nothing changes.
+  var shortest = copy condition
+  loop {
+    shorter = simplify_given([], shortest, scope)
+    if shorter == shortest { return shortest }
+    shortest = shorter
+  }
+}
+
+spec fn all_hold(parts: [Condition], message: Message) -> Bool {
+  every part in parts { part.holds(message) }
+}
+
+// Simplifies a condition for just the messages that meet all of `facts`.
+fn simplify_given(facts: [Condition], condition: Condition, scope: Scope) -> Condition {
+  claim every message: Message {
+    if scope.covers(message) and all_hold(facts, message) {
+      result.holds(message) == condition.holds(message)
+    }
+  }
+
+  match condition {
+    :check(_) => condition
+    :all(parts) => simplify_all(facts, parts, scope)
+    :either(parts) => simplify_all(facts, parts.map(part => part.negated()), scope).negated()
+  }
+}
+
+// Each part of an "and" only matters when the others hold, so it may assume them. It assumes the
+// parts that were kept and not the original ones, or two equal parts would each remove the other.
+fn simplify_all(facts: [Condition], parts: [Condition], scope: Scope) -> Condition {
+  claim every message: Message {
+    if scope.covers(message) and all_hold(facts, message) {
+      result.holds(message) == all_hold(parts, message)
+    }
+  }
+
+  var kept = List<Condition>()
+  for at, part in parts {
+    invariant every message: Message {
+      if scope.covers(message) and all_hold(facts, message) {
+        all_hold(parts, message) == (all_hold(kept, message) and all_hold(parts[at..], message))
+      }
+    }
+
+    if rule_out(facts, part, scope) or rule_out(kept, part, scope) { return nothing }
+
+    later = parts[at + 1..]
+    opposite = part.negated()
+    is_implied = rule_out(facts, opposite, scope)
+      or rule_out(kept, opposite, scope)
+      or rule_out(later, opposite, scope)
+    if is_implied { continue }
+
+    shorter = if part is :check(_) {
+      part
+    } else {
+      simplify_given(facts + copy kept + later, part, scope)
+    }
+
+    kept.push(shorter)
+  }
+
+  all_of(kept)
+}
+
+fn rule_out(facts: [Condition], condition: Condition, scope: Scope) -> Bool {
+  claim every message: Message {
+    if result and scope.covers(message) and all_hold(facts, message) {
+      not condition.holds(message)
+    }
+  }
+
+  facts.any(fact => fact.excludes(condition, scope))
+}
