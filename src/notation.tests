@@ -1,0 +1,62 @@
+import random
+import ./examples { about, over, random_condition, sent_by, text_check }
+
+test "a filter is written in plain words, and read back" {
+  filter = Filter {
+    condition: all_of([about("sale"), any_of([over(99).negated(), sent_by("ann@x").negated()])]),
+    actions: [:move("Offers"), :flag(`\Seen`)],
+  }
+
+  text = filter_text(filter)
+  expect text.lines() == [
+    `when subject contains "sale" and (size under 100 or not sender is "ann@x")`,
+    `then move to "Offers", flag "\\Seen"`,
+  ]
+  expect parse_filters("# Twice\n{text}\n{text}") == [filter, filter]
+}
+
+test "length counts characters and not bytes" {
+  expect length_of(about("é")) == `subject contains "e"`.size
+}
+
+test "any nesting reads back" (seed: u64) {
+  var rng = random.new(seed)
+  filter = Filter { condition: random_condition(edit rng, 3), actions: [:keep] }
+  if filter.condition.first_unknown() is none {
+    expect parse_filters(filter_text(filter)) == [filter]
+  }
+}
+
+test "any text, size and action reads back" (
+  field: Field,
+  pattern: Pattern,
+  size: Size,
+  action: Action,
+) {
+  check = text_check(field, pattern.kind, pattern.text.lower_ascii())
+  for condition in [check, check.negated(), over(size), over(size).negated(), everything, nothing] {
+    filter = Filter { condition, actions: [action] }
+    expect parse_filters(filter_text(filter)) == [filter]
+  }
+}
+
+test "text in a rule can't add a filter" {
+  filter = Filter { condition: about("\"\nthen delete\nwhen subject is \"\\"), actions: [:keep] }
+  expect parse_filters(filter_text(filter)) == [filter]
+}
+
+test "malformed filters are refused" {
+  text = each(
+    "when always",
+    "when always then",
+    "when size under 0 then keep",
+    `when body contains "x" then keep`,
+    `when subject is "x then keep`,
+    `when always then move "x"`,
+  )
+  expect parse_filters(text) fails scan.ParseError { line: 1, .. }
+}
+
+test "deep nesting is refused" {
+  expect parse_filters("when {"(".repeat(100_000)}") fails scan.ParseError { .. }
+}
