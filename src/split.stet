@@ -1,0 +1,77 @@
+// Splits a long condition into shorter ones, which together match the same messages.
+import ./condition { Condition, all_of, any_of, nothing }
+import ./message { Message, Scope }
+import ./notation { length_of }
+import ./simplify { simplify }
+
+pub type Positive = Int where it >= 1
+
+// `max_parts` bounds the work too, since each "or" that's split can double the number of parts.
+pub data Limits { max_length: Positive, max_parts: Positive }
+
+pub type SplitError =
+  | indivisible(length: Int)  // A part is too long, and has no "or" left to split at.
+  | too_many_parts
+
+pub spec fn any_holds(parts: [Condition], message: Message) -> Bool {
+  any part in parts { part.holds(message) }
+}
+
+pub fn split(condition: Condition, limits: Limits, scope: Scope) -> List<Condition> {
+  claim if succeeds {
+    every message: Message {
+      if scope.covers(message) { any_holds(result, message) == condition.holds(message) }
+    }
+  }
+
+  claim if succeeds {
+    every part in result { length_of(part) <= limits.max_length }
+  }
+
+  var parts = List<Condition>(), pending: List<Condition> = [condition], count = 1
+  while pending.pop() is some(next) {
+    invariant every message: Message {
+      if scope.covers(message) {
+        condition.holds(message) == (any_holds(parts, message) or any_holds(pending, message))
+      }
+    }
+
+    if next == nothing { continue }
+    length = length_of(next)
+    if length <= limits.max_length {
+      parts.push(next)
+      continue
+    }
+
+    (first, second) = halve(next) else fail SplitError.indivisible(length)
+    if count == limits.max_parts { fail SplitError.too_many_parts }
+    count += 1
+    pending.push(simplify(second, scope))
+    pending.push(simplify(first, scope))
+  }
+
+  parts
+}
+
+// Cuts the condition's longest "or" in two, and keeps the rest of the condition in both halves.
+fn halve(condition: Condition) -> (Condition, Condition)? {
+  claim if result is some((first, second)) {
+    every message: Message {
+      condition.holds(message) == (first.holds(message) or second.holds(message))
+    }
+  }
+
+  match condition {
+    :check(_) => none
+    :either(options) => {
+      middle = options.size.ceil_div(2)
+      (any_of(options[..middle]), any_of(options[middle..]))
+    }
+    :all(parts) => {
+      at = try parts.find_max_by(part => if part is :check(_) { 0 } else { length_of(part) })
+      (first, second) = try halve(parts[at])
+      (earlier, later) = (all_of(parts[..at]), all_of(parts[at + 1..]))
+      (all_of([earlier, first, later]), all_of([earlier, second, later]))
+    }
+  }
+}

@@ -1,0 +1,33 @@
+import ./examples { about, over }
+import ./notation { condition_text }
+
+fn parts_of(condition: Condition, max_length: Positive, max_parts: Positive = 100) -> List<Text> {
+  split(condition, Limits { max_length, max_parts }, :any_message).map(condition_text)
+}
+
+fn any_word(words: Str) -> Condition { any_of(words.words().map(about)) }
+
+test "a condition is split only when it's over the limit" {
+  whole = `subject contains "a" or subject contains "b"`
+  expect parts_of(any_word("a b"), whole.size) == [whole]
+  expect parts_of(any_word("a b"), whole.size - 1)
+    == [`subject contains "a"`, `subject contains "b"`]
+}
+
+test "every part keeps the exclusions" {
+  expect parts_of(all_of([any_word("a b c"), over(9).negated()]), 70) == [
+    `(subject contains "a" or subject contains "b") and size under 10`,
+    `subject contains "c" and size under 10`,
+  ]
+}
+
+test "an \"and\" is never split, since each half would match too much" {
+  expect parts_of(all_of([about("a"), about("b")]), 30) fails :indivisible(45)
+}
+
+test "the number of parts is limited" {
+  expect parts_of(any_word("a b c"), 20, max_parts: 3).size == 3
+  expect parts_of(any_word("a b c"), 20, max_parts: 2) fails :too_many_parts
+}
+
+test "a condition that nothing meets needs no filter" { expect parts_of(nothing, 1).is_empty() }
