@@ -1,0 +1,83 @@
+// The old service's rules, which run in order and can stop the ones after them.
+import ./condition { Condition }
+import ./filter { Action }
+import ./message { Message }
+
+// A command that the new service lacks.
+pub data Unsupported { description: Text, may_save: Bool }
+
+pub data Rule {
+  line: Int = 1,
+  condition: Condition,
+  // For an `elsif` or an `else`, the positions of the rules whose conditions have to be false.
+  earlier_branches: Set<Int> = Set(),
+  actions: List<Action> = [],
+  unsupported: List<Unsupported> = [],
+  stops: Bool = false,
+}
+
+// Whether this rule may put the message in the inbox or a folder.
+pub fn Rule.saves(self) -> Bool {
+  @actions.any(action => action is :keep | :move(_))
+    or @unsupported.any(command => command.may_save)
+}
+
+// Whether the rule at this position runs unless an earlier one has stopped.
+pub spec fn applies(rules: [Rule], at: Int, message: Message) -> Bool {
+  0 <= at < rules.size and rules[at].condition.holds(message) and every earlier in 0..at {
+    not (rules[at].earlier_branches.has(earlier) and rules[earlier].condition.holds(message))
+  }
+}
+
+pub spec fn runs(rules: [Rule], at: Int, message: Message) -> Bool {
+  applies(rules, at, message) and every earlier in 0..at {
+    not (rules[earlier].stops and applies(rules, earlier, message))
+  }
+}
+
+pub spec fn is_saved(rules: [Rule], message: Message) -> Bool {
+  any at in 0..rules.size { rules[at].saves() and runs(rules, at, message) }
+}
+
+// Sieve's `discard` only cancels the default delivery. So it deletes nothing if any rule, before or
+// after it, saves the message.
+pub spec fn rule_does(rules: [Rule], at: Int, message: Message, action: Action) -> Bool {
+  runs(rules, at, message)
+    and rules[at].actions.has(action)
+    and not (action is :delete and is_saved(rules, message))
+}
+
+// Whether the old service does this action to this message.
+pub spec fn rules_do(rules: [Rule], message: Message, action: Action) -> Bool {
+  any at in 0..rules.size { rule_does(rules, at, message, action) }
+}
+
+pub fn run_rules(rules: [Rule], message: Message) -> Set<Action> {
+  claim every action: Action { result.has(action) == rules_do(rules, message, action) }
+
+  var actions = Set<Action>(), was_saved = false
+  for at, rule in rules {
+    invariant every done in 0..at { not (rules[done].stops and applies(rules, done, message)) }
+    invariant was_saved == any done in 0..at { rules[done].saves() and runs(rules, done, message) }
+    invariant every action: Action {
+      actions.has(action) == any done in 0..at {
+        runs(rules, done, message) and rules[done].actions.has(action)
+      }
+    }
+
+    if not rule.condition.matches(message) or is_skipped(rules, at, message) { continue }
+    actions.extend(rule.actions)
+    if rule.saves() { was_saved = true }
+    if rule.stops { break }
+  }
+
+  if was_saved { _ = actions.swap_remove(:delete) }
+  actions
+}
+
+// Whether the message takes an earlier branch of an `if` that this rule is in.
+fn is_skipped(rules: [Rule], at: Size, message: Message) -> Bool {
+  any earlier in 0..at {
+    rules[at].earlier_branches.has(earlier) and rules[earlier].condition.matches(message)
+  }
+}
