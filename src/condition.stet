@@ -16,6 +16,10 @@ pub spec fn Condition.holds(self, message: Message) -> Bool {
   }
 }
 
+pub spec fn all_hold(parts: [Condition], message: Message) -> Bool {
+  every part in parts { part.holds(message) }
+}
+
 pub fn Condition.matches(self, message: Message) -> Bool {
   claim result == @holds(message)
 

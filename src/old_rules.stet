@@ -29,10 +29,15 @@ pub spec fn applies(rules: [Rule], at: Int, message: Message) -> Bool {
   }
 }
 
-pub spec fn runs(rules: [Rule], at: Int, message: Message) -> Bool {
-  applies(rules, at, message) and every earlier in 0..at {
-    not (rules[earlier].stops and applies(rules, earlier, message))
+// Whether no rule before this position stops.
+pub spec fn reaches(rules: [Rule], at: Int, message: Message) -> Bool {
+  every earlier in 0..at {
+    not (applies(rules, earlier, message) and rules[earlier].stops)
   }
+}
+
+pub spec fn runs(rules: [Rule], at: Int, message: Message) -> Bool {
+  applies(rules, at, message) and reaches(rules, at, message)
 }
 
 pub spec fn is_saved(rules: [Rule], message: Message) -> Bool {
@@ -57,7 +62,7 @@ pub fn run_rules(rules: [Rule], message: Message) -> Set<Action> {
 
   var actions = Set<Action>(), was_saved = false
   for at, rule in rules {
-    invariant every done in 0..at { not (rules[done].stops and applies(rules, done, message)) }
+    invariant reaches(rules, at, message)
     invariant was_saved == any done in 0..at { rules[done].saves() and runs(rules, done, message) }
     invariant every action: Action {
       actions.has(action) == any done in 0..at {

@@ -1,5 +1,5 @@
 // Makes conditions shorter without changing which messages they match.
-import ./condition { Condition, all_of, nothing }
+import ./condition { Condition, all_hold, all_of, nothing }
 import ./message { Message, Scope }
 
 pub fn simplify(condition: Condition, scope: Scope) -> Condition {
@@ -14,10 +14,6 @@ pub fn simplify(condition: Condition, scope: Scope) -> Condition {
     if shorter == shortest { return shortest }
     shortest = shorter
   }
-}
-
-spec fn all_hold(parts: [Condition], message: Message) -> Bool {
-  every part in parts { part.holds(message) }
 }
 
 // Simplifies a condition for just the messages that meet all of `facts`.
