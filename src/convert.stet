@@ -1,0 +1,188 @@
+// Converts ordered rules to independent filters, and says what became of each rule.
+import ./check { Unknown }
+import ./condition { Condition }
+import ./exclusions { Analysis, intercepts }
+import ./filter { Action, Filter, filters_do }
+import ./message { Message, Scope }
+import ./notation { length_of }
+import ./old_rules { Rule, Unsupported, is_saved, rule_does, rules_do }
+import ./split { Limits, SplitError, split }
+
+pub type Problem = unknown_test(Unknown) | unsupported(Unsupported) | too_long(SplitError)
+pub type Verdict = converted | untranslatable(Problem) | held_back(blocker: Size)
+
+pub data Outcome { verdict: Verdict, interceptors: List<Size>, filters: List<Filter> = [] }
+
+pub fn Outcome.is_converted(self) -> Bool { @verdict is :converted }
+
+// Whether any of the new filters does this action to this message.
+spec fn new_set_does(outcomes: [Outcome], message: Message, action: Action) -> Bool {
+  any outcome in outcomes { filters_do(outcome.filters, message, action) }
+}
+
+pub fn convert(rules: [Rule], limits: Limits, scope: Scope) -> List<Outcome> {
+  // Every rule gets a verdict.
+  claim result.size == rules.size
+
+  // The new filters never do anything to a message that the old rules wouldn't have done to it.
+  claim every message: Message {
+    every action: Action {
+      if scope.covers(message) and new_set_does(result, message, action) {
+        rules_do(rules, message, action)
+      }
+    }
+  }
+
+  // They never delete a message that the old rules would have saved.
+  claim every message: Message {
+    if scope.covers(message) and is_saved(rules, message) {
+      not new_set_does(result, message, :delete)
+    }
+  }
+
+  // If every rule is converted, each message gets exactly the same actions.
+  claim if result.all(outcome => outcome.is_converted()) {
+    every message: Message {
+      every action: Action {
+        if scope.covers(message) {
+          new_set_does(result, message, action) == rules_do(rules, message, action)
+        }
+      }
+    }
+  }
+
+  // A rule is only converted if every rule that can intercept it is.
+  claim every at in 0..rules.size { respects_interceptors(rules, result, at, scope) }
+
+  // A rule is only held back for an earlier one that wasn't converted.
+  claim every at in 0..rules.size {
+    if result[at].verdict is :held_back(blocker) {
+      blocker < at and not result[blocker].is_converted()
+    }
+  }
+
+  // No condition is too long.
+  claim every outcome in result { all_fit(outcome.filters, limits) }
+
+  analysis = Analysis(rules, scope)
+  var outcomes = List<Outcome>()
+  for at in 0..rules.size {
+    invariant outcomes.size == at
+    invariant every done in 0..at { is_faithful(outcomes[done], rules, done, scope) }
+
+    outcomes.push(convert_next(analysis, outcomes, limits))
+  }
+
+  outcomes
+}
+
+spec fn respects_interceptors(rules: [Rule], outcomes: [Outcome], at: Int, scope: Scope) -> Bool {
+  require 0 <= at < outcomes.size
+
+  every earlier in 0..at {
+    every message: Message {
+      if outcomes[at].is_converted()
+          and scope.covers(message)
+          and intercepts(rules, earlier, at, message) {
+        outcomes[earlier].is_converted()
+      }
+    }
+  }
+}
+
+spec fn all_fit(filters: [Filter], limits: Limits) -> Bool {
+  every filter in filters { length_of(filter.condition) <= limits.max_length }
+}
+
+// A converted rule's filters do just what it did, and any other rule's do nothing.
+spec fn is_faithful(outcome: Outcome, rules: [Rule], at: Int, scope: Scope) -> Bool {
+  every message: Message {
+    every action: Action {
+      if scope.covers(message) {
+        filters_do(outcome.filters, message, action)
+          == (outcome.is_converted() and rule_does(rules, at, message, action))
+      }
+    }
+  }
+}
+
+// Converts the first rule that has no outcome yet.
+fn convert_next(analysis: Analysis, outcomes: [Outcome], limits: Limits) -> Outcome {
+  require outcomes.size < analysis.rules.size
+  claim is_faithful(result, analysis.rules, outcomes.size, analysis.scope)
+  claim all_fit(result.filters, limits)
+
+  at = outcomes.size
+  interceptors = analysis.interceptors(at)
+  if own_problem(analysis.rules[at]) is some(problem) {
+    return Outcome { verdict: :untranslatable(problem), interceptors }
+  }
+
+  if interceptors.first_where(earlier => not outcomes[earlier].is_converted()) is some(blocker) {
+    return Outcome { verdict: :held_back(blocker), interceptors }
+  }
+
+  filters = rule_filters(analysis, at, limits) catch problem {
+    return Outcome { verdict: :untranslatable(problem), interceptors }
+  }
+
+  Outcome { verdict: :converted, interceptors, filters }
+}
+
+fn own_problem(rule: Rule) -> Problem? {
+  if rule.condition.first_unknown() is some(unknown) { return :unknown_test(unknown) }
+  :unsupported(try rule.unsupported.first())
+}
+
+// A delete gets filters of its own if it applies to fewer messages than the rule's other actions.
+fn rule_filters(analysis: Analysis, at: Size, limits: Limits) -> List<Filter> {
+  require at < analysis.rules.size
+  claim if succeeds {
+    every message: Message {
+      every action: Action {
+        if analysis.scope.covers(message) {
+          filters_do(result, message, action) == rule_does(analysis.rules, at, message, action)
+        }
+      }
+    }
+  }
+
+  claim if succeeds { all_fit(result, limits) }
+
+  (actions, scope) = (analysis.rules[at].actions, analysis.scope)
+  running = analysis.running_condition(at)
+  if actions.has(:delete) {
+    deleting = analysis.deleting_condition(at)
+    if deleting != running {
+      others = actions.filter(action => action is not :delete)
+      return filters_for(running, others, limits, scope)
+        + filters_for(deleting, [:delete], limits, scope)
+    }
+  }
+
+  filters_for(running, actions, limits, scope)
+}
+
+fn filters_for(
+  condition: Condition,
+  actions: [Action],
+  limits: Limits,
+  scope: Scope,
+) -> List<Filter> {
+  claim if succeeds {
+    every message: Message {
+      every action: Action {
+        if scope.covers(message) {
+          filters_do(result, message, action) == (condition.holds(message) and actions.has(action))
+        }
+      }
+    }
+  }
+
+  claim if succeeds { all_fit(result, limits) }
+
+  if actions.is_empty() { return [] }
+  if condition.first_unknown() is some(unknown) { fail Problem.unknown_test(unknown) }
+  parts = split(condition, limits, scope) catch e { fail Problem.too_long(e) }
+  parts.map(part => Filter { condition: part, actions })
+}

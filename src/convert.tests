@@ -1,0 +1,87 @@
+import random
+import ./condition { all_of, any_of, everything }
+import ./examples { about, body_test, in_body, messages_in, over, random_condition }
+import ./filter { run_filters }
+import ./old_rules { run_rules }
+
+const roomy = Limits { max_length: 100_000, max_parts: 100 }
+const needs_body: Verdict = :untranslatable(:unknown_test(body_test))
+
+fn verdicts(rules: [Rule], limits: Limits = roomy) -> List<Verdict> {
+  convert(rules, limits, :any_message).map(outcome => outcome.verdict)
+}
+
+test "holding back passes down a chain of rules, and spares the unrelated ones" {
+  rules = [
+    Rule { condition: all_of([in_body, over(99)]), stops: true },
+    Rule { condition: about("a"), actions: [:keep], stops: true },
+    Rule { condition: over(9).negated(), actions: [:keep] },
+    Rule { condition: any_of([over(9), about("a")]).negated(), actions: [:keep] },
+  ]
+  expect verdicts(rules) == [needs_body, :held_back(0), :held_back(1), :converted]
+}
+
+test "a rule that's too long holds back the ones that it intercepts" {
+  rules = [
+    Rule { condition: about("a"), actions: [:keep], stops: true },
+    Rule { condition: everything, actions: [:delete] },
+  ]
+  expect verdicts(rules, Limits { max_length: 19, max_parts: 9 })
+    == [:untranslatable(:too_long(:indivisible(20))), :held_back(0)]
+}
+
+test "a delete is left out if an untranslatable rule may save the same message" {
+  saving = Rule { condition: in_body, actions: [:move("Bills")] }
+  deleting = Rule { condition: over(9), actions: [:delete] }
+  expect verdicts([saving, deleting]) == [needs_body, :held_back(0)]
+  expect verdicts([deleting, saving]) == [needs_body, needs_body]
+  expect verdicts([Rule { ..deleting, stops: true }, saving]) == [:converted, needs_body]
+}
+
+test "an untranslatable rule that neither stops nor saves holds nothing back" {
+  vacation = Unsupported { description: "vacation", may_save: false }
+  rules = [
+    Rule { condition: everything, unsupported: [vacation] },
+    Rule { condition: over(9), actions: [:delete] },
+  ]
+  expect verdicts(rules) == [:untranslatable(:unsupported(vacation)), :converted]
+}
+
+fn random_rules(seed: u64) -> List<Rule> {
+  var rng = random.new(seed), rules = List<Rule>()
+  for at in 0..rng.below(7) {
+    choices: List<Action> = [:keep, :move("{at}"), :forward("{at}@x"), :flag("seen"), :delete]
+    var rule = Rule { condition: random_condition(edit rng, 2), stops: rng.below(2) == 0 }
+    for _ in 0..rng.below(3) { rule.actions.push(choices[rng.below(choices.size)]) }
+    if at > 0 and rng.below(3) == 0 {
+      rule.earlier_branches = rules[at - 1].earlier_branches.union(Set.of([at - 1]))
+    }
+
+    rules.push(rule)
+  }
+
+  rules
+}
+
+test "new filters do no more than the old rules, and no less if all convert" (
+  seed: u64,
+  scope: Scope,
+  extra: u8,
+) {
+  rules = random_rules(seed)
+  outcomes = convert(rules, Limits { max_length: 30 + Int(extra), max_parts: 20 }, scope)
+  filters = outcomes.flat_map(outcome => outcome.filters)
+  is_complete = outcomes.all(outcome => outcome.is_converted())
+  for sample in messages_in(scope) {
+    (before, after) = (run_rules(rules, sample), run_filters(filters, sample))
+    expect before.has_all(after)
+    if is_complete { expect after == before }
+  }
+}
+
+test "nothing is refused without a reason" (seed: u64, scope: Scope) {
+  rules = random_rules(seed)
+  if rules.all(rule => rule.condition.first_unknown() is none) {
+    expect convert(rules, roomy, scope).all(outcome => outcome.is_converted())
+  }
+}
