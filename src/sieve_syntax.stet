@@ -8,6 +8,11 @@ pub type Argument = tag(Text) | number(Size) | strings(List<Text>)
 pub data Call { name: Text, offset: Size, line: Int, arguments: List<Argument>, tests: List<Call> }
 pub data Command { call: Call, block: List<Command>? }
 
+// Whether a string has a `${…}`, which the old service may fill in as it runs.
+pub fn Call.uses_variables(self) -> Bool {
+  @arguments.any(argument => argument is :strings(texts) and texts.any(text => text.contains(`${`)))
+}
+
 const name_bytes = ascii_set_where(c => c.is_letter() or c.is_digit() or c == '_')
 const digits = ascii_set_where(c => c.is_digit())
 const string_breaks = ascii_set("\"\\")

@@ -1,0 +1,54 @@
+import ./notation { condition_text }
+import ./sieve_syntax { parse_script }
+
+fn parsed(test: Str) -> Condition { condition_of(parse_script("if {test} \{}")[0].call.tests[0]) }
+
+fn translation(test: Str) -> Text {
+  condition = parsed(test)
+  if condition.first_unknown() is some(unknown) { return "lacks {unknown.description}" }
+  condition_text(condition)
+}
+
+test "senders and subjects" {
+  expect translation(`header "Subject" "Hi"`) == `subject is "hi"`
+  expect translation(`header :contains ["from", "subject"] ["a", "b"]`)
+    == `from contains "a" or from contains "b" or subject contains "a" or subject contains "b"`
+  expect translation(`address :comparator "i;ascii-casemap" :all :is "From" "A@x"`)
+    == `sender is "a@x"`
+  expect translation(`address :domain "from" "x.example"`) == `sender ends with "@x.example"`
+  expect translation(`address :contains :domain "from" "x"`) == `domain contains "x"`
+  expect translation(`address :localpart "from" "ann"`) == `user is "ann"`
+}
+
+test "sizes and logic" {
+  expect translation("allof (true, size :over 1K, size :under 2K)")
+    == "size over 1024 and size under 2048"
+  expect translation("not anyof (false, size :over 10)") == "size under 11"
+  expect translation("size :under 0") == "never"
+}
+
+test "wildcards are only translated at the ends of a key" {
+  expect translation(`header :matches "subject" "a*"`) == `subject starts with "a"`
+  expect translation(`header :matches "subject" "*a"`) == `subject ends with "a"`
+  expect translation(`header :matches "subject" "**a**"`) == `subject contains "a"`
+  expect translation(`header :matches "subject" "\\*a\\?"`) == `subject is "*a?"`
+  key = each("a*b", "a?", `a*\\*`, `a\\`)
+  expect translation(`header :matches "subject" ` + "\"{key}\"")
+    == "lacks the wildcards in \"{key}\""
+}
+
+test "other tests are unknown" {
+  expect translation(`body :contains "a"`) == "lacks the test `body`"
+  expect translation(`header :regex "subject" "a"`) == "lacks the test `header :regex`"
+  expect translation(`header :comparator "i;octet" "subject" "a"`)
+    == "lacks the test `header :comparator`"
+  expect translation(`address ["from", "to"] "a"`) == `lacks a test of the header "to"`
+  expect translation(`header "subject" "${a}"`) == "lacks a test that uses a variable"
+  expect translation(`header "subject"`) == "lacks this form of the test `header`"
+}
+
+test "two uses of an unknown test may answer differently" {
+  :all([first, second]) =
+    parsed("allof (duplicate, not duplicate)") else panic("expected two parts")
+  expect not first.excludes(second, :one_sender)
+}
