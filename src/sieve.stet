@@ -1,0 +1,127 @@
+// Reads a Sieve script as a flat list of rules. Each branch of an `if` is a rule, and so is each
+// other run of commands.
+import json
+import scan
+import smtp
+import ./condition { Condition, all_of, everything }
+import ./filter { Action }
+import ./old_rules { Rule, Unsupported }
+import ./sieve_conditions { condition_of }
+import ./sieve_syntax { Call, Command, parse_script }
+
+type Misplaced { offset: Size, message: Text }
+
+pub fn parse_rules(script: Str) -> List<Rule> {
+  var rules = List<Rule>()
+  commands = parse_script(script)
+  add_commands(edit rules, commands, Rule { condition: everything }, has_open_rule: false) catch e {
+    fail scan.new(script).error_at(e.offset, e.message)
+  }
+
+  rules
+}
+
+// `enclosing` is an empty rule that applies wherever these commands are reached. If a rule is open,
+// it's the last in the list, and the first commands are added to it.
+fn add_commands(edit rules: List<Rule>, commands: [Command], enclosing: Rule, has_open_rule: Bool) {
+  var is_open = has_open_rule
+  var chain = List<Int>()  // The branches so far of an `if` that may go on.
+  for Command { call, block } in commands {
+    if call.name is "if" | "elsif" | "else" {
+      if call.name == "if" {
+        chain.clear()
+      } else if chain.is_empty() {
+        fail misplaced(call, "has no `if` before it")
+      }
+
+      branch = Rule {
+        line: call.line,
+        condition: all_of([enclosing.condition, branch_condition(call)]),
+        earlier_branches: enclosing.earlier_branches.union(Set.of(chain)),
+      }
+
+      if call.name == "else" { chain.clear() } else { chain.push(rules.size) }
+      rules.push(branch)
+      inner = block else fail misplaced(call, "needs a block")
+      add_commands(edit rules, inner, branch, has_open_rule: true)
+      is_open = false
+      continue
+    }
+
+    // The grammar would take the `stop` in `discard stop;` for a test.
+    if not call.tests.is_empty() { fail misplaced(call, "needs a `;` after it") }
+    if block is not none and is_self_contained(call.name) { fail misplaced(call, "takes no block") }
+    chain.clear()
+    if call.name == "require" { continue }
+    if not is_open { rules.push(Rule { ..enclosing, line: call.line }) }
+    add_command(edit rules[rules.size - 1], call)
+    is_open = call.name != "stop"
+  }
+}
+
+fn misplaced(call: Call, complaint: Str) -> Misplaced {
+  Misplaced { offset: call.offset, message: "`{call.name}` {complaint}" }
+}
+
+fn branch_condition(call: Call) -> Condition {
+  match (call.name[..], call.arguments[..], call.tests[..]) {
+    ("else", [], []) => everything
+    ("else", _, _) => fail misplaced(call, "takes no test")
+    (_, [], [test]) => condition_of(test)
+    else => fail misplaced(call, "needs one test")
+  }
+}
+
+fn add_command(edit rule: Rule, call: Call) {
+  if call.name == "stop" and call.arguments.is_empty() {
+    rule.stops = true
+  } else if actions_of(call) is some(actions) {
+    for action in actions { _ = rule.actions.push_unique(action) }
+  } else {
+    // A command such as `include` might do anything, so assume that it saves the message and stops.
+    is_opaque = not is_self_contained(call.name)
+    may_save = is_opaque or call.name is "keep" | "fileinto"
+    rule.unsupported.push(Unsupported { description: "the command `{spelled(call)}`", may_save })
+    if is_opaque { rule.stops = true }
+  }
+}
+
+// Whether a command is known not to end the run, or to change the message that later rules test.
+fn is_self_contained(name: Str) -> Bool {
+  name is "keep" | "fileinto" | "redirect" | "discard" | "vacation" | "notify"
+    or name is "addflag" | "setflag" | "removeflag" | "set" | "require"
+}
+
+fn actions_of(call: Call) -> List<Action>? {
+  if call.uses_variables() { return none }
+  match (call.name[..], call.arguments[..]) {
+    ("keep", []) => [:keep]
+    ("discard", []) => [:delete]
+    ("fileinto", [:strings([folder])] | [:tag("create"), :strings([folder])]) => [:move(folder)]
+    ("redirect", [:tag("copy"), :strings([address])]) => [try forward_to(address)]
+    // Without `:copy`, a redirect cancels the default delivery just as `discard` does.
+    ("redirect", [:strings([address])]) => [try forward_to(address), :delete]
+    ("addflag", [:strings(lists)]) =>
+      lists.flat_map(list => list.words().map(name => Action.flag(name)))
+    else => none
+  }
+}
+
+fn forward_to(address: Str) -> Action? {
+  if smtp.Address.parse(address) is none { none } else { :forward(address) }
+}
+
+// Names a command with its tags. One that can usually be translated gets its target too.
+fn spelled(call: Call) -> Text {
+  var text = copy call.name
+  for argument in call.arguments {
+    if argument is :tag(tag) { text.add(" :{tag}") }
+  }
+
+  if call.name is "fileinto" | "redirect" | "addflag"
+      and call.arguments.last() is some(:strings([target])) {
+    text.add(" {json.quote(target)}")
+  }
+
+  text
+}
