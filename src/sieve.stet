@@ -36,8 +36,8 @@ fn add_commands(edit rules: List<Rule>, commands: [Command], enclosing: Rule, ha
 
       branch = Rule {
         line: call.line,
-        condition: all_of([enclosing.condition, branch_condition(call)]),
-        earlier_branches: enclosing.earlier_branches.union(Set.of(chain)),
+        condition: all_of([copy enclosing.condition, branch_condition(call)]),
+        earlier_branches: Set.of(chain).union(enclosing.earlier_branches),
       }
 
       if call.name == "else" { chain.clear() } else { chain.push(rules.size) }

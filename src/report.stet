@@ -1,0 +1,78 @@
+// The two results of a conversion: the file of new filters, and a report on every rule.
+import ./convert { Outcome, Problem }
+import ./message { Scope }
+import ./notation { filter_text }
+import ./old_rules { Rule }
+import ./split { Limits }
+
+pub fn rule_name(rules: [Rule], at: Size) -> Text { "rule {at + 1} (line {rules[at].line})" }
+
+pub fn filter_file(rules: [Rule], outcomes: [Outcome], scope: Scope) -> Text {
+  var text = "# These filters may run in any order.\n"
+  if scope is :one_sender {
+    text.add("# They assume that no message has two senders or subjects.\n")
+  }
+
+  for at, outcome in outcomes {
+    if not outcome.is_converted() { text.add("\n# Left out: {rule_name(rules, at)}\n") }
+    for index, filter in outcome.filters {
+      text.add("\n# From {rule_name(rules, at)}")
+      if outcome.filters.size > 1 { text.add(", part {index + 1} of {outcome.filters.size}") }
+      text.add("\n{filter_text(filter)}")
+    }
+  }
+
+  text
+}
+
+pub fn conversion_report(rules: [Rule], outcomes: [Outcome], limits: Limits, scope: Scope) -> Text {
+  var text = ""
+  for at, outcome in outcomes {
+    status = match outcome.verdict {
+      :converted => converted_status(rules[at], outcome)
+      :untranslatable(problem) => "UNTRANSLATABLE: {explain(problem, limits)}"
+      :held_back(blocker) => "HELD BACK: it depends on {rule_name(rules, blocker)}"
+    }
+
+    text.add("{rule_name(rules, at)}: {status}\n")
+  }
+
+  converted = outcomes.count(outcome => outcome.is_converted())
+  filters = outcomes.sum(outcome => outcome.filters.size).with_noun("filter", "filters")
+  text.add("Converted {converted} of {rules.size.with_noun("rule", "rules")} into {filters}.\n")
+
+  has_long_exclusions = outcomes.any(outcome => {
+    outcome.verdict is :untranslatable(:too_long(_)) and not outcome.interceptors.is_empty()
+  })
+
+  if has_long_exclusions and scope is :any_message {
+    text.add("If the new service refuses mail with two senders or subjects, try --one-sender.\n")
+  }
+
+  text
+}
+
+fn converted_status(rule: Rule, outcome: Outcome) -> Text {
+  if rule.actions.is_empty() { return "needs no filter, since it has no actions of its own" }
+  status = if outcome.filters.is_empty() {
+    "needs no filter, since it never has any effect"
+  } else {
+    outcome.filters.size.with_noun("filter", "filters")
+  }
+
+  match outcome.interceptors.map(earlier => "{earlier + 1}") {
+    [] => status
+    [only] => "{status}; rule {only} can intercept it"
+    several => "{status}; rules {several.join(", ")} can intercept it"
+  }
+}
+
+fn explain(problem: Problem, limits: Limits) -> Text {
+  match problem {
+    :unknown_test(test) => "it needs {test.description} on line {test.line}"
+    :unsupported(command) => "it needs {command.description}"
+    :too_long(:indivisible(length)) =>
+      "a condition of {length} characters can't be split to fit --max-length {limits.max_length}"
+    :too_long(:too_many_parts) => "splitting its condition went past --max-parts {limits.max_parts}"
+  }
+}
