@@ -30,6 +30,18 @@ pub fn Condition.matches(self, message: Message) -> Bool {
   }
 }
 
+// Like `matches`, but returns none if the known tests don't settle the answer.
+pub fn Condition.known_answer(self, message: Message) -> Bool? {
+  match self {
+    :check(check) => if check.test is :unknown(_) { none } else { check.holds(message) }
+    :all(parts) | :either(parts) => {
+      decisive = self is :either(_)
+      answers = parts.map(part => part.known_answer(message))
+      if answers.has(decisive) { decisive } else if answers.has(none) { none } else { not decisive }
+    }
+  }
+}
+
 pub fn Condition.negated(self) -> Condition {
   claim every message: Message { result.holds(message) != @holds(message) }
 

@@ -25,3 +25,11 @@ test "an unknown test is found at any depth" {
   expect all_of([over(1), any_of([about("a"), in_body.negated()])]).first_unknown() == body_test
   expect all_of([over(1), about("a")]).first_unknown() is none
 }
+
+test "an unknown test only leaves the answer open if it matters" {
+  (small, large) = (Message { size: 1 }, Message { size: 2 })
+  expect all_of([in_body, over(1)]).known_answer(small) == false
+  expect all_of([in_body, over(1)]).known_answer(large) is none
+  expect any_of([in_body, over(1)]).known_answer(small) is none
+  expect any_of([in_body, over(1)]).known_answer(large) == true
+}

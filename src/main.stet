@@ -3,9 +3,13 @@ import cli
 import io
 import scan
 import system
+import extra/mbox
+import ./compare { Comparison }
 import ./convert { convert }
 import ./message { Scope }
+import ./notation { parse_filters }
 import ./report { conversion_report, filter_file }
+import ./samples { parse_message }
 import ./sieve { parse_rules }
 import ./split { Limits, Positive }
 
@@ -13,7 +17,10 @@ import ./split { Limits, Positive }
 data Options { command: Command }
 
 type Command =
-  | convert(rules: cli.File, ConvertOptions)  // write the new filters, and report on each rule
+  | convert(rules: cli.File, ConvertOptions)                       // write the new filters
+  | compare(rules: cli.File, filters: cli.File, samples: Samples)  // try both on .eml or mbox files
+
+type Samples = List<cli.File> where it.size > 0
 
 data ConvertOptions {
   out: cli.File,                // write the filters to this file
@@ -49,6 +56,41 @@ fn run_convert(rules_file: cli.File, options: ConvertOptions) -> Bool {
   outcomes.all(outcome => outcome.is_converted())
 }
 
+// Returns whether every message gets the same actions from both sets.
+fn run_compare(rules_file: cli.File, filters_file: cli.File, samples: [cli.File]) -> Bool {
+  rules = parse_file(rules_file, parse_rules)
+  var comparison = Comparison(rules, parse_file(filters_file, parse_filters)), report = ""
+  for file in samples {
+    for_each_message(file, (name, bytes) => {
+      sample = parse_message(bytes) else fail Failure.bad_input("{name} isn't a mail message")
+      report.add(comparison.add(name, sample))
+    }) catch e {
+      fail match e {
+        Failure(failure) => failure
+        io.Error(reason) => Failure.bad_input("{reason}")
+        else => Failure.bad_input("{file.text()}: {e}")
+      }
+    }
+  }
+
+  print(report + comparison.summary())
+  comparison.is_exact()
+}
+
+// A sample file is one message, or an mbox with any number of them.
+fn for_each_message(file: cli.File, handle: fn(Str, [u8]) fails Failure) {
+  var input = io.reader(file.path())
+  _ = input.fill("From ".size)
+  if not input.buffered().starts_with("From ") { return handle(file.text(), input.read_all()) }
+
+  var reader = mbox.Reader.new(), count = 0
+  reader.max_message_bytes = system.no_limit
+  while reader.next(() => input.next()) is some(next) {
+    count += 1
+    handle("{file.text()} #{count}", next.bytes)
+  }
+}
+
 fn parse_file<T: Owned>(file: cli.File, parse: fn(Str) -> T fails scan.ParseError) -> T {
   text = io.read_text(file.path()) catch e { fail Failure.bad_input("{e}") }
   parse(text.trim_prefix("\u{feff}")) catch e {
@@ -69,6 +111,7 @@ fn report_error(exit_code: u8, message: Str) -> u8 {
 fn run(command: Command) -> Bool {
   match command {
     :convert(rules, options) => run_convert(rules, options)
+    :compare(rules, filters, samples) => run_compare(rules, filters, samples)
   }
 }
 

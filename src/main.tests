@@ -2,6 +2,7 @@
 import server/scenarios { CommandResult, check_all_or_nothing, read_file, run_command, write_file }
 
 const example: Str = embed "../example/old.sieve"
+const example_mail: Str = embed "../example/samples.mbox"
 
 fn with_rules(script: Str, scene: fn()) {
   scenarios.run(main, autostart: false, files: [("old", script)], scene)
@@ -93,4 +94,66 @@ test "nothing is written if the input is wrong" with scenarios {
 // A condition that was cut short would have lost its exclusions.
 test "whatever fails, the filter file is never half written" with scenarios {
   with_rules(two_senders, () => check_all_or_nothing("convert old -o new"))
+}
+
+test "the example's samples show what the held-back rule would have done" with scenarios {
+  with_rules(example, () => {
+    write_file("box", example_mail)
+    _ = run_command("convert old -o new")
+    result = run_command("compare old new box")
+    expect (result.exit_code, result.stderr) == (1, "")
+    expect result.stdout.lines() == [
+      "box #1: same: keep",
+      `box #2: same: move to "Work"`,
+      "box #3: same: delete",
+      `box #4: DIFFERENT: old: forward to "books@home.example"; new: left alone`,
+      "Messages: 3 the same, 1 different, 0 unknown.",
+    ]
+  })
+}
+
+test "the comparison uses the filters as they are in the file" with scenarios {
+  with_rules(two_senders, () => {
+    write_file("joint", "From: a@x, b@x\n\n")
+    _ = run_command("convert old -o new")
+    expect run_command("compare old new joint") == CommandResult {
+      stdout: "joint: same: keep\nMessages: 1 the same, 0 different, 0 unknown.\n",
+    }
+
+    write_file("new", `when sender is "B@x" then delete`)
+    expect run_command("compare old new joint").stdout
+      .starts_with("joint: DIFFERENT: old: keep; new: delete\n")
+  })
+}
+
+test "a result that hangs on an untranslatable rule is never called the same" with scenarios {
+  script = [
+    `if address "from" "a@x" { stop; } elsif address "from" "b@x" { vacation "Away"; }`,
+    `elsif address "from" "c@x" { keep; } elsif body "secret" { discard; }`,
+  ].join("\n")
+  with_rules(script, () => {
+    for name in ["a", "b", "c", "d"] { write_file(name, "From: {name}@x\n\n") }
+    _ = run_command("convert old -o new --one-sender")
+    result = run_command("compare old new a b c d")
+    expect result.exit_code == 1
+    expect result.stdout.lines() == [
+      "a: same: left alone",
+      "b: UNKNOWN: old: depends on rule 2 (line 1); new: left alone",
+      "c: same: keep",
+      "d: UNKNOWN: old: depends on rule 4 (line 2); new: left alone",
+      "Messages: 2 the same, 0 different, 2 unknown.",
+    ]
+  })
+}
+
+test "wrong samples and filters are refused" with scenarios {
+  with_rules(example, () => {
+    write_file("new", "")
+    write_file("letter", "From me to you\n")
+    expect run_command("compare old new old") == refusal("old isn't a mail message")
+    expect run_command("compare old new absent") == refusal("\"absent\": no such file or folder")
+    expect run_command("compare old old old") == refusal("old:1:1: expected `when`")
+    expect run_command("compare old new letter").exit_code == 2
+    expect run_command("compare old new").exit_code == 2
+  })
 }

@@ -80,6 +80,20 @@ pub fn run_rules(rules: [Rule], message: Message) -> Set<Action> {
   actions
 }
 
+// Returns the position of the first rule whose effect on a real message can't be worked out,
+// because of an unknown test or command. If there is one, `run_rules` may not say what really
+// happens.
+pub fn first_doubt(rules: [Rule], message: Message) -> Size? {
+  for at, rule in rules {
+    answer = rule.condition.known_answer(message)
+    if answer == false or is_skipped(rules, at, message) { continue }
+    if answer is none or not rule.unsupported.is_empty() { return at }
+    if rule.stops { break }
+  }
+
+  none
+}
+
 // Whether the message takes an earlier branch of an `if` that this rule is in.
 fn is_skipped(rules: [Rule], at: Size, message: Message) -> Bool {
   any earlier in 0..at {

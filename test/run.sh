@@ -25,6 +25,10 @@ END
 expect_exit 0 "$PROGRAM" convert old.sieve --out new.txt
 expect_text new.txt 'when sender ends with "@shop.example" and not subject contains "invoice"'
 
+printf 'From: Shop <news@shop.example>\nSubject: Your INVOICE\n\nHello\n' > bill.eml
+expect_exit 0 "$PROGRAM" compare old.sieve new.txt bill.eml
+expect_text out 'bill.eml: same: move to "Bills"'
+
 expect_exit 2 "$PROGRAM" convert missing --out new.txt
 expect_text err 'no such file or folder'
 
