@@ -37,7 +37,7 @@ pub fn conversion_report(rules: [Rule], outcomes: [Outcome], limits: Limits, sco
     text.add("{rule_name(rules, at)}: {status}\n")
   }
 
-  converted = outcomes.count(outcome => outcome.is_converted())
+  converted = outcomes.count(outcome => outcome.is_converted()).with_commas()
   filters = outcomes.sum(outcome => outcome.filters.size).with_noun("filter", "filters")
   text.add("Converted {converted} of {rules.size.with_noun("rule", "rules")} into {filters}.\n")
 

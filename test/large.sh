@@ -1,0 +1,35 @@
+#!/bin/sh
+# Runs the built program on far more rules and mail than most people have.
+set -eu
+
+# A list of 3,000 blocked senders, and then 2,000 rules that each file one sender's mail.
+awk 'BEGIN {
+  printf "if address \"from\" [\"u0@x.example\""
+  for (i = 1; i < 3000; i++) printf ", \"u%d@x.example\"", i
+  print "] { discard; stop; }"
+  for (; i < 5000; i++)
+    printf "if address \"from\" \"u%d@x.example\" { fileinto \"f%d\"; stop; }\n", i, i
+}' > old.sieve
+awk 'BEGIN {
+  for (i = 0; i < 6000; i++)
+    printf "From u@x.example Mon Jan  4 09:00:00 2027\nFrom: u%d@x.example\n\nHello\n\n", i
+}' > mail.mbox
+
+"$PROGRAM" convert old.sieve --out new.txt --one-sender > report
+grep -q '^Converted 2,001 of 2,001 rules' report
+awk '/^when / && length($0) - 5 > 1500 { exit 1 }' new.txt
+"$PROGRAM" compare old.sieve new.txt mail.mbox > comparison
+test "$(grep -c ': same: delete$' comparison)" = 3000
+test "$(grep -c ': same: move to' comparison)" = 2000
+test "$(grep -c ': same: left alone$' comparison)" = 1000
+
+# Each of these rules doubles the number of ways to split the next, so the tool has to give up.
+awk 'BEGIN {
+  for (i = 0; i < 1000; i++)
+    printf "if allof (address \"from\" \"u%d@x\", header \"subject\" \"%d\") { keep; stop; }\n", i, i
+}' > tangled.sieve
+code=0
+"$PROGRAM" convert tangled.sieve --out new.txt > report || code=$?
+test "$code" = 1
+grep -q 'UNTRANSLATABLE: splitting its condition went past --max-parts 100' report
+grep -q '^rule 1000 (line 1000): HELD BACK' report
