@@ -18,3 +18,22 @@
 4. If all my rules are converted, every message gets exactly the same actions as before.
 5. No filter's condition is longer than my new service allows.
 6. No rule is left out without my being told.
+
+## Other rules
+- A rule is a branch of an `if`, or any other run of commands. Rules are numbered in script order.
+- A rule depends on an earlier one if both may match a message, and the earlier one stops, is an
+  earlier branch of the same `if`, or saves what the later one deletes. When in doubt, it depends.
+- A rule that's too long counts as untranslatable, and a held-back rule holds back others in turn.
+- A rule is converted whole or not at all.
+- A deleting rule with no `stop` is untranslatable if it takes an untranslatable test to tell whether
+  a later rule saves the message.
+- An unfamiliar command, such as `include` or `reject`, is assumed to save the message and to stop.
+  `vacation`, `notify`, `set`, `setflag` and `removeflag` are untranslatable, but do neither.
+- A string with `${` is taken to use a variable. A redirect to an invalid address is untranslatable.
+- Text is matched without regard to the case of ASCII letters, and is written in lower case.
+- A message's actions have no order, so a flag applies even if it came after the `fileinto`.
+- A sample's size counts each line ending as two bytes. Its result is unknown if an untranslatable
+  test or command may affect it.
+- The filters that could be converted are written even if other rules are left out. `--out` replaces
+  its file, and can't be the old rules.
+- A script may nest 200 levels deep, and a filter's condition 2,000.
