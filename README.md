@@ -78,5 +78,9 @@ The proofs start from rules that have been read, and end at filters that are yet
 - The reports, and that the filter file is never left half written.
 
 Nothing has been tried against a real mail service. NOTES.md says what's assumed of the new one.
-Thousands of ordinary rules convert in about a second. Without `--one-sender`, hundreds of `discard`
-rules that have no `stop` can take half a minute or more.
+
+## Large sets
+
+With `--one-sender`, thousands of rules for different senders convert in about a second. Without it,
+each has to exclude all those that stop before it, so only about 40 fit the default length, and
+hundreds of `discard` rules with no `stop` can take half a minute or more.
