@@ -106,8 +106,17 @@ fn refutes(fact: Condition, goal: Condition, scope: Scope) -> Bool {
   }
 }
 
+pub spec fn Condition.has_unknown(self) -> Bool {
+  match self {
+    :check(check) => check.test is :unknown(_)
+    :all(parts) | :either(parts) => any part in parts { part.has_unknown() }
+  }
+}
+
 // Returns the first test in the condition that the new service lacks.
 pub fn Condition.first_unknown(self) -> Unknown? {
+  claim (result is not none) == @has_unknown()
+
   match self {
     :check(check) => if check.test is :unknown(unknown) { unknown } else { none }
     :all(parts) | :either(parts) => {

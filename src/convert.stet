@@ -51,6 +51,14 @@ pub fn convert(rules: [Rule], limits: Limits, scope: Scope) -> List<Outcome> {
     }
   }
 
+  // A rule with an untranslatable test or command is never converted.
+  claim every at in 0..rules.size {
+    if result[at].is_converted() { is_translatable(rules[at]) }
+  }
+
+  // Even if others are left out, a converted rule does just what it did, and they do nothing.
+  claim every at in 0..rules.size { is_faithful(result[at], rules, at, scope) }
+
   // A rule is only converted if every rule that can intercept it is.
   claim every at in 0..rules.size { respects_interceptors(rules, result, at, scope) }
 
@@ -74,6 +82,10 @@ pub fn convert(rules: [Rule], limits: Limits, scope: Scope) -> List<Outcome> {
   }
 
   outcomes
+}
+
+spec fn is_translatable(rule: Rule) -> Bool {
+  not rule.condition.has_unknown() and rule.unsupported.size == 0
 }
 
 spec fn respects_interceptors(rules: [Rule], outcomes: [Outcome], at: Int, scope: Scope) -> Bool {
@@ -111,6 +123,7 @@ fn convert_next(analysis: Analysis, outcomes: [Outcome], limits: Limits) -> Outc
   require outcomes.size < analysis.rules.size
   claim is_faithful(result, analysis.rules, outcomes.size, analysis.scope)
   claim all_fit(result.filters, limits)
+  claim if result.is_converted() { is_translatable(analysis.rules[outcomes.size]) }
 
   at = outcomes.size
   interceptors = analysis.interceptors(at)
