@@ -1,9 +1,9 @@
 // Runs the old rules and the new filters on sample messages, and reports where they differ.
 import printf
-import ./filter { Action, Filter, run_filters }
+import ./filter { Action, Filter, filters_do, run_filters }
 import ./message { Message }
 import ./notation { action_text }
-import ./old_rules { Rule, first_doubt, run_rules }
+import ./old_rules { Rule, first_doubt, rules_do, run_rules }
 import ./report { rule_name }
 
 pub type Comparison {
@@ -20,6 +20,18 @@ pub fn Comparison.new(take rules: List<Rule>, take filters: List<Filter>) -> Com
 
 // Compares both sets on one message, and returns its line of the report.
 pub fn Comparison.add(edit self, name: Str, message: Message) -> Text {
+  // Each message is counted once.
+  claim @same + @different + @unknown == old @same + old @different + old @unknown + 1
+
+  // It's only called the same, or different, if that's so whatever can't be worked out.
+  claim every real: Message {
+    if real.looks_like(message) and @unknown == old @unknown {
+      (@same > old @same) == every action: Action {
+        rules_do(@rules, real, action) == filters_do(@filters, message, action)
+      }
+    }
+  }
+
   (before, after) = (run_rules(@rules, message), run_filters(@filters, message))
   finding = if first_doubt(@rules, message) is some(at) {
     @unknown += 1

@@ -32,6 +32,12 @@ pub fn Condition.matches(self, message: Message) -> Bool {
 
 // Like `matches`, but returns none if the known tests don't settle the answer.
 pub fn Condition.known_answer(self, message: Message) -> Bool? {
+  claim every real: Message {
+    if result is some(answer) and real.looks_like(message) { @holds(real) == answer }
+  }
+
+  claim result is not none or @has_unknown()
+
   match self {
     :check(check) => if check.test is :unknown(_) { none } else { check.holds(message) }
     :all(parts) | :either(parts) => {

@@ -24,6 +24,11 @@ pub spec fn Message.is_single(self) -> Bool {
   }
 }
 
+// Whether two messages differ only in what can't be read from a sample.
+pub spec fn Message.looks_like(self, other: Message) -> Bool {
+  @values == other.values and @size == other.size
+}
+
 // The messages that a conversion has to be right for.
 pub type Scope = any_message | one_sender
 

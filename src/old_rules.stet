@@ -84,14 +84,53 @@ pub fn run_rules(rules: [Rule], message: Message) -> Set<Action> {
 // because of an unknown test or command. If there is one, `run_rules` may not say what really
 // happens.
 pub fn first_doubt(rules: [Rule], message: Message) -> Size? {
+  // If there's no doubt, no untranslatable command runs, and no unknown test decides anything.
+  claim every real: Message {
+    every at in 0..rules.size {
+      if result is none and real.looks_like(message) { runs_alike(rules, at, message, real) }
+    }
+  }
+
+  claim if result is some(at) { at < rules.size and reaches(rules, at, message) }
+
   for at, rule in rules {
-    answer = rule.condition.known_answer(message)
-    if answer == false or is_skipped(rules, at, message) { continue }
+    invariant every real: Message {
+      if real.looks_like(message) {
+        reaches(rules, at, real) and every done in 0..at { runs_alike(rules, done, message, real) }
+      }
+    }
+
+    answer = known_to_apply(rules, at, message)
+    if answer == false { continue }
     if answer is none or not rule.unsupported.is_empty() { return at }
     if rule.stops { break }
   }
 
   none
+}
+
+spec fn runs_alike(rules: [Rule], at: Int, sample: Message, real: Message) -> Bool {
+  runs(rules, at, real) == runs(rules, at, sample)
+    and if runs(rules, at, real) { rules[at].unsupported.size == 0 }
+}
+
+// Returns none if the known tests don't settle whether the rule applies.
+fn known_to_apply(rules: [Rule], at: Size, message: Message) -> Bool? {
+  require at < rules.size
+  claim every real: Message {
+    if result is some(answer) and real.looks_like(message) { applies(rules, at, real) == answer }
+  }
+
+  var answer = rules[at].condition.known_answer(message)
+  if answer == false { return false }
+  for earlier in 0..at {
+    if not rules[at].earlier_branches.has(earlier) { continue }
+    is_taken = rules[earlier].condition.known_answer(message)
+    if is_taken == true { return false }
+    if is_taken is none { answer = none }
+  }
+
+  answer
 }
 
 // Whether the message takes an earlier branch of an `if` that this rule is in.

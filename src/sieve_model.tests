@@ -1,8 +1,9 @@
 // Tests the whole path, from a script's text to the text of its filters, against a small Sieve
 // interpreter that shares no code with the program.
 import random { Rng }
+import ./compare { Comparison }
 import ./convert { convert }
-import ./filter { run_filters }
+import ./filter { Filter, run_filters }
 import ./message { Message, Scope }
 import ./notation { action_text, parse_filters }
 import ./report { filter_file }
@@ -144,6 +145,21 @@ fn Test.passes(self, mail: Mail) -> Bool {
   }
 }
 
+// Returns none if the answer hangs on a test that the program can't translate.
+fn Test.known_answer(self, mail: Mail) -> Bool? {
+  match self {
+    :text(_, form, _) if not form.is_translatable => none
+    :text(_, _, _) | :large | :small => @passes(mail)
+    :negation(inner) => not (try inner.known_answer(mail))
+    :both(a, b) | :either(a, b) => match (self, a.known_answer(mail), b.known_answer(mail)) {
+      (:both(_, _), some(false), _) | (:both(_, _), _, some(false)) => false
+      (:either(_, _), some(true), _) | (:either(_, _), _, some(true)) => true
+      (_, some(_), some(_)) => @passes(mail)
+      else => none
+    }
+  }
+}
+
 table Step  | source: Str                    | effect: Str                | cancels_default: Bool | stores: Bool {
   keep      | "keep"                         | "keep"                     | true                  | true
   file      | `fileinto "A"`                 | `move to "A"`              | true                  | true
@@ -151,6 +167,12 @@ table Step  | source: Str                    | effect: Str                | canc
   send_copy | `redirect :copy "c@z.example"` | `forward to "c@z.example"` | false                 | false
   flag      | `addflag "f"`                  | `flag "f"`                 | false                 | false
   discard   | "discard"                      | ""                         | true                  | false
+  vacation  | `vacation "Away"`              | "reply"                    | false                 | false
+  file_copy | `fileinto :copy "B"`           | `move to "B"`              | false                 | true
+}
+
+fn Step.is_translatable(self) -> Bool {
+  self is :keep | :file | :redirect | :send_copy | :flag | :discard
 }
 
 data Branch { test: Test, block: List<Statement> }
@@ -176,15 +198,30 @@ fn block_source(block: [Statement]) -> Text {
   text
 }
 
+data Run {
+  mail: Mail,
+  steps: List<Step> = [],
+  has_doubt: Bool = false,  // Whether something that the program can't translate had a say.
+}
+
+fn Run.new(script: [Statement], mail: Mail) -> Run {
+  var run = Run { mail }
+  _ = run.interpret(script)
+  run
+}
+
 // Returns whether the script stopped.
-fn interpret(block: [Statement], mail: Mail, edit steps: List<Step>) -> Bool {
+fn Run.interpret(edit self, block: [Statement]) -> Bool {
   for statement in block {
     match statement {
-      :step(step) => steps.push(step)
+      :step(step) => {
+        @steps.push(step)
+        if not step.is_translatable() { @has_doubt = true }
+      }
       :stop => return true
       :choice(branches, otherwise) => {
-        taken = branches.first_where(branch => branch.test.passes(mail))?.block else otherwise
-        if interpret(taken, mail, edit steps) { return true }
+        at = @choose(branches)
+        if @interpret(branches.get(at)?.block else otherwise) { return true }
       }
     }
   }
@@ -192,14 +229,23 @@ fn interpret(block: [Statement], mail: Mail, edit steps: List<Step>) -> Bool {
   false
 }
 
-fn expected_actions(script: [Statement], mail: Mail) -> Set<Text> {
-  var steps = List<Step>(), actions = Set<Text>()
-  _ = interpret(script, mail, edit steps)
-  for step in steps {
+// Returns the position of the first branch whose test passes, or else the number of branches.
+fn Run.choose(edit self, branches: [Branch]) -> Size {
+  for at, branch in branches {
+    if branch.test.known_answer(@mail) is none { @has_doubt = true }
+    if branch.test.passes(@mail) { return at }
+  }
+
+  branches.size
+}
+
+fn Run.actions(self) -> Set<Text> {
+  var actions = Set<Text>()
+  for step in @steps {
     if not step.effect.is_empty() { actions.add(step.effect) }
   }
 
-  is_lost = steps.any(step => step.cancels_default) and not steps.any(step => step.stores)
+  is_lost = @steps.any(step => step.cancels_default) and not @steps.any(step => step.stores)
   if is_lost { actions.add("delete") }
   actions
 }
@@ -224,6 +270,13 @@ fn random_test(edit rng: Rng, depth: Int) -> Test {
   }
 }
 
+// Most steps are translatable, so that many scripts convert in full.
+fn random_step(edit rng: Rng) -> Step {
+  is_translatable = rng.below(8) > 0
+  steps = Step.all.filter(step => step.is_translatable() == is_translatable)
+  steps[rng.below(steps.size)]
+}
+
 fn random_choice(edit rng: Rng, depth: Int) -> Statement {
   branches = List.filled_by(1 + rng.below(2), _ => {
     Branch { test: random_test(edit rng, 2), block: random_block(edit rng, depth) }
@@ -236,8 +289,13 @@ fn random_block(edit rng: Rng, depth: Int) -> List<Statement> {
   List.filled_by(rng.below(4), _ => match rng.below(6) {
     0 => Statement.stop
     1 if depth > 0 => random_choice(edit rng, depth - 1)
-    else => Statement.step(Step.all[rng.below(Step.all.size)])
+    else => Statement.step(random_step(edit rng))
   })
+}
+
+fn random_script(seed: u64) -> List<Statement> {
+  var rng = random.new(seed)
+  List.filled_by(1 + rng.below(4), _ => random_choice(edit rng, 2))
 }
 
 test "each text test is written as a filter that matches the same mail" {
@@ -257,9 +315,12 @@ test "each text test is written as a filter that matches the same mail" {
   }
 }
 
+fn actions_of(filters: [Filter], mail: Mail) -> Set<Text> {
+  Set.of(run_filters(filters, mail.sample()).keys().map(action_text))
+}
+
 test "the written filters agree with a Sieve interpreter" (seed: u64, scope: Scope, extra: u8) {
-  var rng = random.new(seed)
-  script = List.filled_by(1 + rng.below(4), _ => random_choice(edit rng, 2))
+  script = random_script(seed)
   limits = Limits { max_length: 60 + Int(extra), max_parts: 30 }
   rules = parse_rules(block_source(script))
   outcomes = convert(rules, limits, scope)
@@ -270,9 +331,33 @@ test "the written filters agree with a Sieve interpreter" (seed: u64, scope: Sco
 
   filters = parse_filters(written)
   for mail in all_mail(scope) {
-    actual = Set.of(run_filters(filters, mail.sample()).keys().map(action_text))
-    expected = expected_actions(script, mail)
+    (actual, expected) = (actions_of(filters, mail), Run(script, mail).actions())
     expect expected.has_all(actual)
     if not written.contains("# Left out") { expect actual == expected }
+  }
+}
+
+fn listed(actions: Set<Text>) -> Text {
+  if actions.is_empty() { "left alone" } else { actions.keys().sorted().join(", ") }
+}
+
+test "a comparison is unknown just if something untranslatable has a say" (seed: u64) {
+  script = random_script(seed)
+  rules = parse_rules(block_source(script))
+  outcomes = convert(rules, Limits { max_length: 200, max_parts: 30 }, :any_message)
+  filters = outcomes.flat_map(outcome => outcome.filters)
+  for mail in all_mail(:any_message) {
+    run = Run(script, mail)
+    (before, after) = (listed(run.actions()), listed(actions_of(filters, mail)))
+    var comparison = Comparison(rules, filters)
+    line = comparison.add("m", mail.sample())
+    expect comparison.is_exact() == (not run.has_doubt and before == after)
+    if run.has_doubt {
+      expect line.starts_with("m: UNKNOWN: old: depends on rule ") and line.ends_with("{after}\n")
+    } else if before == after {
+      expect line == "m: same: {before}\n"
+    } else {
+      expect line == "m: DIFFERENT: old: {before}; new: {after}\n"
+    }
   }
 }
