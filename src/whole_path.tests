@@ -1,0 +1,180 @@
+// Tests the whole path, from a script's text to the text of its filters and reports, against the
+// interpreter in sieve_model.tests.
+import random { Rng }
+import ./compare { Comparison }
+import ./convert { convert }
+import ./filter { Filter, run_filters }
+import ./message { Message, Scope }
+import ./notation { action_text, parse_filters }
+import ./old_rules { Rule }
+import ./report { conversion_report, filter_file }
+import ./samples { parse_message }
+import ./sieve { parse_rules }
+import ./sieve_model { Branch, Form, Mail, Part, Run, Statement, Step, Test, all_mail }
+import ./split { Limits }
+
+fn random_text_test(edit rng: Rng) -> Test {
+  (part, form) = (Part.all[rng.below(Part.all.size)], Form.all[rng.below(Form.all.size)])
+  words = part.words.split(',').list()
+  count = if rng.below(4) == 0 { 2 } else { 1 }
+  :text(part, form, List.filled_by(count, _ => copy words[rng.below(words.size)]))
+}
+
+fn random_test(edit rng: Rng, depth: Int) -> Test {
+  match if depth == 0 { 3 } else { rng.below(6) } {
+    0 => :negation(random_test(edit rng, depth - 1))
+    1 => :both(random_test(edit rng, depth - 1), random_test(edit rng, depth - 1))
+    2 => :either(random_test(edit rng, depth - 1), random_test(edit rng, depth - 1))
+    else => match rng.below(8) {
+      0 => :large
+      1 => :small
+      else => random_text_test(edit rng)
+    }
+  }
+}
+
+// Most steps are translatable, so that many scripts convert in full.
+fn random_step(edit rng: Rng) -> Step {
+  is_translatable = rng.below(8) > 0
+  steps = Step.all.filter(step => step.is_translatable() == is_translatable)
+  steps[rng.below(steps.size)]
+}
+
+// Draws statements, and writes each on a line of its own.
+type Writer { rng: Rng, lines: List<Text> = [] }
+
+fn Writer.statement(edit self, depth: Int) -> Statement {
+  match @rng.below(6) {
+    0 => {
+      @lines.push("stop;")
+      :stop
+    }
+    1 if depth > 0 => @choice(depth - 1)
+    else => {
+      step = random_step(edit @rng)
+      @lines.push("{step.source};")
+      :step(step, @lines.size)
+    }
+  }
+}
+
+fn Writer.block(edit self, opening: Str, depth: Int) -> List<Statement> {
+  @lines.push("{opening} \{")
+  statements = List.filled_by(@rng.below(4), _ => @statement(depth))
+  @lines.push("}")
+  statements
+}
+
+fn Writer.choice(edit self, depth: Int) -> Statement {
+  branches = List.filled_by(1 + @rng.below(2), at => {
+    test = random_test(edit @rng, 2)
+    keyword = if at == 0 { "if" } else { "elsif" }
+    Branch { test, block: @block("{keyword} {test.source()}", depth) }
+  })
+
+  :choice(branches, if @rng.below(3) == 0 { @block("else", depth) } else { [] })
+}
+
+// Returns a script, and the rules that the program reads from its text.
+fn random_script(seed: u64) -> (List<Statement>, List<Rule>) {
+  var writer = Writer { rng: random.new(seed) }
+  script = List.filled_by(1 + writer.rng.below(4), _ => {
+    if writer.rng.below(4) == 0 { writer.statement(0) } else { writer.choice(2) }
+  })
+
+  (script, parse_rules(writer.lines.join("\n")))
+}
+
+fn sample_of(mail: Mail) -> Message { parse_message(mail.text()) else panic("expected a message") }
+
+test "each text test is written as a filter that matches the same mail" {
+  (part, form) = (each(Part.all), each(Form.all))
+  samples =
+    all_mail(:any_message).filter(mail => mail.size == 100).map(mail => (mail, sample_of(mail)))
+  for word in part.words.split(',') {
+    test = Test.text(part, form, [word])
+    rules = parse_rules("if {test.source()} \{ keep; }")
+    outcomes = convert(rules, Limits { max_length: 100, max_parts: 1 }, :any_message)
+    expect outcomes[0].is_converted() == form.is_translatable
+
+    filters = parse_filters(filter_file(rules, outcomes, :any_message))
+    for (mail, sample) in samples {
+      expect run_filters(filters, sample).has(:keep) == (form.is_translatable and test.passes(mail))
+    }
+  }
+}
+
+fn actions_of(filters: [Filter], mail: Mail) -> Set<Text> {
+  Set.of(run_filters(filters, sample_of(mail)).keys().map(action_text))
+}
+
+test "the written filters agree with a Sieve interpreter" (seed: u64, scope: Scope, extra: u8) {
+  (script, rules) = random_script(seed)
+  limits = Limits { max_length: 60 + Int(extra), max_parts: 30 }
+  outcomes = convert(rules, limits, scope)
+  written = filter_file(rules, outcomes, scope)
+  for line in written.lines() {
+    if line.strip_prefix("when ") is some(condition) { expect condition.size <= limits.max_length }
+  }
+
+  filters = parse_filters(written)
+  for mail in all_mail(scope) {
+    (actual, expected) = (actions_of(filters, mail), Run(script, mail).actions())
+    expect expected.has_all(actual)
+    if not written.contains("# Left out") { expect actual == expected }
+  }
+}
+
+// Reads the line of each rule from a report, and whether the user is told that it's left out.
+fn reported_rules(report: Str) -> List<(Int, Bool)> {
+  report.lines().filter(line => line.starts_with("rule ")).map(line => {
+    (name, some(status)) = line.cut_text("): ") else panic("expected a status")
+    number = name.words().last()?.to_int() else panic("expected a line number")
+    (number, status.starts_with("UNTRANSLATABLE") or status.starts_with("HELD BACK"))
+  })
+}
+
+test "the filters do all that the rules reported as converted did" (
+  seed: u64,
+  scope: Scope,
+  extra: u8,
+) {
+  (script, rules) = random_script(seed)
+  limits = Limits { max_length: 60 + 4 * Int(extra), max_parts: 30 }
+  outcomes = convert(rules, limits, scope)
+  reported = reported_rules(conversion_report(rules, outcomes, limits, scope))
+  written = filter_file(rules, outcomes, scope)
+  expect written.count("# Left out") == reported.count(rule => rule.1)
+
+  filters = parse_filters(written)
+  for mail in all_mail(scope) {
+    expect actions_of(filters, mail) == Run(script, mail).actions_from(line => {
+      (_, is_left_out) = reported.last_where(rule => rule.0 <= line) else panic("expected a rule")
+      not is_left_out
+    })
+  }
+}
+
+fn listed(actions: Set<Text>) -> Text {
+  if actions.is_empty() { "left alone" } else { actions.keys().sorted().join(", ") }
+}
+
+test "a comparison is unknown just if something untranslatable has a say" (seed: u64) {
+  (script, rules) = random_script(seed)
+  outcomes = convert(rules, Limits { max_length: 200, max_parts: 30 }, :any_message)
+  filters = outcomes.flat_map(outcome => outcome.filters)
+  for mail in all_mail(:any_message) {
+    run = Run(script, mail)
+    (before, after) = (listed(run.actions()), listed(actions_of(filters, mail)))
+    var comparison = Comparison(rules, filters)
+    line = comparison.add("m", sample_of(mail))
+    expect comparison.is_exact() == (not run.has_doubt and before == after)
+    if run.has_doubt {
+      expect line.starts_with("m: UNKNOWN: old: depends on rule ") and line.ends_with("{after}\n")
+    } else if before == after {
+      expect line == "m: same: {before}\n"
+    } else {
+      expect line == "m: DIFFERENT: old: {before}; new: {after}\n"
+    }
+  }
+}
