@@ -25,9 +25,9 @@
   earlier branch of the same `if`, or saves what the later one deletes. When in doubt, it depends.
 - A rule that's too long counts as untranslatable, and a held-back rule holds back others in turn.
 - A rule is converted whole or not at all.
-- A deleting rule with no `stop` is untranslatable if it takes an untranslatable test to tell whether
-  a later rule saves the message.
-- An unfamiliar command, such as `include` or `reject`, is assumed to save the message and to stop.
+- A deleting rule with no `stop` is untranslatable if it takes an untranslatable test or an
+  unfamiliar command to tell whether a later rule saves the message.
+- An unfamiliar command, such as `include` or `reject`, may or may not save the message, and stop.
   `vacation`, `notify`, `set`, `setflag` and `removeflag` are untranslatable, but do neither.
 - A string with `${` is taken to use a variable. A redirect to an invalid address is untranslatable.
 - Text is matched without regard to the case of ASCII letters, and is written in lower case.

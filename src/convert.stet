@@ -1,14 +1,19 @@
 // Converts ordered rules to independent filters, and says what became of each rule.
 import ./check { Unknown }
 import ./condition { Condition }
-import ./exclusions { Analysis, intercepts }
+import ./exclusions { Analysis, intercepts, is_undisturbed }
 import ./filter { Action, Filter, filters_do }
 import ./message { Message, Scope }
 import ./notation { length_of }
 import ./old_rules { Rule, Unsupported, is_saved, rule_does, rules_do }
 import ./split { Limits, SplitError, split }
 
-pub type Problem = unknown_test(Unknown) | unsupported(Unsupported) | too_long(SplitError)
+pub type Problem =
+  | unknown_test(Unknown)
+  | unsupported(Unsupported)
+  | undone(by: Size)  // A later rule's untranslatable command may take back what this one does.
+  | too_long(SplitError)
+
 pub type Verdict = converted | untranslatable(Problem) | held_back(blocker: Size)
 
 pub data Outcome { verdict: Verdict, interceptors: List<Size>, filters: List<Filter> = [] }
@@ -121,6 +126,10 @@ spec fn is_faithful(outcome: Outcome, rules: [Rule], at: Int, scope: Scope) -> B
 // Converts the first rule that has no outcome yet.
 fn convert_next(analysis: Analysis, outcomes: [Outcome], limits: Limits) -> Outcome {
   require outcomes.size < analysis.rules.size
+  proved require every done in 0..outcomes.size {
+    if outcomes[done].is_converted() { is_translatable(analysis.rules[done]) }
+  }
+
   claim is_faithful(result, analysis.rules, outcomes.size, analysis.scope)
   claim all_fit(result.filters, limits)
   claim if result.is_converted() { is_translatable(analysis.rules[outcomes.size]) }
@@ -133,6 +142,10 @@ fn convert_next(analysis: Analysis, outcomes: [Outcome], limits: Limits) -> Outc
 
   if interceptors.first_where(earlier => not outcomes[earlier].is_converted()) is some(blocker) {
     return Outcome { verdict: :held_back(blocker), interceptors }
+  }
+
+  if analysis.undoer(at) is some(later) {
+    return Outcome { verdict: :untranslatable(:undone(later)), interceptors }
   }
 
   filters = rule_filters(analysis, at, limits) catch problem {
@@ -153,7 +166,7 @@ fn rule_filters(analysis: Analysis, at: Size, limits: Limits) -> List<Filter> {
   claim if succeeds {
     every message: Message {
       every action: Action {
-        if analysis.scope.covers(message) {
+        if analysis.scope.covers(message) and is_undisturbed(analysis.rules, at, message) {
           filters_do(result, message, action) == rule_does(analysis.rules, at, message, action)
         }
       }

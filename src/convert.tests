@@ -39,7 +39,7 @@ test "a delete is left out if an untranslatable rule may save the same message" 
 }
 
 test "an untranslatable rule that neither stops nor saves holds nothing back" {
-  vacation = Unsupported { description: "vacation", may_save: false }
+  vacation = Unsupported { description: "vacation" }
   rules = [
     Rule { condition: everything, unsupported: [vacation] },
     Rule { condition: over(9), actions: [:delete] },

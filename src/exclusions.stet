@@ -1,7 +1,7 @@
 // Works out which earlier rules can intercept each rule, and turns the order into conditions.
-import ./condition { Condition, all_hold, all_of, any_of, nothing }
+import ./condition { Condition, all_hold, all_of, any_of, everything, nothing }
 import ./message { Message, Scope }
-import ./old_rules { Rule, applies, is_saved, reaches, runs }
+import ./old_rules { Rule, applies, does_save, is_saved, reaches, runs }
 import ./simplify { simplify }
 
 // Whether one rule gets in the way of a later one for this message: by being an earlier branch of
@@ -15,7 +15,28 @@ pub spec fn intercepts(rules: [Rule], earlier: Int, at: Int, message: Message) -
 
   applies(rules, earlier, message)
     and applies(rules, at, message)
-    and (first.stops or (first.saves() and second.actions.has(:delete)))
+    and (first.may_stop() or (first.saves() and second.actions.has(:delete)))
+}
+
+// Whether it takes an unfamiliar command to tell if this rule runs on this message.
+pub spec fn follows_unfamiliar(rules: [Rule], at: Int, message: Message) -> Bool {
+  applies(rules, at, message) and any earlier in 0..at {
+    rules[earlier].is_unfamiliar() and applies(rules, earlier, message)
+  }
+}
+
+// Whether this rule runs on this message, and so does a later one that may undo it.
+pub spec fn may_be_undone(rules: [Rule], at: Int, message: Message) -> Bool {
+  runs(rules, at, message) and any later in at + 1..rules.size {
+    rules[later].may_undo(rules[at]) and runs(rules, later, message)
+  }
+}
+
+// Whether no untranslatable command has a say in what this rule does to this message.
+pub spec fn is_undisturbed(rules: [Rule], at: Int, message: Message) -> Bool {
+  rules.get(at)?.unsupported.size == 0
+    and not follows_unfamiliar(rules, at, message)
+    and not may_be_undone(rules, at, message)
 }
 
 pub type Analysis {
@@ -81,13 +102,33 @@ pub fn Analysis.interceptors(self, at: Size) -> List<Size> {
     may_intercept = if rule.earlier_branches.has(earlier) {
       not other.condition.excludes(rule.condition, @scope)
     } else {
-      (other.stops or (other.saves() and rule.actions.has(:delete))) and @may_overlap(earlier, at)
+      (other.may_stop() or (other.saves() and rule.actions.has(:delete)))
+        and @may_overlap(earlier, at)
     }
 
     if may_intercept { found.push(earlier) }
   }
 
   found
+}
+
+// Returns the position of the first later rule that may undo this one.
+pub fn Analysis.undoer(self, at: Size) -> Size? {
+  require at < @rules.size
+  claim if result is some(later) {
+    at < later < @rules.size and @rules[later].may_undo(@rules[at])
+  }
+
+  claim every message: Message {
+    if result is none and @scope.covers(message) { not may_be_undone(@rules, at, message) }
+  }
+
+  if @rules[at].stops { return none }
+  for later in at + 1..@rules.size {
+    if @rules[later].may_undo(@rules[at]) and @may_overlap(at, later) { return later }
+  }
+
+  none
 }
 
 fn Analysis.may_overlap(self, a: Size, b: Size) -> Bool {
@@ -98,13 +139,15 @@ fn Analysis.may_overlap(self, a: Size, b: Size) -> Bool {
 pub fn Analysis.running_condition(self, at: Size) -> Condition {
   require at < @rules.size
   claim every message: Message {
-    if @scope.covers(message) { result.holds(message) == runs(@rules, at, message) }
+    if @scope.covers(message) and not follows_unfamiliar(@rules, at, message) {
+      result.holds(message) == runs(@rules, at, message)
+    }
   }
 
   var parts: List<Condition> = [@applying[at]]
   for earlier in 0..at {
     invariant every message: Message {
-      if @scope.covers(message) {
+      if @scope.covers(message) and not follows_unfamiliar(@rules, at, message) {
         all_hold(parts, message)
           == (applies(@rules, at, message) and reaches(@rules, earlier, message))
       }
@@ -122,9 +165,9 @@ pub fn Analysis.running_condition(self, at: Size) -> Condition {
 
 // Returns a condition for exactly the messages that this rule runs on, and that no rule saves.
 pub fn Analysis.deleting_condition(self, at: Size) -> Condition {
-  require at < @rules.size
+  require at < @rules.size and @rules[at].actions.has(:delete)
   claim every message: Message {
-    if @scope.covers(message) {
+    if @scope.covers(message) and is_undisturbed(@rules, at, message) {
       result.holds(message) == (runs(@rules, at, message) and not is_saved(@rules, message))
     }
   }
@@ -135,19 +178,26 @@ pub fn Analysis.deleting_condition(self, at: Size) -> Condition {
 // Returns a condition that says which of the messages that this rule runs on are saved. It's built
 // from the last rule to the first, so that each rule appears in it at most once.
 fn Analysis.saving_condition(self, at: Size) -> Condition {
-  require at < @rules.size
+  require at < @rules.size and @rules[at].actions.has(:delete)
   claim every message: Message {
-    if @scope.covers(message) and runs(@rules, at, message) {
+    if @scope.covers(message)
+        and runs(@rules, at, message)
+        and is_undisturbed(@rules, at, message) {
       result.holds(message) == is_saved(@rules, message)
     }
   }
 
+  if @rules[at].saves() { return everything }
+
   var saving = copy nothing
   for other in reverse 0..@rules.size {
     invariant every message: Message {
-      if @scope.covers(message) and runs(@rules, at, message) and reaches(@rules, other, message) {
+      if @scope.covers(message)
+          and runs(@rules, at, message)
+          and is_undisturbed(@rules, at, message)
+          and reaches(@rules, other, message) {
         saving.holds(message) == any later in other..@rules.size {
-          @rules[later].saves() and runs(@rules, later, message)
+          does_save(@rules, later, message) and runs(@rules, later, message)
         }
       }
     }

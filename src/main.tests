@@ -74,6 +74,33 @@ test "rules that need no filter are reported too" with scenarios {
   })
 }
 
+fn report_on(script: Str) -> List<Text> {
+  write_file("old", script)
+  run_command("convert old -o new").stdout.lines().map(line => copy line)
+}
+
+test "a delete isn't converted if a later include may or may not save the mail" with scenarios {
+  with_rules("", () => {
+    lottery = `if header :contains "subject" "lottery" `
+    expect report_on(lottery + `{ discard; } include "more";`) == [
+      "rule 1 (line 1): UNTRANSLATABLE: an untranslatable command in rule 2 (line 1) may undo it",
+      "rule 2 (line 1): UNTRANSLATABLE: it needs the command `include`",
+      "Converted 0 of 2 rules into 0 filters.",
+    ]
+
+    // The included script may stop before the `keep`.
+    expect report_on(lottery + `{ discard; } include "more"; keep;`)[0].contains("may undo it")
+
+    harmless = each(
+      `{ discard; stop; } include "more";`,
+      `{ discard; } else { include "more"; }`,
+      `{ redirect "a@x.example"; keep; } include "more";`,
+      `{ discard; } if size :over 9 { fileinto :copy "A"; }`,
+    )
+    expect report_on(lottery + harmless)[0] == "rule 1 (line 1): 1 filter"
+  })
+}
+
 fn refusal(message: Str) -> CommandResult {
   CommandResult { exit_code: 2, stderr: "mail-rules: {message}\n" }
 }

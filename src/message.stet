@@ -7,6 +7,9 @@ pub type Field =
   | domain  // The part after it.
   | subject
 
+// Something that an untranslatable command may or may not do.
+pub type Surprise = save | stop
+
 // A field may have no value or several, as in a message with no subject or two authors. Values have
 // their ASCII letters in lower case.
 pub data Message {
@@ -15,6 +18,8 @@ pub data Message {
   // The ids of the unknown tests that this message passes. Nothing can work these out for a real
   // message. They're here so that a claim about every message covers whatever those tests answer.
   passes: List<Int> = [],
+  // In the same way, what untranslatable commands do to it, each with its rule's position.
+  surprises: List<(Int, Surprise)> = [],
 }
 
 // Whether no field has two different values, so there's at most one sender and one subject.

@@ -4,7 +4,11 @@ import ./filter { Action }
 import ./message { Message }
 
 // A command that the new service lacks.
-pub data Unsupported { description: Text, may_save: Bool }
+pub data Unsupported {
+  description: Text,
+  saves: Bool = false,
+  is_unfamiliar: Bool = false,  // Like `include`, it may or may not save the message, and stop.
+}
 
 pub data Rule {
   line: Int = 1,
@@ -16,10 +20,32 @@ pub data Rule {
   stops: Bool = false,
 }
 
-// Whether this rule may put the message in the inbox or a folder.
+pub fn Rule.is_unfamiliar(self) -> Bool { @unsupported.any(command => command.is_unfamiliar) }
+
+// Whether this rule is sure to put the message in the inbox or a folder. An unfamiliar command
+// might stop it first.
 pub fn Rule.saves(self) -> Bool {
-  @actions.any(action => action is :keep | :move(_))
-    or @unsupported.any(command => command.may_save)
+  has_save =
+    @actions.any(action => action is :keep | :move(_)) or @unsupported.any(command => command.saves)
+  has_save and not @is_unfamiliar()
+}
+
+pub fn Rule.may_stop(self) -> Bool { @stops or @is_unfamiliar() }
+
+// Whether this rule's untranslatable commands may take back something that an earlier rule did.
+pub fn Rule.may_undo(self, earlier: Rule) -> Bool {
+  @is_unfamiliar() and earlier.actions.has(:delete) and not earlier.saves()
+}
+
+// Whether the rule at this position saves this message, if it runs.
+pub fn does_save(rules: [Rule], at: Int, message: Message) -> Bool {
+  rule = rules.get(at) else return false
+  rule.saves() or (rule.is_unfamiliar() and message.surprises.has((at, :save)))
+}
+
+pub fn does_stop(rules: [Rule], at: Int, message: Message) -> Bool {
+  rule = rules.get(at) else return false
+  rule.stops or (rule.is_unfamiliar() and message.surprises.has((at, :stop)))
 }
 
 // Whether the rule at this position runs unless an earlier one has stopped.
@@ -32,7 +58,7 @@ pub spec fn applies(rules: [Rule], at: Int, message: Message) -> Bool {
 // Whether no rule before this position stops.
 pub spec fn reaches(rules: [Rule], at: Int, message: Message) -> Bool {
   every earlier in 0..at {
-    not (applies(rules, earlier, message) and rules[earlier].stops)
+    not (applies(rules, earlier, message) and does_stop(rules, earlier, message))
   }
 }
 
@@ -41,7 +67,7 @@ pub spec fn runs(rules: [Rule], at: Int, message: Message) -> Bool {
 }
 
 pub spec fn is_saved(rules: [Rule], message: Message) -> Bool {
-  any at in 0..rules.size { rules[at].saves() and runs(rules, at, message) }
+  any at in 0..rules.size { does_save(rules, at, message) and runs(rules, at, message) }
 }
 
 // Sieve's `discard` only cancels the default delivery. So it deletes nothing if any rule, before or
@@ -63,7 +89,10 @@ pub fn run_rules(rules: [Rule], message: Message) -> Set<Action> {
   var actions = Set<Action>(), was_saved = false
   for at, rule in rules {
     invariant reaches(rules, at, message)
-    invariant was_saved == any done in 0..at { rules[done].saves() and runs(rules, done, message) }
+    invariant was_saved == any done in 0..at {
+      does_save(rules, done, message) and runs(rules, done, message)
+    }
+
     invariant every action: Action {
       actions.has(action) == any done in 0..at {
         runs(rules, done, message) and rules[done].actions.has(action)
@@ -72,8 +101,8 @@ pub fn run_rules(rules: [Rule], message: Message) -> Set<Action> {
 
     if not rule.condition.matches(message) or is_skipped(rules, at, message) { continue }
     actions.extend(rule.actions)
-    if rule.saves() { was_saved = true }
-    if rule.stops { break }
+    if does_save(rules, at, message) { was_saved = true }
+    if does_stop(rules, at, message) { break }
   }
 
   if was_saved { _ = actions.swap_remove(:delete) }

@@ -78,11 +78,11 @@ fn add_command(edit rule: Rule, call: Call) {
   } else if actions_of(call) is some(actions) {
     for action in actions { _ = rule.actions.push_unique(action) }
   } else {
-    // A command such as `include` might do anything, so assume that it saves the message and stops.
-    is_opaque = not is_self_contained(call.name)
-    may_save = is_opaque or call.name is "keep" | "fileinto"
-    rule.unsupported.push(Unsupported { description: "the command `{spelled(call)}`", may_save })
-    if is_opaque { rule.stops = true }
+    rule.unsupported.push(Unsupported {
+      description: "the command `{spelled(call)}`",
+      saves: call.name is "keep" | "fileinto",
+      is_unfamiliar: not is_self_contained(call.name),
+    })
   }
 }
 

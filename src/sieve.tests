@@ -44,10 +44,10 @@ test "each action is translated" {
 
 fn assumed_of(command: Str) -> (Text, Bool, Bool) {
   rule = parse_rules(command)[0]
-  (rule.unsupported[0].description, rule.saves(), rule.stops)
+  (rule.unsupported[0].description, rule.saves() or rule.is_unfamiliar(), rule.may_stop())
 }
 
-test "an unfamiliar command is assumed to save and to stop" {
+test "an unfamiliar command may save and may stop" {
   expect assumed_of(`vacation "Away";`) == ("the command `vacation`", false, false)
   expect assumed_of(`redirect "nobody";`) == ("the command `redirect \"nobody\"`", false, false)
   expect assumed_of(`fileinto :copy "A";`) == ("the command `fileinto :copy \"A\"`", true, false)

@@ -150,16 +150,24 @@ fn Test.known_answer(self, mail: Mail) -> Bool? {
   }
 }
 
-pub table Step | source: Str                    | effect: Str                | cancels_default: Bool | stores: Bool {
-  keep         | "keep"                         | "keep"                     | true                  | true
-  file         | `fileinto "A"`                 | `move to "A"`              | true                  | true
-  redirect     | `redirect "r@z.example"`       | `forward to "r@z.example"` | true                  | false
-  send_copy    | `redirect :copy "c@z.example"` | `forward to "c@z.example"` | false                 | false
-  flag         | `addflag "f"`                  | `flag "f"`                 | false                 | false
-  discard      | "discard"                      | ""                         | true                  | false
-  vacation     | `vacation "Away"`              | "reply"                    | false                 | false
-  file_copy    | `fileinto :copy "B"`           | `move to "B"`              | false                 | true
+// The program can't see what's in an included script, so those steps all look alike to it.
+pub table Step  | source: Str                    | effect: Str                | cancels_default: Bool | stores: Bool {
+  keep          | "keep"                         | "keep"                     | true                  | true
+  file          | `fileinto "A"`                 | `move to "A"`              | true                  | true
+  redirect      | `redirect "r@z.example"`       | `forward to "r@z.example"` | true                  | false
+  send_copy     | `redirect :copy "c@z.example"` | `forward to "c@z.example"` | false                 | false
+  flag          | `addflag "f"`                  | `flag "f"`                 | false                 | false
+  discard       | "discard"                      | ""                         | true                  | false
+  vacation      | `vacation "Away"`              | "reply"                    | false                 | false
+  file_copy     | `fileinto :copy "B"`           | `move to "B"`              | false                 | true
+  include_empty | `include "more"`               | ""                         | false                 | false
+  include_keep  | `include "more"`               | "keep"                     | true                  | true
+  include_stop  | `include "more"`               | ""                         | false                 | false
+  include_both  | `include "more"`               | "keep"                     | true                  | true
+  reject        | `reject "No"`                  | "bounce"                   | true                  | false
 }
+
+fn Step.stops(self) -> Bool { self is :include_stop | :include_both | :reject }
 
 pub fn Step.is_translatable(self) -> Bool {
   self is :keep | :file | :redirect | :send_copy | :flag | :discard
@@ -187,6 +195,7 @@ fn Run.interpret(edit self, block: [Statement]) -> Bool {
       :step(step, line) => {
         @steps.push((step, line))
         if not step.is_translatable() { @has_doubt = true }
+        if step.stops() { return true }
       }
       :stop => return true
       :choice(branches, otherwise) => {
