@@ -27,6 +27,9 @@
 - A rule is converted whole or not at all.
 - A deleting rule with no `stop` is untranslatable if it takes an untranslatable test or an
   unfamiliar command to tell whether a later rule saves the message.
+- A flagging rule with no `stop` is untranslatable if a later rule may take the flag off, by a
+  `removeflag` that may name it, a `setflag`, a `keep` or `fileinto` with `:flags`, or an unfamiliar
+  command.
 - An unfamiliar command, such as `include` or `reject`, may or may not save the message, and stop.
   `vacation`, `notify`, `set`, `setflag` and `removeflag` are untranslatable, but do neither.
 - A string with `${` is taken to use a variable. A redirect to an invalid address is untranslatable.

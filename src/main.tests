@@ -101,6 +101,37 @@ test "a delete isn't converted if a later include may or may not save the mail" 
   })
 }
 
+const flagging: Str = `if size :over 10 { addflag "\\Deleted"; } `
+
+test "a flag isn't converted if a later command may take it off" with scenarios {
+  with_rules("", () => {
+    command = each(
+      `removeflag "\\Deleted"`,
+      `removeflag ["a", "b \\DELETED"]`,
+      `removeflag "${name}"`,
+      `setflag "a"`,
+      `keep :flags "a"`,
+      `fileinto :copy :flags "a" "A"`,
+      `include "more"`,
+    )
+    expect report_on("{flagging} if size :over 20 \{ {command}; }")[0]
+      == "rule 1 (line 1): UNTRANSLATABLE: an untranslatable command in rule 2 (line 1) may undo it"
+    expect written().is_empty()
+  })
+}
+
+test "a flag that nothing can take off is converted" with scenarios {
+  with_rules("", () => {
+    script = each(
+      flagging + `removeflag "\\Seen"; fileinto :copy "A"; vacation "Away";`,
+      flagging + `if size :under 11 { setflag "a"; }`,
+      `setflag "a"; ` + flagging,
+    )
+    _ = report_on(script)
+    expect written() == ["when size over 10", `then flag "\\Deleted"`]
+  })
+}
+
 fn refusal(message: Str) -> CommandResult {
   CommandResult { exit_code: 2, stderr: "mail-rules: {message}\n" }
 }

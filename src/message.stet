@@ -8,7 +8,7 @@ pub type Field =
   | subject
 
 // Something that an untranslatable command may or may not do.
-pub type Surprise = save | stop
+pub type Surprise = save | stop | unflag(Text)
 
 // A field may have no value or several, as in a message with no subject or two authors. Values have
 // their ASCII letters in lower case.

@@ -3,11 +3,22 @@ import ./condition { Condition }
 import ./filter { Action }
 import ./message { Message }
 
+// Named flags are in lower case.
+pub type Flags = named(List<Text>) | any_flag
+
 // A command that the new service lacks.
 pub data Unsupported {
   description: Text,
   saves: Bool = false,
+  removes: Flags = :named([]),  // The flags that it may take off the message.
   is_unfamiliar: Bool = false,  // Like `include`, it may or may not save the message, and stop.
+}
+
+fn Unsupported.may_remove(self, flag: Str) -> Bool {
+  match @removes {
+    :named(names) => names.has(flag.lower_ascii())
+    :any_flag => true
+  }
 }
 
 pub data Rule {
@@ -32,9 +43,15 @@ pub fn Rule.saves(self) -> Bool {
 
 pub fn Rule.may_stop(self) -> Bool { @stops or @is_unfamiliar() }
 
+pub fn Rule.may_remove(self, action: Action) -> Bool {
+  action is :flag(name) and @unsupported.any(command => command.may_remove(name))
+}
+
 // Whether this rule's untranslatable commands may take back something that an earlier rule did.
 pub fn Rule.may_undo(self, earlier: Rule) -> Bool {
-  @is_unfamiliar() and earlier.actions.has(:delete) and not earlier.saves()
+  if @unsupported.is_empty() { return false }
+  may_cancel_delete = @is_unfamiliar() and earlier.actions.has(:delete) and not earlier.saves()
+  may_cancel_delete or earlier.actions.any(action => @may_remove(action))
 }
 
 // Whether the rule at this position saves this message, if it runs.
@@ -46,6 +63,11 @@ pub fn does_save(rules: [Rule], at: Int, message: Message) -> Bool {
 pub fn does_stop(rules: [Rule], at: Int, message: Message) -> Bool {
   rule = rules.get(at) else return false
   rule.stops or (rule.is_unfamiliar() and message.surprises.has((at, :stop)))
+}
+
+fn does_remove(rules: [Rule], at: Int, message: Message, action: Action) -> Bool {
+  rule = rules.get(at) else return false
+  action is :flag(name) and rule.may_remove(action) and message.surprises.has((at, :unflag(name)))
 }
 
 // Whether the rule at this position runs unless an earlier one has stopped.
@@ -70,17 +92,34 @@ pub spec fn is_saved(rules: [Rule], message: Message) -> Bool {
   any at in 0..rules.size { does_save(rules, at, message) and runs(rules, at, message) }
 }
 
+// Whether a rule in this range takes a flag off again.
+spec fn is_removed(rules: [Rule], from: Int, to: Int, message: Message, action: Action) -> Bool {
+  any at in from..to {
+    runs(rules, at, message) and does_remove(rules, at, message, action)
+  }
+}
+
 // Sieve's `discard` only cancels the default delivery. So it deletes nothing if any rule, before or
 // after it, saves the message.
 pub spec fn rule_does(rules: [Rule], at: Int, message: Message, action: Action) -> Bool {
   runs(rules, at, message)
     and rules[at].actions.has(action)
     and not (action is :delete and is_saved(rules, message))
+    and not is_removed(rules, at, rules.size, message, action)
 }
 
 // Whether the old service does this action to this message.
 pub spec fn rules_do(rules: [Rule], message: Message, action: Action) -> Bool {
   any at in 0..rules.size { rule_does(rules, at, message, action) }
+}
+
+// Whether a rule before this position has asked for this action, and none of them has removed it.
+spec fn is_pending(rules: [Rule], at: Int, message: Message, action: Action) -> Bool {
+  any done in 0..at {
+    runs(rules, done, message)
+      and rules[done].actions.has(action)
+      and not is_removed(rules, done, at, message, action)
+  }
 }
 
 pub fn run_rules(rules: [Rule], message: Message) -> Set<Action> {
@@ -94,15 +133,30 @@ pub fn run_rules(rules: [Rule], message: Message) -> Set<Action> {
     }
 
     invariant every action: Action {
-      actions.has(action) == any done in 0..at {
-        runs(rules, done, message) and rules[done].actions.has(action)
-      }
+      actions.has(action) == is_pending(rules, at, message, action)
     }
 
     if not rule.condition.matches(message) or is_skipped(rules, at, message) { continue }
     actions.extend(rule.actions)
+    actions.retain(action => not does_remove(rules, at, message, action))
     if does_save(rules, at, message) { was_saved = true }
-    if does_stop(rules, at, message) { break }
+    prove every action: Action {
+      actions.has(action) == is_pending(rules, at + 1, message, action)
+    }
+
+    if does_stop(rules, at, message) {
+      prove every later in at + 1..rules.size { not runs(rules, later, message) }
+      prove every action: Action {
+        is_pending(rules, rules.size, message, action) == is_pending(rules, at + 1, message, action)
+      }
+
+      break
+    }
+  }
+
+  prove was_saved == is_saved(rules, message)
+  prove every action: Action {
+    actions.has(action) == is_pending(rules, rules.size, message, action)
   }
 
   if was_saved { _ = actions.swap_remove(:delete) }

@@ -5,7 +5,7 @@ import scan
 import smtp
 import ./condition { Condition, all_of, everything }
 import ./filter { Action }
-import ./old_rules { Rule, Unsupported }
+import ./old_rules { Flags, Rule, Unsupported }
 import ./sieve_conditions { condition_of }
 import ./sieve_syntax { Call, Command, parse_script }
 
@@ -81,6 +81,7 @@ fn add_command(edit rule: Rule, call: Call) {
     rule.unsupported.push(Unsupported {
       description: "the command `{spelled(call)}`",
       saves: call.name is "keep" | "fileinto",
+      removes: removed_flags(call),
       is_unfamiliar: not is_self_contained(call.name),
     })
   }
@@ -90,6 +91,18 @@ fn add_command(edit rule: Rule, call: Call) {
 fn is_self_contained(name: Str) -> Bool {
   name is "keep" | "fileinto" | "redirect" | "discard" | "vacation" | "notify"
     or name is "addflag" | "setflag" | "removeflag" | "set" | "require"
+}
+
+// The flags that a message may lose to a command, if they were added before it.
+fn removed_flags(call: Call) -> Flags {
+  match (call.name[..], call.arguments[..]) {
+    ("removeflag", [:strings(lists)]) if not call.uses_variables() =>
+      :named(lists.flat_map(list => list.words().map(name => name.lower_ascii())))
+    ("removeflag" | "setflag", _) => :any_flag
+    // These store the message with their own flags, in place of those added so far.
+    ("keep" | "fileinto", arguments) if arguments.has(:tag("flags")) => :any_flag
+    else => if is_self_contained(call.name) { :named([]) } else { :any_flag }
+  }
 }
 
 fn actions_of(call: Call) -> List<Action>? {

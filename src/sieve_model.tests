@@ -151,23 +151,33 @@ fn Test.known_answer(self, mail: Mail) -> Bool? {
 }
 
 // The program can't see what's in an included script, so those steps all look alike to it.
-pub table Step  | source: Str                    | effect: Str                | cancels_default: Bool | stores: Bool {
-  keep          | "keep"                         | "keep"                     | true                  | true
-  file          | `fileinto "A"`                 | `move to "A"`              | true                  | true
-  redirect      | `redirect "r@z.example"`       | `forward to "r@z.example"` | true                  | false
-  send_copy     | `redirect :copy "c@z.example"` | `forward to "c@z.example"` | false                 | false
-  flag          | `addflag "f"`                  | `flag "f"`                 | false                 | false
-  discard       | "discard"                      | ""                         | true                  | false
-  vacation      | `vacation "Away"`              | "reply"                    | false                 | false
-  file_copy     | `fileinto :copy "B"`           | `move to "B"`              | false                 | true
-  include_empty | `include "more"`               | ""                         | false                 | false
-  include_keep  | `include "more"`               | "keep"                     | true                  | true
-  include_stop  | `include "more"`               | ""                         | false                 | false
-  include_both  | `include "more"`               | "keep"                     | true                  | true
-  reject        | `reject "No"`                  | "bounce"                   | true                  | false
+pub table Step   | source: Str                    | effect: Str                | cancels_default: Bool | stores: Bool {
+  keep           | "keep"                         | "keep"                     | true                  | true
+  file           | `fileinto "A"`                 | `move to "A"`              | true                  | true
+  redirect       | `redirect "r@z.example"`       | `forward to "r@z.example"` | true                  | false
+  send_copy      | `redirect :copy "c@z.example"` | `forward to "c@z.example"` | false                 | false
+  flag           | `addflag "f"`                  | `flag "f"`                 | false                 | false
+  discard        | "discard"                      | ""                         | true                  | false
+  vacation       | `vacation "Away"`              | "reply"                    | false                 | false
+  file_copy      | `fileinto :copy "B"`           | `move to "B"`              | false                 | true
+  unflag         | `removeflag "x F"`             | ""                         | false                 | false
+  unflag_other   | `removeflag "g"`               | ""                         | false                 | false
+  set_flags      | `setflag "g"`                  | `flag "g"`                 | false                 | false
+  keep_flagged   | `keep :flags "g"`              | "keep"                     | true                  | true
+  include_unflag | `include "more"`               | ""                         | false                 | false
+  include_empty  | `include "more"`               | ""                         | false                 | false
+  include_keep   | `include "more"`               | "keep"                     | true                  | true
+  include_stop   | `include "more"`               | ""                         | false                 | false
+  include_both   | `include "more"`               | "keep"                     | true                  | true
+  reject         | `reject "No"`                  | "bounce"                   | true                  | false
 }
 
 fn Step.stops(self) -> Bool { self is :include_stop | :include_both | :reject }
+
+// Whether it takes off the flag that the step `flag` adds.
+fn Step.unflags(self) -> Bool {
+  self is :unflag | :set_flags | :keep_flagged | :include_unflag
+}
 
 pub fn Step.is_translatable(self) -> Bool {
   self is :keep | :file | :redirect | :send_copy | :flag | :discard
@@ -178,7 +188,7 @@ pub type Statement = step(Step, line: Int) | stop | choice(List<Branch>, List<St
 
 pub data Run {
   mail: Mail,
-  steps: List<(Step, Int)> = [],  // Each step that ran, with its line.
+  steps: List<(Step, Int)> = [],  // Each step that ran and wasn't undone, with its line.
   has_doubt: Bool = false,        // Whether something that the program can't translate had a say.
 }
 
@@ -193,6 +203,7 @@ fn Run.interpret(edit self, block: [Statement]) -> Bool {
   for statement in block {
     match statement {
       :step(step, line) => {
+        if step.unflags() { @steps.retain(((earlier, _)) => earlier is not :flag) }
         @steps.push((step, line))
         if not step.is_translatable() { @has_doubt = true }
         if step.stops() { return true }
