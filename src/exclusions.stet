@@ -5,13 +5,17 @@ import ./old_rules { Rule, applies, does_save, is_saved, reaches, runs }
 import ./simplify { simplify }
 
 // Whether one rule gets in the way of a later one for this message: by being an earlier branch of
-// the same `if`, by stopping, or by saving what the later rule would delete.
+// the same `if`, by changing the message, by stopping, or by saving what the later rule would
+// delete.
 pub spec fn intercepts(rules: [Rule], earlier: Int, at: Int, message: Message) -> Bool {
   if not (0 <= earlier < at < rules.size) { return false }
   (first, second) = (rules[earlier], rules[at])
   if second.earlier_branches.has(earlier) {
     return first.condition.holds(message) and second.condition.holds(message)
   }
+
+  // A changed message may meet a condition that it didn't meet when it arrived.
+  if first.may_edit() { return applies(rules, earlier, message) }
 
   applies(rules, earlier, message)
     and applies(rules, at, message)
@@ -101,6 +105,8 @@ pub fn Analysis.interceptors(self, at: Size) -> List<Size> {
     other = @rules[earlier]
     may_intercept = if rule.earlier_branches.has(earlier) {
       not other.condition.excludes(rule.condition, @scope)
+    } else if other.may_edit() {
+      true
     } else {
       (other.may_stop() or (other.saves() and rule.actions.has(:delete)))
         and @may_overlap(earlier, at)

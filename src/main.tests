@@ -132,6 +132,17 @@ test "a flag that nothing can take off is converted" with scenarios {
   })
 }
 
+test "a command that changes the message holds back the rules after it" with scenarios {
+  with_rules("", () => {
+    command = each(`deleteheader "subject"`, `replace :subject "Hi" "Gone"`, "foreverypart")
+    (spam, other) = (`if header "subject" "spam"`, `if not header "subject" "spam" { keep; }`)
+    expect report_on("{spam} \{ {command}; } {other}")[1]
+      == "rule 2 (line 1): HELD BACK: it depends on rule 1 (line 1)"
+    expect report_on("{spam} \{ {command}; stop; } {other}")[1] == "rule 2 (line 1): 1 filter"
+    expect report_on("{spam} \{ {command}; } els{other}")[1] == "rule 2 (line 1): 1 filter"
+  })
+}
+
 fn refusal(message: Str) -> CommandResult {
   CommandResult { exit_code: 2, stderr: "mail-rules: {message}\n" }
 }

@@ -12,6 +12,7 @@ pub data Unsupported {
   saves: Bool = false,
   removes: Flags = :named([]),  // The flags that it may take off the message.
   is_unfamiliar: Bool = false,  // Like `include`, it may or may not save the message, and stop.
+  may_edit: Bool = false,       // It may change the message that later rules test.
 }
 
 fn Unsupported.may_remove(self, flag: Str) -> Bool {
@@ -42,6 +43,9 @@ pub fn Rule.saves(self) -> Bool {
 }
 
 pub fn Rule.may_stop(self) -> Bool { @stops or @is_unfamiliar() }
+
+// Whether the rules after this one may be given a changed message.
+pub fn Rule.may_edit(self) -> Bool { not @stops and @unsupported.any(command => command.may_edit) }
 
 pub fn Rule.may_remove(self, action: Action) -> Bool {
   action is :flag(name) and @unsupported.any(command => command.may_remove(name))

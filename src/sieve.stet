@@ -83,6 +83,7 @@ fn add_command(edit rule: Rule, call: Call) {
       saves: call.name is "keep" | "fileinto",
       removes: removed_flags(call),
       is_unfamiliar: not is_self_contained(call.name),
+      may_edit: is_editor(call.name),
     })
   }
 }
@@ -91,6 +92,11 @@ fn add_command(edit rule: Rule, call: Call) {
 fn is_self_contained(name: Str) -> Bool {
   name is "keep" | "fileinto" | "redirect" | "discard" | "vacation" | "notify"
     or name is "addflag" | "setflag" | "removeflag" | "set" | "require"
+}
+
+// Whether a command changes the message, or like `foreverypart` has a block of those that do.
+fn is_editor(name: Str) -> Bool {
+  name is "addheader" | "deleteheader" | "replace" | "enclose" | "convert" | "foreverypart"
 }
 
 // The flags that a message may lose to a command, if they were added before it.

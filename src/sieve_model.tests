@@ -164,6 +164,8 @@ pub table Step   | source: Str                    | effect: Str                |
   unflag_other   | `removeflag "g"`               | ""                         | false                 | false
   set_flags      | `setflag "g"`                  | `flag "g"`                 | false                 | false
   keep_flagged   | `keep :flags "g"`              | "keep"                     | true                  | true
+  drop_subject   | `deleteheader "subject"`       | ""                         | false                 | false
+  add_subject    | `addheader "Subject" "big"`    | ""                         | false                 | false
   include_unflag | `include "more"`               | ""                         | false                 | false
   include_empty  | `include "more"`               | ""                         | false                 | false
   include_keep   | `include "more"`               | "keep"                     | true                  | true
@@ -206,6 +208,8 @@ fn Run.interpret(edit self, block: [Statement]) -> Bool {
         if step.unflags() { @steps.retain(((earlier, _)) => earlier is not :flag) }
         @steps.push((step, line))
         if not step.is_translatable() { @has_doubt = true }
+        if step is :drop_subject { @mail.subjects.clear() }
+        if step is :add_subject { @mail.subjects.push("big") }
         if step.stops() { return true }
       }
       :stop => return true
