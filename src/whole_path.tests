@@ -134,6 +134,27 @@ fn reported_rules(report: Str) -> List<(Int, Bool)> {
   })
 }
 
+fn expect_converted_rules_kept(
+  script: [Statement],
+  rules: [Rule],
+  limits: Limits,
+  scope: Scope,
+  mails: [Mail],
+) {
+  outcomes = convert(rules, limits, scope)
+  reported = reported_rules(conversion_report(rules, outcomes, limits, scope))
+  written = filter_file(rules, outcomes, scope)
+  expect written.count("# Left out") == reported.count(rule => rule.1)
+
+  filters = parse_filters(written)
+  for mail in mails {
+    expect actions_of(filters, mail) == Run(script, mail).actions_from(line => {
+      (_, is_left_out) = reported.last_where(rule => rule.0 <= line) else panic("expected a rule")
+      not is_left_out
+    })
+  }
+}
+
 test "the filters do all that the rules reported as converted did" (
   seed: u64,
   scope: Scope,
@@ -141,17 +162,35 @@ test "the filters do all that the rules reported as converted did" (
 ) {
   (script, rules) = random_script(seed)
   limits = Limits { max_length: 60 + 4 * Int(extra), max_parts: 30 }
-  outcomes = convert(rules, limits, scope)
-  reported = reported_rules(conversion_report(rules, outcomes, limits, scope))
-  written = filter_file(rules, outcomes, scope)
-  expect written.count("# Left out") == reported.count(rule => rule.1)
+  expect_converted_rules_kept(script, rules, limits, scope, all_mail(scope))
+}
 
-  filters = parse_filters(written)
-  for mail in all_mail(scope) {
-    expect actions_of(filters, mail) == Run(script, mail).actions_from(line => {
-      (_, is_left_out) = reported.last_where(rule => rule.0 <= line) else panic("expected a rule")
-      not is_left_out
-    })
+// A drawn script seldom puts two rare steps side by side, with nothing else in the way.
+test "each step is converted rightly, or left out, before each other step" {
+  (first, second) = (each(Step.all), each(Step.all))
+  big = Test.text(:subject, :substring, ["big"])
+  mails = all_mail(:one_sender).filter(mail => mail.authors.is_empty())
+  limits = Limits { max_length: 200, max_parts: 1 }
+  for first_test in [big, :negation(big)] {
+    for second_test in [big, :negation(big), :large] {
+      for stops in [false, true] {
+        var opening: List<Statement> = [:step(first, 1)]
+        if stops { opening.push(:stop) }
+        script = [
+          Statement.choice([Branch { test: first_test, block: opening }], []),
+          Statement.choice([Branch { test: second_test, block: [:step(second, 2)] }], []),
+        ]
+        rules = parse_rules(
+          "if {first_test.source()} \{ {first.source}; {if stops { "stop;" } else { "" }} }\n"
+            + "if {second_test.source()} \{ {second.source}; }"
+        )
+        expect_converted_rules_kept(script, rules, limits, :any_message, mails)
+
+        // A rule may only be left out if one of the two can't be translated.
+        expect convert(rules, limits, :any_message).all(outcome => outcome.is_converted())
+          == (first.is_translatable() and second.is_translatable())
+      }
+    }
   }
 }
 
