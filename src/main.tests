@@ -74,9 +74,13 @@ test "rules that need no filter are reported too" with scenarios {
   })
 }
 
+// Converts a script, and checks that the exit code agrees with the report that it returns.
 fn report_on(script: Str) -> List<Text> {
   write_file("old", script)
-  run_command("convert old -o new").stdout.lines().map(line => copy line)
+  result = run_command("convert old -o new")
+  has_left_out = result.stdout.contains(": UNTRANSLATABLE") or result.stdout.contains(": HELD BACK")
+  expect result.exit_code == if has_left_out { 1 } else { 0 }
+  result.stdout.lines().map(line => copy line)
 }
 
 test "a delete isn't converted if a later include may or may not save the mail" with scenarios {

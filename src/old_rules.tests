@@ -1,5 +1,6 @@
 import ./condition { everything }
 import ./examples { over }
+import ./message { Surprise }
 
 fn actions_at(size: Size, rules: [Rule]) -> List<Action> {
   run_rules(rules, Message { size }).keys()
@@ -31,4 +32,23 @@ test "a message that any rule saves isn't deleted" {
   expect actions_at(10, [deleting, saving]) == [:keep]
   expect actions_at(10, [saving, deleting]) == [:keep]
   expect actions_at(9, [saving, deleting]) == [:delete]
+}
+
+// The claims cover just the outcomes that a message's surprises can bring about.
+test "an unfamiliar command may save, stop, take a flag off or do nothing" {
+  include = Unsupported { description: "include", removes: :any_flag, is_unfamiliar: true }
+  rules = [
+    Rule { condition: everything, actions: [:delete, :flag("a")] },
+    Rule { condition: everything, unsupported: [include] },
+    Rule { condition: everything, actions: [:forward("me@x")] },
+  ]
+  expect actions_at(0, rules) == [:delete, :flag("a"), :forward("me@x")]
+
+  (surprise, lost) = each(
+    (Surprise.save, Action.delete),
+    (Surprise.stop, Action.forward("me@x")),
+    (Surprise.unflag("a"), Action.flag("a")),
+  )
+  expect run_rules(rules, Message { surprises: [(1, surprise)] })
+    == Set.of(actions_at(0, rules).filter(action => action != lost))
 }

@@ -16,6 +16,7 @@ test "senders and subjects" {
   expect translation(`address :comparator "i;ascii-casemap" :all :is "From" "A@x"`)
     == `sender is "a@x"`
   expect translation(`address :domain "from" "x.example"`) == `sender ends with "@x.example"`
+  expect translation(`address :domain "from" "a@x"`) == `domain is "a@x"`
   expect translation(`address :contains :domain "from" "x"`) == `domain contains "x"`
   expect translation(`address :localpart "from" "ann"`) == `user is "ann"`
 }

@@ -33,3 +33,14 @@ code=0
 test "$code" = 1
 grep -q 'UNTRANSLATABLE: splitting its condition went past --max-parts 100' report
 grep -q '^rule 1000 (line 1000): HELD BACK' report
+
+# Each of 2,500 flags has to be checked against 2,500 later commands. Only the last can be undone.
+awk 'BEGIN {
+  for (i = 0; i < 2500; i++) printf "if address \"from\" \"u%d@x\" { addflag \"f\"; }\n", i
+  for (; i < 5000; i++) printf "if address \"from\" \"u%d@x\" { removeflag \"f\"; }\n", i - 1
+}' > flags.sieve
+code=0
+"$PROGRAM" convert flags.sieve --out new.txt --one-sender > report || code=$?
+test "$code" = 1
+grep -q '^rule 2500 (line 2500): UNTRANSLATABLE: .* rule 2501 (line 2501) may undo it' report
+grep -q '^Converted 2,499 of 5,000 rules' report
