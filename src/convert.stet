@@ -74,6 +74,13 @@ pub fn convert(rules: [Rule], limits: Limits, scope: Scope) -> List<Outcome> {
     }
   }
 
+  // A rule is only refused for what may undo it if that's a later, untranslatable command.
+  claim every at in 0..rules.size {
+    if result[at].verdict is :untranslatable(:undone(later)) {
+      at < later < rules.size and rules[later].unsupported.size > 0
+    }
+  }
+
   // No condition is too long.
   claim every outcome in result { all_fit(outcome.filters, limits) }
 
