@@ -75,11 +75,7 @@ pub fn convert(rules: [Rule], limits: Limits, scope: Scope) -> List<Outcome> {
   }
 
   // A rule is only refused for what may undo it if that's a later, untranslatable command.
-  claim every at in 0..rules.size {
-    if result[at].verdict is :untranslatable(:undone(later)) {
-      at < later < rules.size and rules[later].unsupported.size > 0
-    }
-  }
+  claim every at in 0..rules.size { names_undoer(result[at], rules, at) }
 
   // No condition is too long.
   claim every outcome in result { all_fit(outcome.filters, limits) }
@@ -87,7 +83,6 @@ pub fn convert(rules: [Rule], limits: Limits, scope: Scope) -> List<Outcome> {
   analysis = Analysis(rules, scope)
   var outcomes = List<Outcome>()
   for at in 0..rules.size {
-    invariant outcomes.size == at
     invariant every done in 0..at { is_faithful(outcomes[done], rules, done, scope) }
 
     outcomes.push(convert_next(analysis, outcomes, limits))
@@ -111,6 +106,12 @@ spec fn respects_interceptors(rules: [Rule], outcomes: [Outcome], at: Int, scope
         outcomes[earlier].is_converted()
       }
     }
+  }
+}
+
+spec fn names_undoer(outcome: Outcome, rules: [Rule], at: Int) -> Bool {
+  if outcome.verdict is :untranslatable(:undone(later)) {
+    at < later < rules.size and rules[later].unsupported.size > 0
   }
 }
 
@@ -140,6 +141,7 @@ fn convert_next(analysis: Analysis, outcomes: [Outcome], limits: Limits) -> Outc
   claim is_faithful(result, analysis.rules, outcomes.size, analysis.scope)
   claim all_fit(result.filters, limits)
   claim if result.is_converted() { is_translatable(analysis.rules[outcomes.size]) }
+  claim names_undoer(result, analysis.rules, outcomes.size)
 
   at = outcomes.size
   interceptors = analysis.interceptors(at)

@@ -149,6 +149,7 @@ pub fn run_rules(rules: [Rule], message: Message) -> Set<Action> {
     }
 
     if does_stop(rules, at, message) {
+      // No later rule runs, so what's pending now is final.
       prove every later in at + 1..rules.size { not runs(rules, later, message) }
       prove every action: Action {
         is_pending(rules, rules.size, message, action) == is_pending(rules, at + 1, message, action)
