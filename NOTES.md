@@ -10,6 +10,9 @@
 - **May a message have two senders?** Mail allows it, and Sieve tests each of them. So the tool
   takes the safer reading, in which rules for different senders can intercept each other, unless
   the user passes `--one-sender`.
+- **Should a flag that's added after a message is stored still apply?** In RFC 5232, `fileinto "A";
+  addflag "\\Deleted";` stores the message without the flag. The tool takes a message's actions to
+  have no order, so its filter adds the flag. Refusing such rules would be safer.
 
 ## Rules that must always hold
 1. No new filter deletes or forwards a message that my old rules would have left alone.
@@ -18,6 +21,8 @@
 4. If all my rules are converted, every message gets exactly the same actions as before.
 5. No filter's condition is longer than my new service allows.
 6. No rule is left out without my being told.
+7. A rule that's reported as converted does all that it did and no more, even if others are left out.
+8. A sample is only called the same, or different, if no untranslatable test or command has a say.
 
 ## Other rules
 - A rule is a branch of an `if`, or any other run of commands. Rules are numbered in script order.

@@ -53,29 +53,55 @@ It's 2 for a wrong option or input, and 3 if the output couldn't be written.
 | `discard` | `delete`, except for messages that another rule keeps or files |
 | `redirect` | `forward to`, and the same `delete`, since Sieve leaves no copy |
 
-Anything else is reported as untranslatable.
+Anything else is reported as untranslatable. So is a rule that a later untranslatable command may
+undo, such as an `addflag` before a `removeflag`, or a `discard` with no `stop` before an `include`.
 
 ## What's proved
 
 These hold for every set of rules and every message, whatever the untranslatable tests would
-answer. With `--one-sender`, they only cover messages that meet its assumption. The claims are on
-`convert` in src/convert.stet.
+answer, and whether or not the untranslatable commands do what they may: save the message, stop, or
+take a flag off. With `--one-sender`, they only cover messages that meet its assumption. The claims
+are on `convert` in src/convert.stet.
 
 - No new filter deletes, forwards or does anything else to a message unless the old rules did.
 - No new filter deletes a message that the old rules would have kept or filed.
 - If every rule is converted, every message gets exactly the same actions.
-- Every rule gets a verdict. It's only converted if every rule that can intercept it is, and only
-  held back for an earlier rule that wasn't converted.
-- No condition is longer than `--max-length`.
+- A converted rule's filters do all that it did and no more, even if other rules are left out. A rule
+  that's left out does nothing.
+- A rule with an untranslatable test or command is never converted.
+- Every rule gets a verdict. It's only converted if every earlier rule that can intercept it is, and
+  only held back for an earlier rule that wasn't converted. If it's refused because a rule may undo
+  it, that's a later rule with an untranslatable command.
+- No condition is longer than `--max-length`, as the tool counts it.
 
-The proofs start from rules that have been read, and end at filters that are yet to be written.
+For `compare`, the claims are on `Comparison.add` in src/compare.stet and `first_doubt` in
+src/old_rules.stet. Each message is counted once. It's only counted as the same, or as different, if
+that's so whatever the untranslatable tests would answer, and no untranslatable command runs on it.
+
+### Where the proofs stop
+
+They start from rules that have been read, and end at filters that are yet to be written. What "the
+old rules did" means is defined in src/old_rules.stet, and that it matches Sieve is only tested. It
+differs from a real service in these ways:
+
+- A flag counts even if it's added after the `fileinto` or `keep`, though a service may ignore it
+  there. NOTES.md has this as an open question.
+- The script never ends in an error, and no command cancels a `keep`, `fileinto` or `redirect`.
+- A message stays as it arrived. It's proved that the rules after a command such as `deleteheader`
+  are held back, but only tested that this is enough. An included script is taken not to change it.
 
 ## What's only tested
 
-- Reading Sieve and mail, what each test and action means, and writing and reading filters.
-  Generated scripts go through all of those, and are compared with a separate Sieve interpreter.
-- That rules aren't refused needlessly, and that conditions come out short.
-- The reports, and that the filter file is never left half written.
+- Reading Sieve and mail, what each test and action means, what each untranslatable command may do,
+  and writing, measuring and reading filters. These are compared with a separate Sieve interpreter,
+  on generated scripts, on each kind of text test alone, and on every pair of 20 commands. Its mail
+  may have no sender or subject, or two.
+- That rules aren't refused needlessly, that `compare` doesn't say UNKNOWN needlessly, and that
+  conditions come out short.
+- The reports and exit codes, including that the user is told of each rule that's left out.
+- That the filter file is never left half written, and never replaces the old rules.
+
+That no untranslatable test is written into a filter is checked on every run.
 
 Nothing has been tried against a real mail service. NOTES.md says what's assumed of the new one.
 
