@@ -21,7 +21,7 @@
 4. If all my rules are converted, every message gets exactly the same actions as before.
 5. No filter's condition is longer than my new service allows.
 6. No rule is left out without my being told.
-7. A rule that's reported as converted does all that it did and no more, even if others are left out.
+7. A converted rule does all that it did and no more, even if others are left out.
 8. A sample is only called the same, or different, if no untranslatable test or command has a say.
 
 ## Other rules

@@ -66,8 +66,8 @@ are on `convert` in src/convert.stet.
 - No new filter deletes, forwards or does anything else to a message unless the old rules did.
 - No new filter deletes a message that the old rules would have kept or filed.
 - If every rule is converted, every message gets exactly the same actions.
-- A converted rule's filters do all that it did and no more, even if other rules are left out. A rule
-  that's left out does nothing.
+- A converted rule's filters do all that it did and no more, even if other rules are left out. A
+  rule that's left out does nothing.
 - A rule with an untranslatable test or command is never converted.
 - Every rule gets a verdict. It's only converted if every earlier rule that can intercept it is, and
   only held back for an earlier rule that wasn't converted. If it's refused because a rule may undo
