@@ -136,6 +136,33 @@ test "a flag that nothing can take off is converted" with scenarios {
   })
 }
 
+// RFC 5232 stores a message with the flags that it has at that moment.
+test "a flag isn't converted if the message may be stored without it" with scenarios {
+  with_rules("", () => {
+    expect report_on(`fileinto "A"; addflag "\\Deleted";`)[0]
+      == "rule 1 (line 1): UNTRANSLATABLE: it adds a flag after storing the message"
+    expect report_on(`if size :over 20 { keep; } ` + flagging)[1]
+      == "rule 2 (line 1): UNTRANSLATABLE: it adds a flag after rule 1 (line 1) may store the message"
+    expect written() == ["when size over 20", "then keep"]
+
+    write_file("new", `when always then keep, flag "\\Deleted"`)
+    write_file("mail", "Subject: This is over 20 bytes\n\n")
+    expect run_command("compare old new mail").stdout.starts_with("mail: UNKNOWN")
+  })
+}
+
+test "a flag that every stored copy gets is converted" with scenarios {
+  with_rules("", () => {
+    before = each(
+      `if size :over 20 { keep; stop; }`,
+      `if size :under 11 { keep; }`,
+      `if size :over 20 { addflag "\\Deleted"; keep; }`,
+      `if size :over 20 { redirect "a@x.example"; }`,
+    )
+    expect report_on("{before} {flagging} keep;").last() == "Converted 3 of 3 rules into 3 filters."
+  })
+}
+
 test "a command that changes the message holds back the rules after it" with scenarios {
   with_rules("", () => {
     command = each(`deleteheader "subject"`, `replace :subject "Hi" "Gone"`, "foreverypart")
