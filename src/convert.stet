@@ -5,7 +5,7 @@ import ./exclusions { Analysis, intercepts, is_undisturbed }
 import ./filter { Action, Filter, filters_do }
 import ./message { Message, Scope }
 import ./notation { length_of }
-import ./old_rules { Rule, Unsupported, is_saved, rule_does, rules_do }
+import ./old_rules { Rule, Unsupported, flags_late, is_saved, rule_does, rules_do }
 import ./split { Limits, SplitError, split }
 
 pub type Problem =
@@ -64,6 +64,9 @@ pub fn convert(rules: [Rule], limits: Limits, scope: Scope) -> List<Outcome> {
   // Even if others are left out, a converted rule does just what it did, and they do nothing.
   claim every at in 0..rules.size { is_faithful(result[at], rules, at, scope) }
 
+  // No converted rule flags a message that the old rules would have stored without that flag.
+  claim every at in 0..rules.size { flags_in_time(result[at], rules, at, scope) }
+
   // A rule is only converted if every rule that can intercept it is.
   claim every at in 0..rules.size { respects_interceptors(rules, result, at, scope) }
 
@@ -106,6 +109,12 @@ spec fn respects_interceptors(rules: [Rule], outcomes: [Outcome], at: Int, scope
         outcomes[earlier].is_converted()
       }
     }
+  }
+}
+
+spec fn flags_in_time(outcome: Outcome, rules: [Rule], at: Int, scope: Scope) -> Bool {
+  every message: Message {
+    if outcome.is_converted() and scope.covers(message) { not flags_late(rules, at, message) }
   }
 }
 

@@ -9,6 +9,8 @@ pub type Action =
   | flag(Text)
   | delete
 
+pub fn Action.saves(self) -> Bool { self is :keep | :move(_) }
+
 pub data Filter { condition: Condition, actions: List<Action> }
 
 // Whether the new service does this action to this message.

@@ -27,7 +27,7 @@ pub data Rule {
   condition: Condition,
   // For an `elsif` or an `else`, the positions of the rules whose conditions have to be false.
   earlier_branches: Set<Int> = Set(),
-  actions: List<Action> = [],
+  actions: List<Action> = [],  // In the script's order.
   unsupported: List<Unsupported> = [],
   stops: Bool = false,
 }
@@ -37,9 +37,14 @@ pub fn Rule.is_unfamiliar(self) -> Bool { @unsupported.any(command => command.is
 // Whether this rule is sure to put the message in the inbox or a folder. An unfamiliar command
 // might stop it first.
 pub fn Rule.saves(self) -> Bool {
-  has_save =
-    @actions.any(action => action is :keep | :move(_)) or @unsupported.any(command => command.saves)
+  has_save = @actions.any(action => action.saves()) or @unsupported.any(command => command.saves)
   has_save and not @is_unfamiliar()
+}
+
+// Whether this rule is sure to add a flag before it stores any copy of the message.
+pub fn Rule.adds_first(self, flag: Action) -> Bool {
+  first_save = @actions.find_where(action => action.saves()) else @actions.size
+  @unsupported.is_empty() and @actions[..first_save].has(flag)
 }
 
 pub fn Rule.may_stop(self) -> Bool { @stops or @is_unfamiliar() }
@@ -126,6 +131,22 @@ spec fn is_pending(rules: [Rule], at: Int, message: Message, action: Action) -> 
   }
 }
 
+// Whether this rule may store a copy that lacks a flag. A copy gets only the flags added before it.
+spec fn saves_without(rules: [Rule], at: Int, message: Message, flag: Action) -> Bool {
+  runs(rules, at, message)
+    and does_save(rules, at, message)
+    and not rules[at].adds_first(flag)
+    and (rules[at].may_remove(flag) or not is_pending(rules, at, message, flag))
+}
+
+// Whether this rule adds a flag too late for a stored copy. No filter can do the same, and
+// `rule_does` doesn't describe it, so it has to be left out.
+pub spec fn flags_late(rules: [Rule], at: Int, message: Message) -> Bool {
+  runs(rules, at, message) and any flag in rules[at].actions {
+    flag is :flag(_) and any saver in 0..at + 1 { saves_without(rules, saver, message, flag) }
+  }
+}
+
 pub fn run_rules(rules: [Rule], message: Message) -> Set<Action> {
   claim every action: Action { result.has(action) == rules_do(rules, message, action) }
 
@@ -177,6 +198,11 @@ pub fn first_doubt(rules: [Rule], message: Message) -> Size? {
     every at in 0..rules.size {
       if result is none and real.looks_like(message) { runs_alike(rules, at, message, real) }
     }
+  }
+
+  // Nor does any flag come too late.
+  claim every at in 0..rules.size {
+    if result is none { not flags_late(rules, at, message) }
   }
 
   claim if result is some(at) { at < rules.size and reaches(rules, at, message) }

@@ -192,6 +192,7 @@ pub data Run {
   mail: Mail,
   steps: List<(Step, Int)> = [],  // Each step that ran and wasn't undone, with its line.
   has_doubt: Bool = false,        // Whether something that the program can't translate had a say.
+  has_bare_copy: Bool = false,    // Whether a copy was stored while the flag was off.
 }
 
 pub fn Run.new(script: [Statement], mail: Mail) -> Run {
@@ -204,8 +205,14 @@ pub fn Run.new(script: [Statement], mail: Mail) -> Run {
 fn Run.interpret(edit self, block: [Statement]) -> Bool {
   for statement in block {
     match statement {
+      // The flag can't reach that copy, so a filter that adds it would be wrong.
+      :step(:flag, _) if @has_bare_copy => @has_doubt = true
       :step(step, line) => {
         if step.unflags() { @steps.retain(((earlier, _)) => earlier is not :flag) }
+        if step.stores and not @steps.any(((earlier, _)) => earlier is :flag) {
+          @has_bare_copy = true
+        }
+
         @steps.push((step, line))
         if not step.is_translatable() { @has_doubt = true }
         if step is :drop_subject { @mail.subjects.clear() }

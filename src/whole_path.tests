@@ -186,9 +186,10 @@ test "each step is converted rightly, or left out, before each other step" {
         )
         expect_converted_rules_kept(script, rules, limits, :any_message, mails)
 
-        // A rule may only be left out if one of the two can't be translated.
+        // A rule may only be left out if one of the two can't be translated, or a flag is late.
+        is_ever_in_doubt = mails.any(mail => Run(script, mail).has_doubt)
         expect convert(rules, limits, :any_message).all(outcome => outcome.is_converted())
-          == (first.is_translatable() and second.is_translatable())
+          == (first.is_translatable() and second.is_translatable() and not is_ever_in_doubt)
       }
     }
   }
