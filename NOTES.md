@@ -10,9 +10,9 @@
 - **May a message have two senders?** Mail allows it, and Sieve tests each of them. So the tool
   takes the safer reading, in which rules for different senders can intercept each other, unless
   the user passes `--one-sender`.
-- **Should a flag that's added after a message is stored still apply?** In RFC 5232, `fileinto "A";
-  addflag "\\Deleted";` stores the message without the flag. The tool takes a message's actions to
-  have no order, so its filter adds the flag. Refusing such rules would be safer.
+- **Should a rule that flags a message after it's stored be refused?** In RFC 5232, `fileinto "A";
+  addflag "\\Seen";` stores it without the flag, though its author surely wanted one. The tool
+  refuses the rule and says why. It could instead convert the rule without the flag.
 
 ## Rules that must always hold
 1. No new filter deletes or forwards a message that my old rules would have left alone.
@@ -41,7 +41,8 @@
   `vacation`, `notify`, `set`, `setflag` and `removeflag` are untranslatable, but do neither.
 - A string with `${` is taken to use a variable. A redirect to an invalid address is untranslatable.
 - Text is matched without regard to the case of ASCII letters, and is written in lower case.
-- A message's actions have no order, so a flag applies even if it came after the `fileinto`.
+- A flagging rule is untranslatable if it, or an earlier rule with no `stop`, may keep or file the
+  same message without first adding that flag. A sample that's flagged too late is unknown.
 - A sample's size counts each line ending as two bytes. Its result is unknown if an untranslatable
   test or command may affect it.
 - The filters that could be converted are written even if other rules are left out. `--out` replaces

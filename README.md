@@ -55,6 +55,7 @@ It's 2 for a wrong option or input, and 3 if the output couldn't be written.
 
 Anything else is reported as untranslatable. So is a rule that a later untranslatable command may
 undo, such as an `addflag` before a `removeflag`, or a `discard` with no `stop` before an `include`.
+And so is an `addflag` that may come after a `keep` or `fileinto`, since the stored copy misses it.
 
 ## What's proved
 
@@ -69,6 +70,7 @@ are on `convert` in src/convert.stet.
 - A converted rule's filters do all that it did and no more, even if other rules are left out. A
   rule that's left out does nothing.
 - A rule with an untranslatable test or command is never converted.
+- No converted rule flags a message that the old rules would have stored without that flag.
 - Every rule gets a verdict. It's only converted if every earlier rule that can intercept it is, and
   only held back for an earlier rule that wasn't converted. If it's refused because a rule may undo
   it, that's a later rule with an untranslatable command.
@@ -76,7 +78,8 @@ are on `convert` in src/convert.stet.
 
 For `compare`, the claims are on `Comparison.add` in src/compare.stet and `first_doubt` in
 src/old_rules.stet. Each message is counted once. It's only counted as the same, or as different, if
-that's so whatever the untranslatable tests would answer, and no untranslatable command runs on it.
+that's so whatever the untranslatable tests would answer, no untranslatable command runs on it, and
+no flag is added too late for a stored copy.
 
 ### Where the proofs stop
 
@@ -84,8 +87,6 @@ They start from rules that have been read, and end at filters that are yet to be
 old rules did" means is defined in src/old_rules.stet, and that it matches Sieve is only tested. It
 differs from a real service in these ways:
 
-- A flag counts even if it's added after the `fileinto` or `keep`, though a service may ignore it
-  there. NOTES.md has this as an open question.
 - The script never ends in an error, and no command cancels a `keep`, `fileinto` or `redirect`.
 - A message stays as it arrived. It's proved that the rules after a command such as `deleteheader`
   are held back, but only tested that this is enough. An included script is taken not to change it.

@@ -12,6 +12,7 @@ pub type Problem =
   | unknown_test(Unknown)
   | unsupported(Unsupported)
   | undone(by: Size)  // A later rule's untranslatable command may take back what this one does.
+  | late_flag(after: Size)  // That rule may store a copy before this one adds its flag.
   | too_long(SplitError)
 
 pub type Verdict = converted | untranslatable(Problem) | held_back(blocker: Size)
@@ -151,6 +152,7 @@ fn convert_next(analysis: Analysis, outcomes: [Outcome], limits: Limits) -> Outc
   claim all_fit(result.filters, limits)
   claim if result.is_converted() { is_translatable(analysis.rules[outcomes.size]) }
   claim names_undoer(result, analysis.rules, outcomes.size)
+  claim flags_in_time(result, analysis.rules, outcomes.size, analysis.scope)
 
   at = outcomes.size
   interceptors = analysis.interceptors(at)
@@ -164,6 +166,10 @@ fn convert_next(analysis: Analysis, outcomes: [Outcome], limits: Limits) -> Outc
 
   if analysis.undoer(at) is some(later) {
     return Outcome { verdict: :untranslatable(:undone(later)), interceptors }
+  }
+
+  if analysis.early_saver(at) is some(saver) {
+    return Outcome { verdict: :untranslatable(:late_flag(saver)), interceptors }
   }
 
   filters = rule_filters(analysis, at, limits) catch problem {

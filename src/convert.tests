@@ -81,7 +81,13 @@ test "new filters do no more than the old rules, and no less if all convert" (
 
 test "nothing is refused without a reason" (seed: u64, scope: Scope) {
   rules = random_rules(seed)
-  if rules.all(rule => rule.condition.first_unknown() is none) {
-    expect convert(rules, roomy, scope).all(outcome => outcome.is_converted())
+  if rules.any(rule => rule.condition.first_unknown() is not none) { return }
+  for at, outcome in convert(rules, roomy, scope) {
+    match outcome.verdict {
+      :untranslatable(:late_flag(saver)) =>
+        expect saver <= at and rules[saver].saves() and rules[at].actions.has(:flag("seen"))
+      // It's proved that a rule is only held back for one that was left out.
+      verdict => expect verdict is :converted | :held_back(_)
+    }
   }
 }

@@ -1,7 +1,7 @@
 // Works out which earlier rules can intercept each rule, and turns the order into conditions.
 import ./condition { Condition, all_hold, all_of, any_of, everything, nothing }
 import ./message { Message, Scope }
-import ./old_rules { Rule, applies, does_save, is_saved, reaches, runs }
+import ./old_rules { Rule, applies, does_save, flags_late, is_saved, reaches, runs }
 import ./simplify { simplify }
 
 // Whether one rule gets in the way of a later one for this message: by being an earlier branch of
@@ -132,6 +132,27 @@ pub fn Analysis.undoer(self, at: Size) -> Size? {
   if @rules[at].stops { return none }
   for later in at + 1..@rules.size {
     if @rules[later].may_undo(@rules[at]) and @may_overlap(at, later) { return later }
+  }
+
+  none
+}
+
+// Returns the position of the first rule that may store a message before this one has flagged it.
+// That may be this rule itself.
+pub fn Analysis.early_saver(self, at: Size) -> Size? {
+  require at < @rules.size
+  claim if result is some(saver) { saver <= at and @rules[saver].may_save() }
+  claim every message: Message {
+    if result is none and @scope.covers(message) { not flags_late(@rules, at, message) }
+  }
+
+  rule = @rules[at]
+  flags = rule.actions.filter(action => action is :flag(_))
+  for saver in 0..at + 1 {
+    other = @rules[saver]
+    if flags.all(flag => other.adds_first(flag)) or not other.may_save() { continue }
+    is_cut_off = other.stops or rule.earlier_branches.has(saver)
+    if saver == at or (not is_cut_off and @may_overlap(saver, at)) { return saver }
   }
 
   none

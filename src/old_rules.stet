@@ -41,11 +41,17 @@ pub fn Rule.saves(self) -> Bool {
   has_save and not @is_unfamiliar()
 }
 
+// The actions that come before the first `keep` or `fileinto`.
+fn Rule.first_actions(self) -> [Action] {
+  @actions[..@actions.find_where(action => action.saves()) else @actions.size]
+}
+
 // Whether this rule is sure to add a flag before it stores any copy of the message.
 pub fn Rule.adds_first(self, flag: Action) -> Bool {
-  first_save = @actions.find_where(action => action.saves()) else @actions.size
-  @unsupported.is_empty() and @actions[..first_save].has(flag)
+  @unsupported.is_empty() and @first_actions().has(flag)
 }
+
+pub fn Rule.may_save(self) -> Bool { @saves() or @is_unfamiliar() }
 
 pub fn Rule.may_stop(self) -> Bool { @stops or @is_unfamiliar() }
 
@@ -190,8 +196,8 @@ pub fn run_rules(rules: [Rule], message: Message) -> Set<Action> {
 }
 
 // Returns the position of the first rule whose effect on a real message can't be worked out,
-// because of an unknown test or command. If there is one, `run_rules` may not say what really
-// happens.
+// because of an unknown test or command, or a flag that comes too late. If there is one,
+// `run_rules` may not say what really happens.
 pub fn first_doubt(rules: [Rule], message: Message) -> Size? {
   // If there's no doubt, no untranslatable command runs, and no unknown test decides anything.
   claim every real: Message {
@@ -207,7 +213,20 @@ pub fn first_doubt(rules: [Rule], message: Message) -> Size? {
 
   claim if result is some(at) { at < rules.size and reaches(rules, at, message) }
 
+  var first_actions = Set<Action>(), was_saved = false  // What's done before any copy is stored.
   for at, rule in rules {
+    invariant every done in 0..at { not flags_late(rules, done, message) }
+    invariant was_saved == any done in 0..at {
+      does_save(rules, done, message) and runs(rules, done, message)
+    }
+
+    invariant every flag: Action {
+      if flag is :flag(_) and first_actions.has(flag) {
+        is_pending(rules, at, message, flag)
+          and every done in 0..at { not saves_without(rules, done, message, flag) }
+      }
+    }
+
     invariant every real: Message {
       if real.looks_like(message) {
         reaches(rules, at, real) and every done in 0..at { runs_alike(rules, done, message, real) }
@@ -217,6 +236,12 @@ pub fn first_doubt(rules: [Rule], message: Message) -> Size? {
     answer = known_to_apply(rules, at, message)
     if answer == false { continue }
     if answer is none or not rule.unsupported.is_empty() { return at }
+    if not was_saved { first_actions.extend(rule.first_actions()) }
+    if rule.actions.any(action => action is :flag(_) and not first_actions.has(action)) {
+      return at
+    }
+
+    if rule.saves() { was_saved = true }
     if rule.stops { break }
   }
 

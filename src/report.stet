@@ -30,7 +30,7 @@ pub fn conversion_report(rules: [Rule], outcomes: [Outcome], limits: Limits, sco
   for at, outcome in outcomes {
     status = match outcome.verdict {
       :converted => converted_status(rules[at], outcome)
-      :untranslatable(problem) => "UNTRANSLATABLE: {explain(problem, rules, limits)}"
+      :untranslatable(problem) => "UNTRANSLATABLE: {explain(problem, rules, at, limits)}"
       :held_back(blocker) => "HELD BACK: it depends on {rule_name(rules, blocker)}"
     }
 
@@ -67,11 +67,13 @@ fn converted_status(rule: Rule, outcome: Outcome) -> Text {
   }
 }
 
-fn explain(problem: Problem, rules: [Rule], limits: Limits) -> Text {
+fn explain(problem: Problem, rules: [Rule], at: Size, limits: Limits) -> Text {
   match problem {
     :unknown_test(test) => "it needs {test.description} on line {test.line}"
     :unsupported(command) => "it needs {command.description}"
     :undone(later) => "an untranslatable command in {rule_name(rules, later)} may undo it"
+    :late_flag(saver) if saver == at => "it adds a flag after storing the message"
+    :late_flag(saver) => "it adds a flag after {rule_name(rules, saver)} may store the message"
     :too_long(:indivisible(length)) =>
       "a condition of {length} characters can't be split to fit --max-length {limits.max_length}"
     :too_long(:too_many_parts) => "splitting its condition went past --max-parts {limits.max_parts}"
