@@ -105,6 +105,35 @@ test "a delete isn't converted if a later include may or may not save the mail" 
   })
 }
 
+// After an error, Sieve keeps the message, and a service may drop all that the script asked for.
+test "mail that an error may leave alone isn't forwarded or deleted" with scenarios {
+  with_rules("", () => {
+    script = each(
+      `redirect :copy "a@x.example"; if size :over 9 { reject "No"; }`,
+      `redirect "a@x.example"; keep; if size :over 9 { error "Too big"; }`,
+      `if size :over 9 { redirect "nobody"; } discard;`,
+      `if size :over 9 { redirect "${boss}"; } redirect "a@x.example";`,
+      `vacation "Away"; if size :over 9 { vacation "Too big"; } discard;`,
+    )
+    _ = report_on(script)
+    expect written().is_empty()
+  })
+}
+
+test "an error that can't reach a rule's mail doesn't stop it converting" with scenarios {
+  with_rules("", () => {
+    script = each(
+      `if size :over 9 { discard; stop; } redirect "nobody";`,
+      `if size :under 10 { redirect "nobody"; } if size :over 9 { discard; }`,
+      `vacation "Away"; if size :over 9 { discard; }`,
+      `if size :over 5 { vacation "A"; } else { vacation "B"; } if size :over 9 { discard; }`,
+      `if size :under 5 { vacation "A"; stop; } vacation "B"; if size :over 9 { discard; }`,
+    )
+    _ = report_on(script)
+    expect written() == ["when size over 9", "then delete"]
+  })
+}
+
 const flagging: Str = `if size :over 10 { addflag "\\Deleted"; } `
 
 test "a flag isn't converted if a later command may take it off" with scenarios {
