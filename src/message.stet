@@ -7,8 +7,8 @@ pub type Field =
   | domain  // The part after it.
   | subject
 
-// Something that an untranslatable command may or may not do.
-pub type Surprise = save | stop | unflag(Text)
+// Something that an untranslatable command may or may not do. An error may do all of these.
+pub type Surprise = save | stop | unflag(Text) | cancel_forward
 
 // A field may have no value or several, as in a message with no subject or two authors. Values have
 // their ASCII letters in lower case.

@@ -82,7 +82,11 @@ pub fn does_stop(rules: [Rule], at: Int, message: Message) -> Bool {
 
 fn does_remove(rules: [Rule], at: Int, message: Message, action: Action) -> Bool {
   rule = rules.get(at) else return false
-  action is :flag(name) and rule.may_remove(action) and message.surprises.has((at, :unflag(name)))
+  match action {
+    :flag(name) => rule.may_remove(action) and message.surprises.has((at, :unflag(name)))
+    :forward(_) => rule.is_unfamiliar() and message.surprises.has((at, :cancel_forward))
+    else => false
+  }
 }
 
 // Whether the rule at this position runs unless an earlier one has stopped.
@@ -107,7 +111,7 @@ pub spec fn is_saved(rules: [Rule], message: Message) -> Bool {
   any at in 0..rules.size { does_save(rules, at, message) and runs(rules, at, message) }
 }
 
-// Whether a rule in this range takes a flag off again.
+// Whether a rule in this range takes a flag off again, or cancels a forward.
 spec fn is_removed(rules: [Rule], from: Int, to: Int, message: Message, action: Action) -> Bool {
   any at in from..to {
     runs(rules, at, message) and does_remove(rules, at, message, action)

@@ -35,19 +35,20 @@ test "a message that any rule saves isn't deleted" {
 }
 
 // The claims cover just the outcomes that a message's surprises can bring about.
-test "an unfamiliar command may save, stop, take a flag off or do nothing" {
+test "an unfamiliar command may save, stop, take a flag off, cancel a forward or do nothing" {
   include = Unsupported { description: "include", removes: :any_flag, is_unfamiliar: true }
   rules = [
-    Rule { condition: everything, actions: [:delete, :flag("a")] },
+    Rule { condition: everything, actions: [:delete, :flag("a"), :forward("you@x")] },
     Rule { condition: everything, unsupported: [include] },
     Rule { condition: everything, actions: [:forward("me@x")] },
   ]
-  expect actions_at(0, rules) == [:delete, :flag("a"), :forward("me@x")]
+  expect actions_at(0, rules) == [:delete, :flag("a"), :forward("you@x"), :forward("me@x")]
 
   (surprise, lost) = each(
     (Surprise.save, Action.delete),
     (Surprise.stop, Action.forward("me@x")),
     (Surprise.unflag("a"), Action.flag("a")),
+    (Surprise.cancel_forward, Action.forward("you@x")),
   )
   expect run_rules(rules, Message { surprises: [(1, surprise)] })
     == Set.of(actions_at(0, rules).filter(action => action != lost))

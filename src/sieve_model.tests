@@ -171,10 +171,15 @@ pub table Step   | source: Str                    | effect: Str                |
   include_keep   | `include "more"`               | "keep"                     | true                  | true
   include_stop   | `include "more"`               | ""                         | false                 | false
   include_both   | `include "more"`               | "keep"                     | true                  | true
+  include_error  | `include "more"`               | ""                         | false                 | false
   reject         | `reject "No"`                  | "bounce"                   | true                  | false
+  error          | `error "Oops"`                 | ""                         | false                 | false
+  bad_redirect   | `redirect "nobody"`            | ""                         | false                 | false
 }
 
 fn Step.stops(self) -> Bool { self is :include_stop | :include_both | :reject }
+
+fn Step.forwards(self) -> Bool { self is :redirect | :send_copy }
 
 // Whether it takes off the flag that the step `flag` adds.
 fn Step.unflags(self) -> Bool {
@@ -201,18 +206,34 @@ pub fn Run.new(script: [Statement], mail: Mail) -> Run {
   run
 }
 
+fn Run.has_run(self, is_wanted: fn(Step) -> Bool) -> Bool {
+  @steps.any(((step, _)) => is_wanted(step))
+}
+
+fn Run.is_error(self, step: Step) -> Bool {
+  match step {
+    :vacation => @has_run(earlier => earlier is :vacation)
+    :reject => @has_run(earlier => earlier.forwards())
+    else => step is :error | :include_error | :bad_redirect
+  }
+}
+
 // Returns whether the script stopped.
 fn Run.interpret(edit self, block: [Statement]) -> Bool {
   for statement in block {
     match statement {
       // The flag can't reach that copy, so a filter that adds it would be wrong.
       :step(:flag, _) if @has_bare_copy => @has_doubt = true
+      // The service drops all but the copies that it has stored, and doesn't delete the mail.
+      :step(step, _) if @is_error(step) => {
+        is_stored = @has_run(earlier => earlier.stores)
+        @steps.retain(((earlier, _)) => earlier.stores or (is_stored and earlier is :flag))
+        @has_doubt = true
+        return true
+      }
       :step(step, line) => {
         if step.unflags() { @steps.retain(((earlier, _)) => earlier is not :flag) }
-        if step.stores and not @steps.any(((earlier, _)) => earlier is :flag) {
-          @has_bare_copy = true
-        }
-
+        if step.stores and not @has_run(earlier => earlier is :flag) { @has_bare_copy = true }
         @steps.push((step, line))
         if not step.is_translatable() { @has_doubt = true }
         if step is :drop_subject { @mail.subjects.clear() }
@@ -244,7 +265,7 @@ pub fn Run.actions(self) -> Set<Text> { @actions_from(_ => true) }
 
 // What happens to the mail in the end because of the steps on some of the lines.
 pub fn Run.actions_from(self, is_wanted: fn(Int) -> Bool) -> Set<Text> {
-  is_stored = @steps.any(((step, _)) => step.stores)
+  is_stored = @has_run(step => step.stores)
   var actions = Set<Text>()
   for (step, line) in @steps {
     if not is_wanted(line) { continue }
