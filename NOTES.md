@@ -37,8 +37,12 @@
 - A flagging rule with no `stop` is untranslatable if a later rule may take the flag off, by a
   `removeflag` that may name it, a `setflag`, a `keep` or `fileinto` with `:flags`, or an unfamiliar
   command.
-- An unfamiliar command, such as `include` or `reject`, may or may not save the message, and stop.
-  `vacation`, `notify`, `set`, `setflag` and `removeflag` are untranslatable, but do neither.
+- A forwarding rule with no `stop` is untranslatable if a later unfamiliar command may see the same
+  message, since an error there may cancel the forward.
+- An unfamiliar command, such as `include` or `reject`, may or may not save the message, stop, or
+  end in an error. `vacation`, `notify`, `set`, `setflag` and `removeflag` are untranslatable, but
+  do none of those. An untranslatable `redirect`, and a `vacation` that may follow another, count as
+  unfamiliar, since they may fail.
 - A string with `${` is taken to use a variable. A redirect to an invalid address is untranslatable.
 - Text is matched without regard to the case of ASCII letters, and is written in lower case.
 - A flagging rule is untranslatable if it, or an earlier rule with no `stop`, may keep or file the

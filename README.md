@@ -54,15 +54,16 @@ It's 2 for a wrong option or input, and 3 if the output couldn't be written.
 | `redirect` | `forward to`, and the same `delete`, since Sieve leaves no copy |
 
 Anything else is reported as untranslatable. So is a rule that a later untranslatable command may
-undo, such as an `addflag` before a `removeflag`, or a `discard` with no `stop` before an `include`.
-And so is an `addflag` that may come after a `keep` or `fileinto`, since the stored copy misses it.
+undo, such as an `addflag` before a `removeflag`, or a `discard` or `redirect` with no `stop` before
+an `include` or a `reject`. And so is an `addflag` that may come after a `keep` or `fileinto`, since
+the stored copy misses it.
 
 ## What's proved
 
 These hold for every set of rules and every message, whatever the untranslatable tests would
-answer, and whether or not the untranslatable commands do what they may: save the message, stop, or
-take a flag off. With `--one-sender`, they only cover messages that meet its assumption. The claims
-are on `convert` in src/convert.stet.
+answer, and whether or not the untranslatable commands do what they may: save the message, stop,
+take a flag off, or cancel a forward. With `--one-sender`, they only cover messages that meet its
+assumption. The claims are on `convert` in src/convert.stet.
 
 - No new filter deletes, forwards or does anything else to a message unless the old rules did.
 - No new filter deletes a message that the old rules would have kept or filed.
@@ -87,7 +88,10 @@ They start from rules that have been read, and end at filters that are yet to be
 old rules did" means is defined in src/old_rules.stet, and that it matches Sieve is only tested. It
 differs from a real service in these ways:
 
-- The script never ends in an error, and no command cancels a `keep`, `fileinto` or `redirect`.
+- An error never cancels a `keep` or `fileinto`, so a filter may file a message that the error would
+  have left in the inbox.
+- The old service accepts the script, and translatable commands succeed, even if a folder is missing
+  or the service limits redirects.
 - A message stays as it arrived. It's proved that the rules after a command such as `deleteheader`
   are held back, but only tested that this is enough. An included script is taken not to change it.
 

@@ -98,7 +98,7 @@ test "a delete isn't converted if a later include may or may not save the mail" 
     harmless = each(
       `{ discard; stop; } include "more";`,
       `{ discard; } else { include "more"; }`,
-      `{ redirect "a@x.example"; keep; } include "more";`,
+      `{ discard; keep; } include "more";`,
       `{ discard; } if size :over 9 { fileinto :copy "A"; }`,
     )
     expect report_on(lottery + harmless)[0] == "rule 1 (line 1): 1 filter"

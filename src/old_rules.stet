@@ -11,7 +11,8 @@ pub data Unsupported {
   description: Text,
   saves: Bool = false,
   removes: Flags = :named([]),  // The flags that it may take off the message.
-  is_unfamiliar: Bool = false,  // Like `include`, it may or may not save the message, and stop.
+  replies: Bool = false,        // It's a `vacation`, which may only run once.
+  is_unfamiliar: Bool = false,  // Like `include`, it may or may not save, stop or end in an error.
   may_edit: Bool = false,       // It may change the message that later rules test.
 }
 
@@ -65,8 +66,11 @@ pub fn Rule.may_remove(self, action: Action) -> Bool {
 // Whether this rule's untranslatable commands may take back something that an earlier rule did.
 pub fn Rule.may_undo(self, earlier: Rule) -> Bool {
   if @unsupported.is_empty() { return false }
-  may_cancel_delete = @is_unfamiliar() and earlier.actions.has(:delete) and not earlier.saves()
-  may_cancel_delete or earlier.actions.any(action => @may_remove(action))
+  earlier.actions.any(action => match action {
+    :delete => @is_unfamiliar() and not earlier.saves()
+    :forward(_) => @is_unfamiliar()
+    else => @may_remove(action)
+  })
 }
 
 // Whether the rule at this position saves this message, if it runs.

@@ -54,7 +54,8 @@ fn add_commands(edit rules: List<Rule>, commands: [Command], enclosing: Rule, ha
     chain.clear()
     if call.name == "require" { continue }
     if not is_open { rules.push(Rule { ..enclosing, line: call.line }) }
-    add_command(edit rules[rules.size - 1], call)
+    may_fail = may_be_error(call, rules)
+    add_command(edit rules[rules.size - 1], call, may_fail)
     is_open = call.name != "stop"
   }
 }
@@ -72,23 +73,39 @@ fn branch_condition(call: Call) -> Condition {
   }
 }
 
-fn add_command(edit rule: Rule, call: Call) {
+// Whether a familiar command in the last of these rules may end the script in an error. That's a
+// `redirect` that isn't known to be good, or a `vacation` that may not be the message's first.
+fn may_be_error(call: Call, rules: [Rule]) -> Bool {
+  match call.name {
+    "redirect" => actions_of(call) is none
+    "vacation" => any at in 0..rules.size {
+      rules[at].unsupported.any(command => command.replies)
+        and not rules[at].stops
+        and not rules[rules.size - 1].earlier_branches.has(at)
+    }
+    else => false
+  }
+}
+
+fn add_command(edit rule: Rule, call: Call, may_fail: Bool) {
   if call.name == "stop" and call.arguments.is_empty() {
     rule.stops = true
   } else if actions_of(call) is some(actions) {
     for action in actions { _ = rule.actions.push_unique(action) }
   } else {
+    is_unfamiliar = may_fail or not is_self_contained(call.name)
     rule.unsupported.push(Unsupported {
       description: "the command `{spelled(call)}`",
       saves: call.name is "keep" | "fileinto",
-      removes: removed_flags(call),
-      is_unfamiliar: not is_self_contained(call.name),
+      removes: if is_unfamiliar { :any_flag } else { removed_flags(call) },
+      replies: call.name == "vacation",
+      is_unfamiliar,
       may_edit: is_editor(call.name),
     })
   }
 }
 
-// Whether a command is known not to end the run, or to change the message that later rules test.
+// Whether a command leaves the message as it is, and only ends the run if `may_be_error` says so.
 fn is_self_contained(name: Str) -> Bool {
   name is "keep" | "fileinto" | "redirect" | "discard" | "vacation" | "notify"
     or name is "addflag" | "setflag" | "removeflag" | "set" | "require"
@@ -99,7 +116,7 @@ fn is_editor(name: Str) -> Bool {
   name is "addheader" | "deleteheader" | "replace" | "enclose" | "convert" | "foreverypart"
 }
 
-// The flags that a message may lose to a command, if they were added before it.
+// The flags that a message may lose to a familiar command, if they were added before it.
 fn removed_flags(call: Call) -> Flags {
   match (call.name[..], call.arguments[..]) {
     ("removeflag", [:strings(lists)]) if not call.uses_variables() =>
@@ -107,7 +124,7 @@ fn removed_flags(call: Call) -> Flags {
     ("removeflag" | "setflag", _) => :any_flag
     // These store the message with their own flags, in place of those added so far.
     ("keep" | "fileinto", arguments) if arguments.has(:tag("flags")) => :any_flag
-    else => if is_self_contained(call.name) { :named([]) } else { :any_flag }
+    else => :named([])
   }
 }
 

@@ -49,7 +49,7 @@ fn assumed_of(command: Str) -> (Text, Bool, Bool) {
 
 test "an unfamiliar command may save and may stop" {
   expect assumed_of(`vacation "Away";`) == ("the command `vacation`", false, false)
-  expect assumed_of(`redirect "nobody";`) == ("the command `redirect \"nobody\"`", false, false)
+  expect assumed_of(`redirect "nobody";`) == ("the command `redirect \"nobody\"`", true, true)
   expect assumed_of(`fileinto :copy "A";`) == ("the command `fileinto :copy \"A\"`", true, false)
   expect assumed_of(`fileinto "${a}";`) == ("the command `fileinto \"$\{a}\"`", true, false)
   expect assumed_of(`include "more";`) == ("the command `include`", true, true)
