@@ -203,6 +203,26 @@ test "a command that changes the message holds back the rules after it" with sce
   })
 }
 
+test "so does anything else that isn't known to leave the message as it is" with scenarios {
+  with_rules("", () => {
+    (spam, other) = (`if header "subject" "spam"`, `if not header "subject" "spam" { keep; }`)
+    for edit_step in [
+      `include "more";`,
+      `filter "retitle";`,
+      `if filter "retitle" {}`,
+      `if false {} elsif not convert "image/tiff" "image/jpeg" "pix-x=9" {}`,
+    ] {
+      _ = report_on("{spam} \{ {edit_step} } {other}")
+      expect written().is_empty()
+    }
+
+    for harmless in [`reject "No";`, `redirect "nobody";`, `if body "filter" {}`] {
+      _ = report_on("{spam} \{ {harmless} } {other}")
+      expect written() == [`when not subject is "spam"`, "then keep"]
+    }
+  })
+}
+
 fn refusal(message: Str) -> CommandResult {
   CommandResult { exit_code: 2, stderr: "mail-rules: {message}\n" }
 }
