@@ -171,8 +171,10 @@ pub table Step   | source: Str                    | effect: Str                |
   include_keep   | `include "more"`               | "keep"                     | true                  | true
   include_stop   | `include "more"`               | ""                         | false                 | false
   include_both   | `include "more"`               | "keep"                     | true                  | true
+  include_edit   | `include "more"`               | ""                         | false                 | false
   include_error  | `include "more"`               | ""                         | false                 | false
   reject         | `reject "No"`                  | "bounce"                   | true                  | false
+  vendor_edit    | `filter "retitle"`             | ""                         | false                 | false
   error          | `error "Oops"`                 | ""                         | false                 | false
   bad_redirect   | `redirect "nobody"`            | ""                         | false                 | false
 }
@@ -236,8 +238,8 @@ fn Run.interpret(edit self, block: [Statement]) -> Bool {
         if step.stores and not @has_run(earlier => earlier is :flag) { @has_bare_copy = true }
         @steps.push((step, line))
         if not step.is_translatable() { @has_doubt = true }
-        if step is :drop_subject { @mail.subjects.clear() }
-        if step is :add_subject { @mail.subjects.push("big") }
+        if step is :drop_subject | :include_edit { @mail.subjects.clear() }
+        if step is :add_subject | :vendor_edit { @mail.subjects.push("big") }
         if step.stops() { return true }
       }
       :stop => return true
