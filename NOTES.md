@@ -28,8 +28,10 @@
 - A rule is a branch of an `if`, or any other run of commands. Rules are numbered in script order.
 - A rule depends on an earlier one if both may match a message, and the earlier one stops, is an
   earlier branch of the same `if`, or saves what the later one deletes. When in doubt, it depends.
-- A rule that may change the message (`addheader`, `deleteheader`, `replace`, `enclose`, `convert`,
-  `foreverypart`) and has no `stop` holds back all later rules but the other branches of its `if`.
+- A rule that may change the message and has no `stop` holds back all later rules but the other
+  branches of its `if`. Any unfamiliar command may change it, but for `reject`, `ereject`, `error`,
+  `return`, `redirect` and `vacation`. So may the tests `convert` and `filter`, each of which counts
+  as a rule of its own.
 - A rule that's too long counts as untranslatable, and a held-back rule holds back others in turn.
 - A rule is converted whole or not at all.
 - A deleting rule with no `stop` is untranslatable if it takes an untranslatable test or an

@@ -93,7 +93,7 @@ differs from a real service in these ways:
 - The old service accepts the script, and translatable commands succeed, even if a folder is missing
   or the service limits redirects.
 - A message stays as it arrived. It's proved that the rules after a command such as `deleteheader`
-  are held back, but only tested that this is enough. An included script is taken not to change it.
+  or `include` are held back, but only tested that this is enough.
 
 ## What's only tested
 

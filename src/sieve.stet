@@ -40,6 +40,10 @@ fn add_commands(edit rules: List<Rule>, commands: [Command], enclosing: Rule, ha
         earlier_branches: Set.of(chain).union(enclosing.earlier_branches),
       }
 
+      if editing_test(call.tests) is some(name) {
+        rules.push(editing_rule(name, branch, enclosing.condition))
+      }
+
       if call.name == "else" { chain.clear() } else { chain.push(rules.size) }
       rules.push(branch)
       inner = block else fail misplaced(call, "needs a block")
@@ -58,6 +62,28 @@ fn add_commands(edit rules: List<Rule>, commands: [Command], enclosing: Rule, ha
     add_command(edit rules[rules.size - 1], call, may_fail)
     is_open = call.name != "stop"
   }
+}
+
+// Returns the name of the first test, at any depth, that changes the message as it runs.
+fn editing_test(tests: [Call]) -> Text? {
+  for test in tests {
+    if test.name is "convert" | "filter" { return test.name }
+    if editing_test(test.tests) is some(name) { return name }
+  }
+
+  none
+}
+
+// Such a test runs even if its branch isn't taken, so it's a rule of its own, before the branch.
+fn editing_rule(name: Str, branch: Rule, reached: Condition) -> Rule {
+  test = Unsupported {
+    description: "the test `{name}`, which may change the message",
+    removes: :any_flag,
+    is_unfamiliar: true,
+    may_edit: true,
+  }
+
+  Rule { ..branch, condition: reached, unsupported: [test] }
 }
 
 fn misplaced(call: Call, complaint: Str) -> Misplaced {
@@ -100,7 +126,7 @@ fn add_command(edit rule: Rule, call: Call, may_fail: Bool) {
       removes: if is_unfamiliar { :any_flag } else { removed_flags(call) },
       replies: call.name == "vacation",
       is_unfamiliar,
-      may_edit: is_editor(call.name),
+      may_edit: not is_self_contained(call.name) and not is_ending(call.name),
     })
   }
 }
@@ -111,10 +137,8 @@ fn is_self_contained(name: Str) -> Bool {
     or name is "addflag" | "setflag" | "removeflag" | "set" | "require"
 }
 
-// Whether a command changes the message, or like `foreverypart` has a block of those that do.
-fn is_editor(name: Str) -> Bool {
-  name is "addheader" | "deleteheader" | "replace" | "enclose" | "convert" | "foreverypart"
-}
+// Whether a command may end the run, but is known to leave the message as it is.
+fn is_ending(name: Str) -> Bool { name is "reject" | "ereject" | "error" | "return" | "stop" }
 
 // The flags that a message may lose to a familiar command, if they were added before it.
 fn removed_flags(call: Call) -> Flags {
