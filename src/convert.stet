@@ -46,6 +46,9 @@ pub fn convert(rules: [Rule], limits: Limits, scope: Scope) -> List<Outcome> {
     }
   }
 
+  // If they delete a message, they still send each copy that an earlier rule forwarded.
+  claim every at in 0..rules.size { keeps_forwards(rules, result, at, scope) }
+
   // If every rule is converted, each message gets exactly the same actions.
   claim if result.all(outcome => outcome.is_converted()) {
     every message: Message {
@@ -108,6 +111,23 @@ spec fn respects_interceptors(rules: [Rule], outcomes: [Outcome], at: Int, scope
           and scope.covers(message)
           and intercepts(rules, earlier, at, message) {
         outcomes[earlier].is_converted()
+      }
+    }
+  }
+}
+
+spec fn keeps_forwards(rules: [Rule], outcomes: [Outcome], at: Int, scope: Scope) -> Bool {
+  require 0 <= at < outcomes.size
+
+  every earlier in 0..at {
+    every message: Message {
+      every action: Action {
+        if scope.covers(message)
+            and filters_do(outcomes[at].filters, message, :delete)
+            and action is :forward(_)
+            and rule_does(rules, earlier, message, action) {
+          filters_do(outcomes[earlier].filters, message, action)
+        }
       }
     }
   }
