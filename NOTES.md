@@ -27,7 +27,8 @@
 ## Other rules
 - A rule is a branch of an `if`, or any other run of commands. Rules are numbered in script order.
 - A rule depends on an earlier one if both may match a message, and the earlier one stops, is an
-  earlier branch of the same `if`, or saves what the later one deletes. When in doubt, it depends.
+  earlier branch of the same `if`, or saves or forwards what the later one deletes. When in doubt,
+  it depends.
 - A rule that may change the message and has no `stop` holds back all later rules but the other
   branches of its `if`. Any unfamiliar command may change it, but for `reject`, `ereject`, `error`,
   `return`, `redirect` and `vacation`. So may the tests `convert` and `filter`, each of which counts

@@ -13,8 +13,8 @@ Build it with `stet build`, which writes tmp/main. Then convert your rules:
     rule 2 (line 4): 1 filter; rule 1 can intercept it
     rule 3 (line 5): UNTRANSLATABLE: it needs the test `body` on line 5
     rule 4 (line 6): HELD BACK: it depends on rule 3 (line 5)
-    rule 5 (line 7): 1 filter; rules 1, 2 can intercept it
-    Converted 3 of 5 rules into 3 filters.
+    rule 5 (line 7): HELD BACK: it depends on rule 4 (line 6)
+    Converted 2 of 5 rules into 2 filters.
 
 The file has filters like this one, for you to enter at the new service:
 
@@ -27,9 +27,9 @@ Compare both sets on your own mail, in .eml or mbox files:
     $ tmp/main compare example/old.sieve tmp/new.txt example/samples.mbox
     example/samples.mbox #1: same: keep
     example/samples.mbox #2: same: move to "Work"
-    example/samples.mbox #3: same: delete
+    example/samples.mbox #3: DIFFERENT: old: delete; new: left alone
     example/samples.mbox #4: DIFFERENT: old: forward to "books@home.example"; new: left alone
-    Messages: 3 the same, 1 different, 0 unknown.
+    Messages: 2 the same, 2 different, 0 unknown.
 
 | Option of `convert` | Meaning |
 |-|-|
@@ -67,6 +67,7 @@ assumption. The claims are on `convert` in src/convert.stet.
 
 - No new filter deletes, forwards or does anything else to a message unless the old rules did.
 - No new filter deletes a message that the old rules would have kept or filed.
+- If a rule's filters delete a message, it's still forwarded wherever an earlier rule forwarded it.
 - If every rule is converted, every message gets exactly the same actions.
 - A converted rule's filters do all that it did and no more, even if other rules are left out. A
   rule that's left out does nothing.

@@ -1,7 +1,7 @@
 // Converts ordered rules to independent filters, and says what became of each rule.
 import ./check { Unknown }
 import ./condition { Condition }
-import ./exclusions { Analysis, intercepts, is_undisturbed }
+import ./exclusions { Analysis, intercepts, is_undisturbed, relies_on_forward }
 import ./filter { Action, Filter, filters_do }
 import ./message { Message, Scope }
 import ./notation { length_of }
@@ -91,6 +91,9 @@ pub fn convert(rules: [Rule], limits: Limits, scope: Scope) -> List<Outcome> {
   var outcomes = List<Outcome>()
   for at in 0..rules.size {
     invariant every done in 0..at { is_faithful(outcomes[done], rules, done, scope) }
+    invariant every done in 0..at {
+      if outcomes[done].is_converted() { has_its_forwards(rules, outcomes, done, scope) }
+    }
 
     outcomes.push(convert_next(analysis, outcomes, limits))
   }
@@ -128,6 +131,18 @@ spec fn keeps_forwards(rules: [Rule], outcomes: [Outcome], at: Int, scope: Scope
             and rule_does(rules, earlier, message, action) {
           filters_do(outcomes[earlier].filters, message, action)
         }
+      }
+    }
+  }
+}
+
+spec fn has_its_forwards(rules: [Rule], outcomes: [Outcome], at: Int, scope: Scope) -> Bool {
+  require 0 <= at <= outcomes.size
+
+  every earlier in 0..at {
+    every message: Message {
+      if scope.covers(message) and relies_on_forward(rules, earlier, at, message) {
+        outcomes[earlier].is_converted()
       }
     }
   }
@@ -173,6 +188,9 @@ fn convert_next(analysis: Analysis, outcomes: [Outcome], limits: Limits) -> Outc
   claim if result.is_converted() { is_translatable(analysis.rules[outcomes.size]) }
   claim names_undoer(result, analysis.rules, outcomes.size)
   claim flags_in_time(result, analysis.rules, outcomes.size, analysis.scope)
+  claim if result.is_converted() {
+    has_its_forwards(analysis.rules, outcomes, outcomes.size, analysis.scope)
+  }
 
   at = outcomes.size
   interceptors = analysis.interceptors(at)
@@ -180,7 +198,8 @@ fn convert_next(analysis: Analysis, outcomes: [Outcome], limits: Limits) -> Outc
     return Outcome { verdict: :untranslatable(problem), interceptors }
   }
 
-  if interceptors.first_where(earlier => not outcomes[earlier].is_converted()) is some(blocker) {
+  needed = interceptors + analysis.forwarders(at)
+  if needed.first_where(earlier => not outcomes[earlier].is_converted()) is some(blocker) {
     return Outcome { verdict: :held_back(blocker), interceptors }
   }
 

@@ -22,6 +22,15 @@ pub spec fn intercepts(rules: [Rule], earlier: Int, at: Int, message: Message) -
     and (first.may_stop() or (first.saves() and second.actions.has(:delete)))
 }
 
+// Whether this rule would delete a message that an earlier one has forwarded, so that the forwarded
+// copy may be the only one.
+pub spec fn relies_on_forward(rules: [Rule], earlier: Int, at: Int, message: Message) -> Bool {
+  runs(rules, earlier, message)
+    and runs(rules, at, message)
+    and rules[earlier].forwards()
+    and rules[at].actions.has(:delete)
+}
+
 // Whether it takes an unfamiliar command to tell if this rule runs on this message.
 pub spec fn follows_unfamiliar(rules: [Rule], at: Int, message: Message) -> Bool {
   applies(rules, at, message) and any earlier in 0..at {
@@ -113,6 +122,27 @@ pub fn Analysis.interceptors(self, at: Size) -> List<Size> {
     }
 
     if may_intercept { found.push(earlier) }
+  }
+
+  found
+}
+
+// Returns the positions of the earlier rules that may forward what this one deletes.
+pub fn Analysis.forwarders(self, at: Size) -> List<Size> {
+  require at < @rules.size
+  claim every earlier in result { earlier < at }
+  claim every earlier in 0..at {
+    every message: Message {
+      if @scope.covers(message) and relies_on_forward(@rules, earlier, at, message) {
+        result.has(earlier)
+      }
+    }
+  }
+
+  if not @rules[at].actions.has(:delete) { return [] }
+  var found = List<Size>()
+  for earlier in 0..at {
+    if @rules[earlier].forwards() and @may_overlap(earlier, at) { found.push(earlier) }
   }
 
   found

@@ -25,6 +25,14 @@ test "the example is converted as far as is safe" with scenarios {
       "rule 2 (line 4): 1 filter; rule 1 can intercept it",
       "rule 3 (line 5): UNTRANSLATABLE: it needs the test `body` on line 5",
       "rule 4 (line 6): HELD BACK: it depends on rule 3 (line 5)",
+      "rule 5 (line 7): HELD BACK: it depends on rule 4 (line 6)",
+      "Converted 2 of 5 rules into 2 filters.",
+    ]
+    expect written().size == 4
+
+    // Rule 5 only depends on rule 4 for its forward.
+    write_file("old", example.replace(`redirect :copy "books@home.example"`, `addflag "Bill"`))
+    expect run_command("convert old -o new").stdout.lines()[4..] == [
       "rule 5 (line 7): 1 filter; rules 1, 2 can intercept it",
       "Converted 3 of 5 rules into 3 filters.",
     ]
@@ -257,7 +265,7 @@ test "whatever fails, the filter file is never half written" with scenarios {
   with_rules(two_senders, () => check_all_or_nothing("convert old -o new"))
 }
 
-test "the example's samples show what the held-back rule would have done" with scenarios {
+test "the example's samples show what the held-back rules would have done" with scenarios {
   with_rules(example, () => {
     write_file("box", example_mail)
     _ = run_command("convert old -o new")
@@ -266,9 +274,9 @@ test "the example's samples show what the held-back rule would have done" with s
     expect result.stdout.lines() == [
       "box #1: same: keep",
       `box #2: same: move to "Work"`,
-      "box #3: same: delete",
+      "box #3: DIFFERENT: old: delete; new: left alone",
       `box #4: DIFFERENT: old: forward to "books@home.example"; new: left alone`,
-      "Messages: 3 the same, 1 different, 0 unknown.",
+      "Messages: 2 the same, 2 different, 0 unknown.",
     ]
   })
 }

@@ -54,6 +54,8 @@ pub fn Rule.adds_first(self, flag: Action) -> Bool {
 
 pub fn Rule.may_save(self) -> Bool { @saves() or @is_unfamiliar() }
 
+pub fn Rule.forwards(self) -> Bool { @actions.any(action => action is :forward(_)) }
+
 pub fn Rule.may_stop(self) -> Bool { @stops or @is_unfamiliar() }
 
 // Whether the rules after this one may be given a changed message.
