@@ -315,6 +315,17 @@ test "a result that hangs on an untranslatable rule is never called the same" wi
   })
 }
 
+test "each message of an mbox is compared, however the file was saved" with scenarios {
+  (mark, ending, count) = (each("", "\u{feff}"), each("\n", "\r\n"), each(1..=3))
+  message = "From a@x Mon Jan  4 09:00:00 2027\nFrom: a@x\n\nHello\n\n".replace("\n", ending)
+  with_rules(`if size :under 21 { keep; }`, () => {
+    write_file("new", "when always then keep")
+    write_file("box", "{mark}{message.repeat(count)}")
+    expect run_command("compare old new box").stdout.lines().last()
+      == "Messages: {count} the same, 0 different, 0 unknown."
+  })
+}
+
 test "wrong samples and filters are refused" with scenarios {
   with_rules(example, () => {
     write_file("new", "")
