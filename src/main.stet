@@ -32,6 +32,8 @@ data ConvertOptions {
 Options is cli.Cli { command as "COMMAND" }
 ConvertOptions is cli.Cli { out as "-o --out" }
 
+const byte_order_mark: Str = "\u{feff}"
+
 type Failure = bad_input(Text) | write_failed(Text)
 
 // Returns whether every rule was converted.
@@ -80,7 +82,8 @@ fn run_compare(rules_file: cli.File, filters_file: cli.File, samples: [cli.File]
 // A sample file is one message, or an mbox with any number of them.
 fn for_each_message(file: cli.File, handle: fn(Str, [u8]) fails Failure) {
   var input = io.reader(file.path())
-  _ = input.fill("From ".size)
+  _ = input.fill(byte_order_mark.size + "From ".size)
+  if input.buffered().starts_with(byte_order_mark) { input.skip(byte_order_mark.size) }
   if not input.buffered().starts_with("From ") { return handle(file.text(), input.read_all()) }
 
   var reader = mbox.Reader.new(), count = 0
@@ -93,7 +96,7 @@ fn for_each_message(file: cli.File, handle: fn(Str, [u8]) fails Failure) {
 
 fn parse_file<T: Owned>(file: cli.File, parse: fn(Str) -> T fails scan.ParseError) -> T {
   text = io.read_text(file.path()) catch e { fail Failure.bad_input("{e}") }
-  parse(text.trim_prefix("\u{feff}")) catch e {
+  parse(text.trim_prefix(byte_order_mark)) catch e {
     fail Failure.bad_input("{file.text()}:{e.line}:{e.column}: {e.message}")
   }
 }
