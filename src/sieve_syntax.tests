@@ -39,6 +39,12 @@ test "errors say where they are" {
   expect error_in("keep; }").starts_with("1:7 ")
 }
 
+test "a line has to end in LF or CR LF, so that no comment swallows a rule" {
+  expect error_in("# Friends\rkeep;{each("", "\r", "\ndiscard;")}")
+    == "1:10 a line has to end in LF or CR LF"
+  expect parse_script("# Friends{each("\n", "\r\n")}keep;").size == 1
+}
+
 test "deep nesting is refused" {
   expect error_in(each("not ", "if true \{").repeat(100_000)).ends_with("nested too deeply")
 }
