@@ -19,6 +19,12 @@ const string_breaks = ascii_set("\"\\")
 
 pub fn parse_script(text: Str) -> List<Command> {
   var input = scan.new(text, scan.Comments { line: "#", open: "/*", close: "*/" })
+  for at, byte in text.bytes {
+    if byte == '\r' and text.get(at + 1) != '\n' {
+      fail input.error_at(at, "a line has to end in LF or CR LF")
+    }
+  }
+
   commands = parse_commands(edit input, LineIndex(text)) catch TooDeep(_) {
     fail input.error("the script is nested too deeply")
   }
