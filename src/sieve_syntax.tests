@@ -27,6 +27,12 @@ test "each kind of argument is read" {
     == [:strings(["stop;\r\n.dot\r\n"])]
 }
 
+test "`text:` is read however it's capitalized" {
+  word = [each("t", "T"), each("e", "E"), each("x", "X"), each("t", "T")].join("")
+  expect arguments_of("x {word}:\nAway\n.\n;") == [:strings(["Away\r\n"])]
+  expect parse_script("if {word} :is \{}")[0].call.tests[0].name == "text"
+}
+
 test "errors say where they are" {
   expect error_in("keep") == "1:5 expected `;` or a block"
   expect error_in("keep;\nx \"a\\") == "2:3 this string is never closed"
