@@ -113,7 +113,11 @@ fn times(count: Int?, unit: Int) -> Size? { Size.of(try (try count).checked_mul(
 fn parse_string(edit input: Scanner) -> Text? {
   _ = input.skip_to_token()
   start = input.offset()
-  if input.eat("text:") or input.eat("TEXT:") { return parse_text_lines(edit input, start) }
+  var ahead = copy input
+  if ahead.eat_while(name_bytes).equals_no_case_ascii("text") and ahead.eat(":") {
+    return parse_text_lines(edit input, start)
+  }
+
   if not input.eat("\"") { return none }
 
   var text = ""
@@ -125,7 +129,7 @@ fn parse_string(edit input: Scanner) -> Text? {
   }
 }
 
-// Reads the lines after `text:`, up to one that's just a dot.
+// Skips the line with `text:`, and reads those after it, up to one that's just a dot.
 fn parse_text_lines(edit input: Scanner, start: Size) -> Text {
   _ = input.eat_until('\n')
   var text = ""
