@@ -13,6 +13,12 @@
 - **Should a rule that flags a message after it's stored be refused?** In RFC 5232, `fileinto "A";
   addflag "\\Seen";` stores it without the flag, though its author surely wanted one. The tool
   refuses the rule and says why. It could instead convert the rule without the flag.
+- **Should a delete be left out if a later rule that forwards its mail is?** With `discard; if body
+  "x" { redirect "a@x.example"; }`, the delete is converted and the forward isn't, so no copy of that
+  mail is left. SPEC.md only holds a rule back for an earlier one. Leaving both out would be safer.
+- **Should a script be checked as the old service would check it?** It's taken to be one that ran
+  there. So one that lacks a `require`, or gives a test two match types, is converted though Sieve
+  would run none of it. Nor can the tool know of a missing folder or a limit on redirects.
 
 ## Rules that must always hold
 1. No new filter deletes or forwards a message that my old rules would have left alone.
@@ -23,6 +29,8 @@
 6. No rule is left out without my being told.
 7. A converted rule does all that it did and no more, even if others are left out.
 8. A sample is only called the same, or different, if no untranslatable test or command has a say.
+9. No new filter deletes a message unless it's still forwarded wherever an earlier rule sent it.
+10. No new filter flags a message that my old rules would have stored without that flag.
 
 ## Other rules
 - A rule is a branch of an `if`, or any other run of commands. Rules are numbered in script order.
@@ -54,4 +62,5 @@
   test or command may affect it.
 - The filters that could be converted are written even if other rules are left out. `--out` replaces
   its file, and can't be the old rules.
-- A script may nest 200 levels deep, and a filter's condition 2,000.
+- In an mbox, a `Content-Length` that ends just before a `From ` line is believed, as mutt needs.
+- A script's lines end in LF or CR LF. It may nest 200 levels deep, and a filter's condition 2,000.

@@ -68,11 +68,13 @@ assumption. The claims are on `convert` in src/convert.stet.
 - No new filter deletes, forwards or does anything else to a message unless the old rules did.
 - No new filter deletes a message that the old rules would have kept or filed.
 - If a rule's filters delete a message, it's still forwarded wherever an earlier rule forwarded it.
+  That isn't so for a later rule that's left out, so read the report before you enter a `delete`.
 - If every rule is converted, every message gets exactly the same actions.
 - A converted rule's filters do all that it did and no more, even if other rules are left out. A
   rule that's left out does nothing.
 - A rule with an untranslatable test or command is never converted.
 - No converted rule flags a message that the old rules would have stored without that flag.
+  Telling which comes first within one rule is only tested.
 - Every rule gets a verdict. It's only converted if every earlier rule that can intercept it is, and
   only held back for an earlier rule that wasn't converted. If it's refused because a rule may undo
   it, that's a later rule with an untranslatable command.
@@ -100,7 +102,7 @@ differs from a real service in these ways:
 
 - Reading Sieve and mail, what each test and action means, what each untranslatable command may do,
   and writing, measuring and reading filters. These are compared with a separate Sieve interpreter,
-  on generated scripts, on each kind of text test alone, and on every pair of 20 commands. Its mail
+  on generated scripts, on each kind of text test alone, and on every pair of 25 commands. Its mail
   may have no sender or subject, or two.
 - That rules aren't refused needlessly, that `compare` doesn't say UNKNOWN needlessly, and that
   conditions come out short.
@@ -115,4 +117,4 @@ Nothing has been tried against a real mail service. NOTES.md says what's assumed
 
 With `--one-sender`, thousands of rules for different senders convert in about a second. Without it,
 each has to exclude all those that stop before it, so only about 40 fit the default length, and
-hundreds of `discard` rules with no `stop` can take half a minute or more.
+`discard` rules with no `stop` get slow: 200 before an `if` with 200 branches take over a minute.
