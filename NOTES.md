@@ -14,8 +14,8 @@
   addflag "\\Seen";` stores it without the flag, though its author surely wanted one. The tool
   refuses the rule and says why. It could instead convert the rule without the flag.
 - **Should a delete be left out if a later rule that forwards its mail is?** With `discard; if body
-  "x" { redirect "a@x.example"; }`, the delete is converted and the forward isn't, so no copy of that
-  mail is left. SPEC.md only holds a rule back for an earlier one. Leaving both out would be safer.
+  "x" { redirect "a@x.example"; }`, the delete is converted and the forward isn't, so no copy of
+  that mail is left. SPEC.md only holds a rule back for an earlier one. Leaving both out is safer.
 - **Should a script be checked as the old service would check it?** It's taken to be one that ran
   there. So one that lacks a `require`, or gives a test two match types, is converted though Sieve
   would run none of it. Nor can the tool know of a missing folder or a limit on redirects.
