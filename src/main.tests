@@ -154,6 +154,22 @@ test "a delete is held back if an earlier forward of its mail is left out" with 
   })
 }
 
+const invoice: Str = `if header :contains "subject" "invoice"`
+const to_books: Str = `redirect :copy "books@home.example";`
+const forwarding_totals: Text = `if body :contains "total" { ` + to_books + " }"
+
+test "a delete is held back if a later forward of its mail is left out" with scenarios {
+  with_rules("", () => {
+    script = "require [\"body\", \"copy\"];\n{invoice} \{ discard; }\n{forwarding_totals}"
+    expect report_on(script) == [
+      "rule 1 (line 2): HELD BACK: rule 2 (line 3) may forward what it deletes",
+      "rule 2 (line 3): UNTRANSLATABLE: it needs the test `body` on line 3",
+      "Converted 0 of 2 rules into 0 filters.",
+    ]
+    expect written().is_empty()
+  })
+}
+
 const flagging: Str = `if size :over 10 { addflag "\\Deleted"; } `
 
 test "a flag isn't converted if a later command may take it off" with scenarios {
