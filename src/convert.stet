@@ -46,7 +46,7 @@ pub fn convert(rules: [Rule], limits: Limits, scope: Scope) -> List<Outcome> {
     }
   }
 
-  // If they delete a message, they still send each copy that an earlier rule forwarded.
+  // If they delete a message, they still send each copy that any rule forwarded.
   claim every at in 0..rules.size { keeps_forwards(rules, result, at, scope) }
 
   // If every rule is converted, each message gets exactly the same actions.
@@ -122,14 +122,14 @@ spec fn respects_interceptors(rules: [Rule], outcomes: [Outcome], at: Int, scope
 spec fn keeps_forwards(rules: [Rule], outcomes: [Outcome], at: Int, scope: Scope) -> Bool {
   require 0 <= at < outcomes.size
 
-  every earlier in 0..at {
+  every other in 0..outcomes.size {
     every message: Message {
       every action: Action {
         if scope.covers(message)
             and filters_do(outcomes[at].filters, message, :delete)
             and action is :forward(_)
-            and rule_does(rules, earlier, message, action) {
-          filters_do(outcomes[earlier].filters, message, action)
+            and rule_does(rules, other, message, action) {
+          filters_do(outcomes[other].filters, message, action)
         }
       }
     }

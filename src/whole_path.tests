@@ -148,10 +148,16 @@ fn expect_converted_rules_kept(
 
   filters = parse_filters(written)
   for mail in mails {
-    expect actions_of(filters, mail) == Run(script, mail).actions_from(line => {
+    (actual, run) = (actions_of(filters, mail), Run(script, mail))
+    expect actual == run.actions_from(line => {
       (_, is_left_out) = reported.last_where(rule => rule.0 <= line) else panic("expected a rule")
       not is_left_out
     })
+
+    // Whatever is left out, mail that's deleted still goes everywhere that it used to.
+    if actual.has("delete") {
+      expect run.actions().all(action => actual.has(action) or not action.starts_with("forward"))
+    }
   }
 }
 
@@ -162,6 +168,45 @@ test "the filters do all that the rules reported as converted did" (
 ) {
   (script, rules) = random_script(seed)
   limits = Limits { max_length: 60 + 4 * Int(extra), max_parts: 30 }
+  expect_converted_rules_kept(script, rules, limits, scope, all_mail(scope))
+}
+
+// Draws short rules that often overlap and seldom stop. About one in six can't be translated.
+fn overlapping_script(seed: u64) -> (List<Statement>, List<Rule>) {
+  tests: List<Test> = [
+    :text(:subject, :substring, ["big"]),
+    :text(:subject, :substring, ["sale"]),
+    :text(:address, :exact, ["ann@x"]),
+    :large,
+    :small,
+    :text(:subject, :inner_star, [""]),
+  ]
+  steps = Step.all.filter(step => step.is_translatable())
+  var rng = random.new(seed), script = List<Statement>(), text = ""
+  for line in 1..=2 + rng.below(5) {
+    var branch = Branch { test: tests[rng.below(tests.size)], block: [] }
+    text.add("if {branch.test.source()} \{")
+    for _ in 0..=rng.below(2) {
+      step = steps[rng.below(steps.size)]
+      branch.block.push(:step(step, line))
+      text.add(" {step.source};")
+    }
+
+    if rng.below(5) == 0 {
+      branch.block.push(:stop)
+      text.add(" stop;")
+    }
+
+    text.add(" }\n")
+    script.push(:choice([branch], []))
+  }
+
+  (script, parse_rules(text))
+}
+
+test "so do those of rules that act on the same mail" (seed: u64, scope: Scope, extra: u8) {
+  (script, rules) = overlapping_script(seed)
+  limits = Limits { max_length: 30 + Int(extra), max_parts: 30 }
   expect_converted_rules_kept(script, rules, limits, scope, all_mail(scope))
 }
 
