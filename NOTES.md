@@ -13,9 +13,6 @@
 - **Should a rule that flags a message after it's stored be refused?** In RFC 5232, `fileinto "A";
   addflag "\\Seen";` stores it without the flag, though its author surely wanted one. The tool
   refuses the rule and says why. It could instead convert the rule without the flag.
-- **Should a delete be left out if a later rule that forwards its mail is?** With `discard; if body
-  "x" { redirect "a@x.example"; }`, the delete is converted and the forward isn't, so no copy of
-  that mail is left. SPEC.md only holds a rule back for an earlier one. Leaving both out is safer.
 - **Should a script be checked as the old service would check it?** It's taken to be one that ran
   there. So one that lacks a `require`, or gives a test two match types, is converted though Sieve
   would run none of it. Nor can the tool know of a missing folder or a limit on redirects.
@@ -29,14 +26,18 @@
 6. No rule is left out without my being told.
 7. A converted rule does all that it did and no more, even if others are left out.
 8. A sample is only called the same, or different, if no untranslatable test or command has a say.
-9. No new filter deletes a message unless it's still forwarded wherever an earlier rule sent it.
+9. No new filter deletes a message unless it's still forwarded everywhere that my old rules sent it.
 10. No new filter flags a message that my old rules would have stored without that flag.
+11. Following the reasons from any held-back rule leads to an untranslatable one.
 
 ## Other rules
 - A rule is a branch of an `if`, or any other run of commands. Rules are numbered in script order.
 - A rule depends on an earlier one if both may match a message, and the earlier one stops, is an
   earlier branch of the same `if`, or saves or forwards what the later one deletes. When in doubt,
   it depends.
+- A rule is held back if a later rule that's left out may forward a message that it deletes, as a
+  plain `redirect` does too. It can't if the message is saved, or a `stop` comes between them.
+- A rule that's left out keeps the first reason found, even if a rule before it is then held back.
 - A rule that may change the message and has no `stop` holds back all later rules but the other
   branches of its `if`. Any unfamiliar command may change it, but for `reject`, `ereject`, `error`,
   `return`, `redirect` and `vacation`. So may the tests `convert` and `filter`, each of which counts

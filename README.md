@@ -58,6 +58,9 @@ undo, such as an `addflag` before a `removeflag`, or a `discard` or `redirect` w
 an `include` or a `reject`. And so is an `addflag` that may come after a `keep` or `fileinto`, since
 the stored copy misses it.
 
+A rule is held back if it depends on an earlier one that's left out, or if a later one that's left
+out may forward what it deletes.
+
 ## What's proved
 
 These hold for every set of rules and every message, whatever the untranslatable tests would
@@ -67,17 +70,17 @@ assumption. The claims are on `convert` in src/convert.stet.
 
 - No new filter deletes, forwards or does anything else to a message unless the old rules did.
 - No new filter deletes a message that the old rules would have kept or filed.
-- If a rule's filters delete a message, it's still forwarded wherever an earlier rule forwarded it.
-  That isn't so for a later rule that's left out, so read the report before you enter a `delete`.
+- No new filter deletes a message unless it's still forwarded everywhere that the old rules sent it.
 - If every rule is converted, every message gets exactly the same actions.
 - A converted rule's filters do all that it did and no more, even if other rules are left out. A
   rule that's left out does nothing.
 - A rule with an untranslatable test or command is never converted.
 - No converted rule flags a message that the old rules would have stored without that flag.
   Telling which comes first within one rule is only tested.
-- Every rule gets a verdict. It's only converted if every earlier rule that can intercept it is, and
-  only held back for an earlier rule that wasn't converted. If it's refused because a rule may undo
-  it, that's a later rule with an untranslatable command.
+- Every rule gets a verdict. It's only converted if every earlier rule that can intercept it is. If
+  it's refused because a rule may undo it, that's a later rule with an untranslatable command.
+- Following the reasons from a held-back rule leads to an untranslatable one. A rule is only held
+  back for a later one if it deletes with no `stop`, and that one forwards.
 - No condition is longer than `--max-length`, as the tool counts it.
 
 For `compare`, the claims are on `Comparison.add` in src/compare.stet and `first_doubt` in

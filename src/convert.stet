@@ -1,8 +1,9 @@
 // Converts ordered rules to independent filters, and says what became of each rule.
 import ./check { Unknown }
 import ./condition { Condition }
-import ./exclusions { Analysis, intercepts, is_undisturbed, relies_on_forward }
+import ./exclusions { Analysis, intercepts, is_undisturbed }
 import ./filter { Action, Filter, filters_do }
+import ./holding { blames_earlier, hold_back_deletes, is_explained, names_forwarder, needs }
 import ./message { Message, Scope }
 import ./notation { length_of }
 import ./old_rules { Rule, Unsupported, flags_late, is_saved, rule_does, rules_do }
@@ -15,7 +16,10 @@ pub type Problem =
   | late_flag(after: Size)  // That rule may store a copy before this one adds its flag.
   | too_long(SplitError)
 
-pub type Verdict = converted | untranslatable(Problem) | held_back(blocker: Size)
+pub type Verdict =
+  | converted
+  | untranslatable(Problem)
+  | held_back(blocker: Size)  // If that's a later rule, it may forward what this one deletes.
 
 pub data Outcome { verdict: Verdict, interceptors: List<Size>, filters: List<Filter> = [] }
 
@@ -74,12 +78,11 @@ pub fn convert(rules: [Rule], limits: Limits, scope: Scope) -> List<Outcome> {
   // A rule is only converted if every rule that can intercept it is.
   claim every at in 0..rules.size { respects_interceptors(rules, result, at, scope) }
 
-  // A rule is only held back for an earlier one that wasn't converted.
-  claim every at in 0..rules.size {
-    if result[at].verdict is :held_back(blocker) {
-      blocker < at and not result[blocker].is_converted()
-    }
-  }
+  // Following the reasons from a held-back rule leads to an untranslatable one.
+  claim every at in 0..rules.size { is_explained(result, at) }
+
+  // A rule is only held back for a later one if it deletes, and that one forwards.
+  claim every at in 0..rules.size { names_forwarder(result[at], rules, at) }
 
   // A rule is only refused for what may undo it if that's a later, untranslatable command.
   claim every at in 0..rules.size { names_undoer(result[at], rules, at) }
@@ -92,12 +95,15 @@ pub fn convert(rules: [Rule], limits: Limits, scope: Scope) -> List<Outcome> {
   for at in 0..rules.size {
     invariant every done in 0..at { is_faithful(outcomes[done], rules, done, scope) }
     invariant every done in 0..at {
-      if outcomes[done].is_converted() { has_its_forwards(rules, outcomes, done, scope) }
+      if outcomes[done].is_converted() { has_earlier_needs(analysis, outcomes, done) }
     }
+
+    invariant blames_earlier(outcomes)
 
     outcomes.push(convert_next(analysis, outcomes, limits))
   }
 
+  hold_back_deletes(edit outcomes, analysis)
   outcomes
 }
 
@@ -136,15 +142,11 @@ spec fn keeps_forwards(rules: [Rule], outcomes: [Outcome], at: Int, scope: Scope
   }
 }
 
-spec fn has_its_forwards(rules: [Rule], outcomes: [Outcome], at: Int, scope: Scope) -> Bool {
+spec fn has_earlier_needs(analysis: Analysis, outcomes: [Outcome], at: Int) -> Bool {
   require 0 <= at <= outcomes.size
 
   every earlier in 0..at {
-    every message: Message {
-      if scope.covers(message) and relies_on_forward(rules, earlier, at, message) {
-        outcomes[earlier].is_converted()
-      }
-    }
+    if needs(analysis, at, earlier) { outcomes[earlier].is_converted() }
   }
 }
 
@@ -165,7 +167,7 @@ spec fn all_fit(filters: [Filter], limits: Limits) -> Bool {
 }
 
 // A converted rule's filters do just what it did, and any other rule's do nothing.
-spec fn is_faithful(outcome: Outcome, rules: [Rule], at: Int, scope: Scope) -> Bool {
+pub spec fn is_faithful(outcome: Outcome, rules: [Rule], at: Int, scope: Scope) -> Bool {
   every message: Message {
     every action: Action {
       if scope.covers(message) {
@@ -188,8 +190,9 @@ fn convert_next(analysis: Analysis, outcomes: [Outcome], limits: Limits) -> Outc
   claim if result.is_converted() { is_translatable(analysis.rules[outcomes.size]) }
   claim names_undoer(result, analysis.rules, outcomes.size)
   claim flags_in_time(result, analysis.rules, outcomes.size, analysis.scope)
-  claim if result.is_converted() {
-    has_its_forwards(analysis.rules, outcomes, outcomes.size, analysis.scope)
+  claim if result.is_converted() { has_earlier_needs(analysis, outcomes, outcomes.size) }
+  claim if result.verdict is :held_back(blocker) {
+    blocker < outcomes.size and not outcomes[blocker].is_converted()
   }
 
   at = outcomes.size

@@ -1,7 +1,8 @@
 // Works out which earlier rules can intercept each rule, and turns the order into conditions.
 import ./condition { Condition, all_hold, all_of, any_of, everything, nothing }
+import ./filter { Filter, filters_do }
 import ./message { Message, Scope }
-import ./old_rules { Rule, applies, does_save, flags_late, is_saved, reaches, runs }
+import ./old_rules { Rule, applies, does_save, flags_late, is_saved, reaches, rule_does, runs }
 import ./simplify { simplify }
 
 // Whether one rule gets in the way of a later one for this message: by being an earlier branch of
@@ -22,13 +23,23 @@ pub spec fn intercepts(rules: [Rule], earlier: Int, at: Int, message: Message) -
     and (first.may_stop() or (first.saves() and second.actions.has(:delete)))
 }
 
-// Whether this rule would delete a message that an earlier one has forwarded, so that the forwarded
-// copy may be the only one.
-pub spec fn relies_on_forward(rules: [Rule], earlier: Int, at: Int, message: Message) -> Bool {
-  runs(rules, earlier, message)
-    and runs(rules, at, message)
-    and rules[earlier].forwards()
+// Whether this rule deletes a message that the other forwards, so that the forwarded copy is the
+// only one.
+spec fn relies_on_forward(rules: [Rule], other: Int, at: Int, message: Message) -> Bool {
+  runs(rules, other, message) and rules[other].forwards() and rule_does(rules, at, message, :delete)
+}
+
+// Whether this rule has a delete and no `stop`, and the later one has a forward.
+pub spec fn deletes_before(rules: [Rule], at: Int, later: Int) -> Bool {
+  0 <= at < later < rules.size
     and rules[at].actions.has(:delete)
+    and not rules[at].stops
+    and rules[later].forwards()
+}
+
+// Whether it could harm this message to convert this rule without the other.
+pub spec fn relies_on(rules: [Rule], at: Int, other: Int, message: Message) -> Bool {
+  intercepts(rules, other, at, message) or relies_on_forward(rules, other, at, message)
 }
 
 // Whether it takes an unfamiliar command to tell if this rule runs on this message.
@@ -108,23 +119,24 @@ pub fn Analysis.interceptors(self, at: Size) -> List<Size> {
     }
   }
 
-  rule = @rules[at]
   var found = List<Size>()
   for earlier in 0..at {
-    other = @rules[earlier]
-    may_intercept = if rule.earlier_branches.has(earlier) {
-      not other.condition.excludes(rule.condition, @scope)
-    } else if other.may_edit() {
-      true
-    } else {
-      (other.may_stop() or (other.saves() and rule.actions.has(:delete)))
-        and @may_overlap(earlier, at)
-    }
-
-    if may_intercept { found.push(earlier) }
+    if @may_intercept(earlier, at) { found.push(earlier) }
   }
 
   found
+}
+
+fn Analysis.may_intercept(self, earlier: Size, at: Size) -> Bool {
+  (other, rule) = (@rules[earlier], @rules[at])
+  if rule.earlier_branches.has(earlier) {
+    not other.condition.excludes(rule.condition, @scope)
+  } else if other.may_edit() {
+    true
+  } else {
+    (other.may_stop() or (other.saves() and rule.actions.has(:delete)))
+      and @may_overlap(earlier, at)
+  }
 }
 
 // Returns the positions of the earlier rules that may forward what this one deletes.
@@ -142,10 +154,68 @@ pub fn Analysis.forwarders(self, at: Size) -> List<Size> {
   if not @rules[at].actions.has(:delete) { return [] }
   var found = List<Size>()
   for earlier in 0..at {
-    if @rules[earlier].forwards() and @may_overlap(earlier, at) { found.push(earlier) }
+    if @may_share_forward(earlier, at) { found.push(earlier) }
   }
 
   found
+}
+
+// Whether this rule has a delete, and the other may forward a message that both of them match.
+fn Analysis.may_share_forward(self, other: Size, at: Size) -> Bool {
+  @rules[other].forwards() and @rules[at].actions.has(:delete) and @may_overlap(other, at)
+}
+
+// Whether this rule has to be held back if the earlier one is left out.
+pub fn Analysis.depends_on(self, at: Size, earlier: Size) -> Bool {
+  require earlier < at < @rules.size
+  claim every message: Message {
+    if @scope.covers(message) and relies_on(@rules, at, earlier, message) { result }
+  }
+
+  @may_intercept(earlier, at) or @may_share_forward(earlier, at)
+}
+
+// Whether the other rule comes after this one, and may forward what this one's filters delete.
+pub fn Analysis.may_forward_deleted(self, other: Size, at: Size, filters: [Filter]) -> Bool {
+  require at < @rules.size and other < @rules.size
+  claim if result { deletes_before(@rules, at, other) }
+  claim every message: Message {
+    if @scope.covers(message)
+        and at < other
+        and relies_on_forward(@rules, other, at, message)
+        and filters_do(filters, message, :delete) {
+      result
+    }
+  }
+
+  is_cut_off = other <= at or @rules[at].stops or @rules[other].earlier_branches.has(at)
+  if is_cut_off or not @may_share_forward(other, at) or @rules[other].saves() { return false }
+  filters.any(filter => filter.actions.has(:delete) and @may_reach(filter.condition, at, other))
+}
+
+// Whether a message that meets the condition may get from this rule to a later one, and match it.
+fn Analysis.may_reach(self, condition: Condition, at: Size, later: Size) -> Bool {
+  require at < later < @rules.size
+  claim every message: Message {
+    if @scope.covers(message) and condition.holds(message) and runs(@rules, later, message) {
+      result
+    }
+  }
+
+  var parts: List<Condition> = [condition, @applying[later]]
+  for between in at + 1..later {
+    invariant every message: Message {
+      if @scope.covers(message) and condition.holds(message) and runs(@rules, later, message) {
+        all_hold(parts, message)
+      }
+    }
+
+    if @rules[between].stops and @may_overlap(at, between) and @may_overlap(between, later) {
+      parts.push(@applying[between].negated())
+    }
+  }
+
+  simplify(all_of(parts), @scope) != nothing
 }
 
 // Returns the position of the first later rule that may undo this one.

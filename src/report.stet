@@ -31,6 +31,8 @@ pub fn conversion_report(rules: [Rule], outcomes: [Outcome], limits: Limits, sco
     status = match outcome.verdict {
       :converted => converted_status(rules[at], outcome)
       :untranslatable(problem) => "UNTRANSLATABLE: {explain(problem, rules, at, limits)}"
+      :held_back(blocker) if blocker > at =>
+        "HELD BACK: {rule_name(rules, blocker)} may forward what it deletes"
       :held_back(blocker) => "HELD BACK: it depends on {rule_name(rules, blocker)}"
     }
 

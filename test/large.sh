@@ -44,3 +44,15 @@ code=0
 test "$code" = 1
 grep -q '^rule 2500 (line 2500): UNTRANSLATABLE: .* rule 2501 (line 2501) may undo it' report
 grep -q '^Converted 2,499 of 5,000 rules' report
+
+# Each of 3,000 redirects shares a sender with the next, so they're held back one at a time.
+awk 'BEGIN {
+  for (i = 0; i < 3000; i++)
+    printf "if address \"from\" [\"u%d@x\", \"u%d@x\"] { redirect \"me@x.example\"; }\n", i, i + 1
+  print "if allof (address \"from\" \"u3000@x\", body \"x\") { redirect \"me@x.example\"; }"
+}' > chain.sieve
+code=0
+"$PROGRAM" convert chain.sieve --out new.txt --one-sender > report || code=$?
+test "$code" = 1
+grep -q '^rule 1 (line 1): HELD BACK: rule 2 (line 2) may forward what it deletes' report
+grep -q '^Converted 0 of 3,001 rules' report

@@ -1,0 +1,221 @@
+// Holds back each delete whose mail a later rule would have forwarded, if that rule is left out.
+import ./convert { Outcome, is_faithful }
+import ./exclusions { Analysis, deletes_before, relies_on }
+import ./message { Message }
+import ./old_rules { Rule }
+
+// Whether this rule relies on the other for some message in the scope.
+pub spec fn needs(analysis: Analysis, at: Int, other: Int) -> Bool {
+  any message: Message {
+    analysis.scope.covers(message) and relies_on(analysis.rules, at, other, message)
+  }
+}
+
+// Whether following the reasons from this rule gets to an untranslatable one in so many steps.
+spec fn ends_within(outcomes: [Outcome], at: Int, steps: Int) -> Bool {
+  if not (0 <= at < outcomes.size) or steps < 0 { return false }
+  match outcomes[at].verdict {
+    :untranslatable(_) => true
+    :held_back(blocker) => ends_within(outcomes, blocker, steps - 1)
+    else => false
+  }
+}
+
+spec data Steps { count: Int }  // Unlike a plain Int, this has no upper limit.
+
+pub spec fn is_explained(outcomes: [Outcome], at: Int) -> Bool {
+  require 0 <= at < outcomes.size
+
+  outcomes[at].is_converted() or any steps: Steps { ends_within(outcomes, at, steps.count) }
+}
+
+// A rule that's held back for a later one deletes and doesn't stop, and that one forwards.
+pub spec fn names_forwarder(outcome: Outcome, rules: [Rule], at: Int) -> Bool {
+  if outcome.verdict is :held_back(blocker) { blocker < at or deletes_before(rules, at, blocker) }
+}
+
+// Whether the only change is that some converted rules are now held back.
+spec fn only_holds_back(before: [Outcome], after: [Outcome]) -> Bool {
+  after.size == before.size and every at in 0..before.size {
+    identical(after[at], before[at])
+      or (before[at].is_converted()
+        and after[at].verdict is :held_back(_)
+        and after[at].filters.size == 0)
+  }
+}
+
+spec fn is_sound(outcomes: [Outcome], analysis: Analysis) -> Bool {
+  outcomes.size == analysis.rules.size and every at in 0..outcomes.size {
+    is_faithful(outcomes[at], analysis.rules, at, analysis.scope)
+      and names_forwarder(outcomes[at], analysis.rules, at)
+  }
+}
+
+// Whether all that this rule needs is converted, if it is itself, apart from some later rules.
+pub spec fn has_needs(outcomes: [Outcome], analysis: Analysis, at: Int, excused: [Size]) -> Bool {
+  require 0 <= at < outcomes.size
+
+  every other in 0..outcomes.size {
+    if outcomes[at].is_converted() and needs(analysis, at, other) {
+      outcomes[other].is_converted() or (other > at and excused.has(other))
+    }
+  }
+}
+
+// Holding a rule back can lose another forward, so this goes on until nothing changes. A rule
+// that's left out keeps its first reason, which is why the reasons never go in a circle.
+pub fn hold_back_deletes(edit outcomes: List<Outcome>, analysis: Analysis) {
+  proved require is_sound(outcomes, analysis)
+  proved require blames_earlier(outcomes)
+  proved require every at in 0..outcomes.size {
+    every earlier in 0..at {
+      if outcomes[at].is_converted() and needs(analysis, at, earlier) {
+        outcomes[earlier].is_converted()
+      }
+    }
+  }
+
+  claim only_holds_back(old outcomes, outcomes) and is_sound(outcomes, analysis)
+  claim every at in 0..outcomes.size { has_needs(outcomes, analysis, at, []) }
+  claim every at in 0..outcomes.size { is_explained(outcomes, at) }
+
+  prove every at in 0..outcomes.size { is_explained(outcomes, at) } by {
+    earlier_reasons_end(outcomes, at, at)
+    explained_by(outcomes, at, Steps { count: at })
+  }
+
+  var lost = List<Size>()
+  for at, outcome in outcomes {
+    if not outcome.is_converted() { lost.push(at) }
+  }
+
+  while not lost.is_empty() {
+    invariant only_holds_back(old outcomes, outcomes) and is_sound(outcomes, analysis)
+    invariant are_left_out(lost, outcomes)
+    invariant every at in 0..outcomes.size { has_needs(outcomes, analysis, at, lost) }
+    invariant every at in 0..outcomes.size { is_explained(outcomes, at) }
+
+    lost = hold_back_for(lost, edit outcomes, analysis)
+  }
+}
+
+spec fn are_left_out(positions: [Size], outcomes: [Outcome]) -> Bool {
+  every at in positions { at < outcomes.size and not outcomes[at].is_converted() }
+}
+
+// Holds back the rules that delete what a lost one may forward, and those that depend on them.
+// Returns their positions.
+fn hold_back_for(lost: [Size], edit outcomes: List<Outcome>, analysis: Analysis) -> List<Size> {
+  proved require is_sound(outcomes, analysis) and are_left_out(lost, outcomes)
+  proved require every at in 0..outcomes.size { has_needs(outcomes, analysis, at, lost) }
+  proved require every at in 0..outcomes.size { is_explained(outcomes, at) }
+  claim only_holds_back(old outcomes, outcomes) and is_sound(outcomes, analysis)
+  claim are_left_out(result, outcomes)
+  claim every at in 0..outcomes.size { has_needs(outcomes, analysis, at, result) }
+  claim every at in 0..outcomes.size { is_explained(outcomes, at) }
+
+  var held = List<Size>()
+  for at in 0..outcomes.size {
+    invariant only_holds_back(old outcomes, outcomes) and is_sound(outcomes, analysis)
+    invariant are_left_out(held, outcomes)
+    invariant every earlier in held { earlier < at }
+    invariant every other in 0..outcomes.size {
+      held.has(other) or identical(outcomes[other], (old outcomes)[other])
+    }
+
+    invariant every done in 0..at { has_needs(outcomes, analysis, done, held) }
+    invariant every other in 0..outcomes.size { is_explained(outcomes, other) }
+
+    if not outcomes[at].is_converted() { continue }
+    if find_blocker(at, outcomes[at], held, lost, analysis) is some(blocker) {
+      hold_back(edit outcomes, at, blocker)
+      held.push(at)
+    }
+  }
+
+  held
+}
+
+// Returns an earlier rule in `held` that this one depends on, or else a later one in `lost` that
+// may forward what it deletes.
+fn find_blocker(
+  at: Size,
+  outcome: Outcome,
+  held: [Size],
+  lost: [Size],
+  analysis: Analysis,
+) -> Size? {
+  proved require at < analysis.rules.size and outcome.is_converted()
+  proved require is_faithful(outcome, analysis.rules, at, analysis.scope)
+  proved require every earlier in held { earlier < at }
+  claim if result is some(blocker) { blocker < at or deletes_before(analysis.rules, at, blocker) }
+  claim if result is some(blocker) { held.has(blocker) or lost.has(blocker) }
+  claim if result is none {
+    every other in held { not needs(analysis, at, other) }
+  }
+
+  claim if result is none {
+    every other in lost { other <= at or not needs(analysis, at, other) }
+  }
+
+  held.first_where(earlier => analysis.depends_on(at, earlier))
+    else lost.first_where(later => analysis.may_forward_deleted(later, at, outcome.filters))
+}
+
+fn hold_back(edit outcomes: List<Outcome>, at: Size, blocker: Size) {
+  proved require at < outcomes.size and outcomes[at].is_converted()
+  proved require blocker < outcomes.size and not outcomes[blocker].is_converted()
+  proved require every other in 0..outcomes.size { is_explained(outcomes, other) }
+  claim only_holds_back(old outcomes, outcomes) and not outcomes[at].is_converted()
+  claim every other in 0..outcomes.size { is_explained(outcomes, other) }
+
+  outcomes[at].verdict = :held_back(blocker)
+  outcomes[at].filters.clear()
+  prove every other in 0..outcomes.size {
+    every steps: Steps {
+      if ends_within(old outcomes, other, steps.count) { ends_within(outcomes, other, steps.count) }
+    }
+  } by {
+    reasons_still_end(old outcomes, outcomes, other, steps.count)
+  }
+
+  prove every steps: Steps {
+    if ends_within(outcomes, blocker, steps.count) { is_explained(outcomes, at) }
+  } by {
+    explained_by(outcomes, at, Steps { count: steps.count + 1 })
+  }
+
+  prove is_explained(old outcomes, blocker)
+  prove is_explained(outcomes, at)
+}
+
+pub spec fn blames_earlier(outcomes: [Outcome]) -> Bool {
+  every at in 0..outcomes.size {
+    if outcomes[at].verdict is :held_back(blocker) {
+      blocker < at and not outcomes[blocker].is_converted()
+    }
+  }
+}
+
+proof fn explained_by(outcomes: [Outcome], at: Int, steps: Steps) {
+  require 0 <= at < outcomes.size
+  claim if ends_within(outcomes, at, steps.count) { is_explained(outcomes, at) }
+}
+
+proof fn earlier_reasons_end(outcomes: [Outcome], at: Int, steps: Int) {
+  require 0 <= at < outcomes.size and at <= steps and blames_earlier(outcomes)
+  claim outcomes[at].is_converted() or ends_within(outcomes, at, steps)
+
+  if outcomes[at].verdict is :held_back(blocker) {
+    earlier_reasons_end(outcomes, blocker, steps - 1)
+  }
+}
+
+proof fn reasons_still_end(before: [Outcome], after: [Outcome], at: Int, steps: Int) {
+  require only_holds_back(before, after)
+  claim if ends_within(before, at, steps) { ends_within(after, at, steps) }
+
+  if 0 <= at < before.size and steps >= 0 and before[at].verdict is :held_back(blocker) {
+    reasons_still_end(before, after, blocker, steps - 1)
+  }
+}
