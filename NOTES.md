@@ -1,36 +1,29 @@
 # Notes
 
 ## Open questions about the spec
-- **Which format are the old rules in?** SPEC.md names none. The tool reads Sieve (RFC 5228), the
-  standard for ordered rules with `stop`.
-- **Which service is the new one?** SPEC.md names none, so the filters are plain text for a person
-  to enter. The service is taken to have `and`, `or` and `not`, to match text as Sieve does, and to
-  do an action once however many filters ask for it. If it doesn't, a message that matches two
-  parts of a split rule could be forwarded twice.
-- **May a message have two senders?** Mail allows it, and Sieve tests each of them. So the tool
-  takes the safer reading, in which rules for different senders can intercept each other, unless
-  the user passes `--one-sender`.
-- **Should a rule that flags a message after it's stored be refused?** In RFC 5232, `fileinto "A";
-  addflag "\\Seen";` stores it without the flag, though its author surely wanted one. The tool
-  refuses the rule and says why. It could instead convert the rule without the flag.
-- **Should a script be checked as the old service would check it?** It's taken to be one that ran
-  there. So one that lacks a `require`, or gives a test two match types, is converted though Sieve
-  would run none of it. Nor can the tool know of a missing folder or a limit on redirects.
+None.
 
 ## Rules that must always hold
 1. No new filter deletes or forwards a message that my old rules would have left alone.
 2. No new filter deletes a message that my old rules would have saved.
 3. A rule that depends on an untranslatable earlier rule is held back too.
-4. If all my rules are converted, every message gets exactly the same actions as before.
+4. If no rule is left out, every message gets the same actions as before, except for a flag that a
+   stored copy lacked.
 5. No filter's condition is longer than my new service allows.
 6. No rule is left out without my being told.
-7. A converted rule does all that it did and no more, even if others are left out.
+7. A converted rule does all that it did and no more, even if others are left out. So does one
+   that's converted in part, apart from its late flag.
 8. A sample is only called the same, or different, if no untranslatable test or command has a say.
 9. No new filter deletes a message unless it's still forwarded everywhere that my old rules sent it.
 10. No new filter flags a message that my old rules would have stored without that flag.
 11. Following the reasons from any held-back rule leads to an untranslatable one.
 
 ## Other rules
+- The old rules are Sieve (RFC 5228), and the script is taken to be one that ran at the old service.
+  So one that lacks a `require`, or gives a test two match types, is still converted.
+- A message may have two senders, unless the user passes `--one-sender`.
+- The new service does an action once, however many filters ask for it. It has `and`, `or` and
+  `not`, and matches text as Sieve does.
 - A rule is a branch of an `if`, or any other run of commands. Rules are numbered in script order.
 - A rule depends on an earlier one if both may match a message, and the earlier one stops, is an
   earlier branch of the same `if`, or saves or forwards what the later one deletes. When in doubt,
@@ -43,7 +36,8 @@
   `return`, `redirect` and `vacation`. So may the tests `convert` and `filter`, each of which counts
   as a rule of its own.
 - A rule that's too long counts as untranslatable, and a held-back rule holds back others in turn.
-- A rule is converted whole or not at all.
+- A rule is converted whole or not at all, unless its only trouble is a late flag. Then it's
+  converted in part: it isn't left out and holds back no other rule, but the exit code is 1.
 - A deleting rule with no `stop` is untranslatable if it takes an untranslatable test or an
   unfamiliar command to tell whether a later rule saves the message.
 - A flagging rule with no `stop` is untranslatable if a later rule may take the flag off, by a
@@ -57,8 +51,13 @@
   unfamiliar, since they may fail.
 - A string with `${` is taken to use a variable. A redirect to an invalid address is untranslatable.
 - Text is matched without regard to the case of ASCII letters, and is written in lower case.
-- A flagging rule is untranslatable if it, or an earlier rule with no `stop`, may keep or file the
-  same message without first adding that flag. A sample that's flagged too late is unknown.
+- A flag is late if its rule, or an earlier rule with no `stop`, may keep or file the same message
+  without first adding that flag. If that earlier rule is left out, the flagging rule is held back,
+  unless a later rule that may undo it makes it untranslatable.
+- A late flag goes on just the messages that no such rule stores. If those are fewer than the rule's
+  other actions apply to, it gets filters of its own, which it shares with any of the rule's flags
+  that have the same condition. One that's always late gets none.
+- A sample that's flagged too late is unknown.
 - A sample's size counts each line ending as two bytes. Its result is unknown if an untranslatable
   test or command may affect it.
 - The filters that could be converted are written even if other rules are left out. `--out` replaces

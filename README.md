@@ -22,6 +22,9 @@ The file has filters like this one, for you to enter at the new service:
     when sender ends with "@work.example" and not sender is "boss@work.example"
     then move to "Work"
 
+The new service is taken to do an action once, however many filters ask for it. **A service that
+doesn't could forward a message twice,** since several filters may match it, even from one rule.
+
 Compare both sets on your own mail, in .eml or mbox files:
 
     $ tmp/main compare example/old.sieve tmp/new.txt example/samples.mbox
