@@ -24,6 +24,7 @@ pub type Verdict =
 pub data Outcome { verdict: Verdict, interceptors: List<Size>, filters: List<Filter> = [] }
 
 pub fn Outcome.is_converted(self) -> Bool { @verdict is :converted }
+pub fn Outcome.is_left_out(self) -> Bool { @verdict is :untranslatable(_) | :held_back(_) }
 
 // Whether any of the new filters does this action to this message.
 spec fn new_set_does(outcomes: [Outcome], message: Message, action: Action) -> Bool {
@@ -66,7 +67,7 @@ pub fn convert(rules: [Rule], limits: Limits, scope: Scope) -> List<Outcome> {
 
   // A rule with an untranslatable test or command is never converted.
   claim every at in 0..rules.size {
-    if result[at].is_converted() { is_translatable(rules[at]) }
+    if not result[at].is_left_out() { is_translatable(rules[at]) }
   }
 
   // Even if others are left out, a converted rule does just what it did, and they do nothing.
@@ -95,7 +96,7 @@ pub fn convert(rules: [Rule], limits: Limits, scope: Scope) -> List<Outcome> {
   for at in 0..rules.size {
     invariant every done in 0..at { is_faithful(outcomes[done], rules, done, scope) }
     invariant every done in 0..at {
-      if outcomes[done].is_converted() { has_earlier_needs(analysis, outcomes, done) }
+      if not outcomes[done].is_left_out() { has_earlier_needs(analysis, outcomes, done) }
     }
 
     invariant blames_earlier(outcomes)
@@ -116,10 +117,10 @@ spec fn respects_interceptors(rules: [Rule], outcomes: [Outcome], at: Int, scope
 
   every earlier in 0..at {
     every message: Message {
-      if outcomes[at].is_converted()
+      if not outcomes[at].is_left_out()
           and scope.covers(message)
           and intercepts(rules, earlier, at, message) {
-        outcomes[earlier].is_converted()
+        not outcomes[earlier].is_left_out()
       }
     }
   }
@@ -146,13 +147,13 @@ spec fn has_earlier_needs(analysis: Analysis, outcomes: [Outcome], at: Int) -> B
   require 0 <= at <= outcomes.size
 
   every earlier in 0..at {
-    if needs(analysis, at, earlier) { outcomes[earlier].is_converted() }
+    if needs(analysis, at, earlier) { not outcomes[earlier].is_left_out() }
   }
 }
 
 spec fn flags_in_time(outcome: Outcome, rules: [Rule], at: Int, scope: Scope) -> Bool {
   every message: Message {
-    if outcome.is_converted() and scope.covers(message) { not flags_late(rules, at, message) }
+    if not outcome.is_left_out() and scope.covers(message) { not flags_late(rules, at, message) }
   }
 }
 
@@ -172,7 +173,7 @@ pub spec fn is_faithful(outcome: Outcome, rules: [Rule], at: Int, scope: Scope) 
     every action: Action {
       if scope.covers(message) {
         filters_do(outcome.filters, message, action)
-          == (outcome.is_converted() and rule_does(rules, at, message, action))
+          == (not outcome.is_left_out() and rule_does(rules, at, message, action))
       }
     }
   }
@@ -182,17 +183,17 @@ pub spec fn is_faithful(outcome: Outcome, rules: [Rule], at: Int, scope: Scope) 
 fn convert_next(analysis: Analysis, outcomes: [Outcome], limits: Limits) -> Outcome {
   require outcomes.size < analysis.rules.size
   proved require every done in 0..outcomes.size {
-    if outcomes[done].is_converted() { is_translatable(analysis.rules[done]) }
+    if not outcomes[done].is_left_out() { is_translatable(analysis.rules[done]) }
   }
 
   claim is_faithful(result, analysis.rules, outcomes.size, analysis.scope)
   claim all_fit(result.filters, limits)
-  claim if result.is_converted() { is_translatable(analysis.rules[outcomes.size]) }
+  claim if not result.is_left_out() { is_translatable(analysis.rules[outcomes.size]) }
   claim names_undoer(result, analysis.rules, outcomes.size)
   claim flags_in_time(result, analysis.rules, outcomes.size, analysis.scope)
-  claim if result.is_converted() { has_earlier_needs(analysis, outcomes, outcomes.size) }
+  claim if not result.is_left_out() { has_earlier_needs(analysis, outcomes, outcomes.size) }
   claim if result.verdict is :held_back(blocker) {
-    blocker < outcomes.size and not outcomes[blocker].is_converted()
+    blocker < outcomes.size and outcomes[blocker].is_left_out()
   }
 
   at = outcomes.size
@@ -202,7 +203,7 @@ fn convert_next(analysis: Analysis, outcomes: [Outcome], limits: Limits) -> Outc
   }
 
   needed = interceptors + analysis.forwarders(at)
-  if needed.first_where(earlier => not outcomes[earlier].is_converted()) is some(blocker) {
+  if needed.first_where(earlier => outcomes[earlier].is_left_out()) is some(blocker) {
     return Outcome { verdict: :held_back(blocker), interceptors }
   }
 

@@ -26,7 +26,7 @@ spec data Steps { count: Int }  // Unlike a plain Int, this has no upper limit.
 pub spec fn is_explained(outcomes: [Outcome], at: Int) -> Bool {
   require 0 <= at < outcomes.size
 
-  outcomes[at].is_converted() or any steps: Steps { ends_within(outcomes, at, steps.count) }
+  not outcomes[at].is_left_out() or any steps: Steps { ends_within(outcomes, at, steps.count) }
 }
 
 // A rule that's held back for a later one deletes and doesn't stop, and that one forwards.
@@ -38,7 +38,7 @@ pub spec fn names_forwarder(outcome: Outcome, rules: [Rule], at: Int) -> Bool {
 spec fn only_holds_back(before: [Outcome], after: [Outcome]) -> Bool {
   after.size == before.size and every at in 0..before.size {
     identical(after[at], before[at])
-      or (before[at].is_converted()
+      or (not before[at].is_left_out()
         and after[at].verdict is :held_back(_)
         and after[at].filters.size == 0)
   }
@@ -56,8 +56,8 @@ pub spec fn has_needs(outcomes: [Outcome], analysis: Analysis, at: Int, excused:
   require 0 <= at < outcomes.size
 
   every other in 0..outcomes.size {
-    if outcomes[at].is_converted() and needs(analysis, at, other) {
-      outcomes[other].is_converted() or (other > at and excused.has(other))
+    if not outcomes[at].is_left_out() and needs(analysis, at, other) {
+      not outcomes[other].is_left_out() or (other > at and excused.has(other))
     }
   }
 }
@@ -69,8 +69,8 @@ pub fn hold_back_deletes(edit outcomes: List<Outcome>, analysis: Analysis) {
   proved require blames_earlier(outcomes)
   proved require every at in 0..outcomes.size {
     every earlier in 0..at {
-      if outcomes[at].is_converted() and needs(analysis, at, earlier) {
-        outcomes[earlier].is_converted()
+      if not outcomes[at].is_left_out() and needs(analysis, at, earlier) {
+        not outcomes[earlier].is_left_out()
       }
     }
   }
@@ -86,7 +86,7 @@ pub fn hold_back_deletes(edit outcomes: List<Outcome>, analysis: Analysis) {
 
   var lost = List<Size>()
   for at, outcome in outcomes {
-    if not outcome.is_converted() { lost.push(at) }
+    if outcome.is_left_out() { lost.push(at) }
   }
 
   while not lost.is_empty() {
@@ -100,7 +100,7 @@ pub fn hold_back_deletes(edit outcomes: List<Outcome>, analysis: Analysis) {
 }
 
 spec fn are_left_out(positions: [Size], outcomes: [Outcome]) -> Bool {
-  every at in positions { at < outcomes.size and not outcomes[at].is_converted() }
+  every at in positions { at < outcomes.size and outcomes[at].is_left_out() }
 }
 
 // Holds back the rules that delete what a lost one may forward, and those that depend on them.
@@ -126,7 +126,7 @@ fn hold_back_for(lost: [Size], edit outcomes: List<Outcome>, analysis: Analysis)
     invariant every done in 0..at { has_needs(outcomes, analysis, done, held) }
     invariant every other in 0..outcomes.size { is_explained(outcomes, other) }
 
-    if not outcomes[at].is_converted() { continue }
+    if outcomes[at].is_left_out() { continue }
     if find_blocker(at, outcomes[at], held, lost, analysis) is some(blocker) {
       hold_back(edit outcomes, at, blocker)
       held.push(at)
@@ -145,7 +145,7 @@ fn find_blocker(
   lost: [Size],
   analysis: Analysis,
 ) -> Size? {
-  proved require at < analysis.rules.size and outcome.is_converted()
+  proved require at < analysis.rules.size and not outcome.is_left_out()
   proved require is_faithful(outcome, analysis.rules, at, analysis.scope)
   proved require every earlier in held { earlier < at }
   claim if result is some(blocker) { blocker < at or deletes_before(analysis.rules, at, blocker) }
@@ -163,10 +163,10 @@ fn find_blocker(
 }
 
 fn hold_back(edit outcomes: List<Outcome>, at: Size, blocker: Size) {
-  proved require at < outcomes.size and outcomes[at].is_converted()
-  proved require blocker < outcomes.size and not outcomes[blocker].is_converted()
+  proved require at < outcomes.size and not outcomes[at].is_left_out()
+  proved require blocker < outcomes.size and outcomes[blocker].is_left_out()
   proved require every other in 0..outcomes.size { is_explained(outcomes, other) }
-  claim only_holds_back(old outcomes, outcomes) and not outcomes[at].is_converted()
+  claim only_holds_back(old outcomes, outcomes) and outcomes[at].is_left_out()
   claim every other in 0..outcomes.size { is_explained(outcomes, other) }
 
   outcomes[at].verdict = :held_back(blocker)
@@ -192,7 +192,7 @@ fn hold_back(edit outcomes: List<Outcome>, at: Size, blocker: Size) {
 pub spec fn blames_earlier(outcomes: [Outcome]) -> Bool {
   every at in 0..outcomes.size {
     if outcomes[at].verdict is :held_back(blocker) {
-      blocker < at and not outcomes[blocker].is_converted()
+      blocker < at and outcomes[blocker].is_left_out()
     }
   }
 }
@@ -204,7 +204,7 @@ proof fn explained_by(outcomes: [Outcome], at: Int, steps: Steps) {
 
 proof fn earlier_reasons_end(outcomes: [Outcome], at: Int, steps: Int) {
   require 0 <= at < outcomes.size and at <= steps and blames_earlier(outcomes)
-  claim outcomes[at].is_converted() or ends_within(outcomes, at, steps)
+  claim not outcomes[at].is_left_out() or ends_within(outcomes, at, steps)
 
   if outcomes[at].verdict is :held_back(blocker) {
     earlier_reasons_end(outcomes, blocker, steps - 1)

@@ -14,7 +14,7 @@ pub fn filter_file(rules: [Rule], outcomes: [Outcome], scope: Scope) -> Text {
   }
 
   for at, outcome in outcomes {
-    if not outcome.is_converted() { text.add("\n# Left out: {rule_name(rules, at)}\n") }
+    if outcome.is_left_out() { text.add("\n# Left out: {rule_name(rules, at)}\n") }
     for index, filter in outcome.filters {
       text.add("\n# From {rule_name(rules, at)}")
       if outcome.filters.size > 1 { text.add(", part {index + 1} of {outcome.filters.size}") }
@@ -39,7 +39,7 @@ pub fn conversion_report(rules: [Rule], outcomes: [Outcome], limits: Limits, sco
     text.add("{rule_name(rules, at)}: {status}\n")
   }
 
-  converted = outcomes.count(outcome => outcome.is_converted()).with_commas()
+  converted = outcomes.count(outcome => not outcome.is_left_out()).with_commas()
   filters = outcomes.sum(outcome => outcome.filters.size).with_noun("filter", "filters")
   text.add("Converted {converted} of {rules.size.with_noun("rule", "rules")} into {filters}.\n")
 
