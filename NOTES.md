@@ -55,8 +55,10 @@ None.
   without first adding that flag. If that earlier rule is left out, the flagging rule is held back,
   unless a later rule that may undo it makes it untranslatable.
 - A late flag goes on just the messages that no such rule stores. If those are fewer than the rule's
-  other actions apply to, it gets filters of its own, which it shares with any of the rule's flags
-  that have the same condition. One that's always late gets none.
+  other actions apply to, it gets filters of its own, which it shares with any flag or delete of
+  the rule that has the same condition. One that's always late gets none.
+- A flag is late even if a third rule added the same one in time. That rule's filters add it, unless
+  it's left out.
 - A sample that's flagged too late is unknown.
 - A sample's size counts each line ending as two bytes. Its result is unknown if an untranslatable
   test or command may affect it.

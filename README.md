@@ -40,8 +40,8 @@ Compare both sets on your own mail, in .eml or mbox files:
 | `--max-parts N` | The most filters to split one condition into. The default is 100. |
 | `--one-sender` | Assume that no message has two senders or two subjects. Rules for different senders then needn't exclude each other, so filters are far shorter. Use it if the new service refuses such mail. |
 
-The exit code is 0 if every rule was converted or every message compared the same, and 1 if not.
-It's 2 for a wrong option or input, and 3 if the output couldn't be written.
+The exit code is 0 if every rule was converted in full or every message compared the same, and 1 if
+not. It's 2 for a wrong option or input, and 3 if the output couldn't be written.
 
 ## What's translated
 
@@ -58,8 +58,11 @@ It's 2 for a wrong option or input, and 3 if the output couldn't be written.
 
 Anything else is reported as untranslatable. So is a rule that a later untranslatable command may
 undo, such as an `addflag` before a `removeflag`, or a `discard` or `redirect` with no `stop` before
-an `include` or a `reject`. And so is an `addflag` that may come after a `keep` or `fileinto`, since
-the stored copy misses it.
+an `include` or a `reject`.
+
+An `addflag` that may come after a `keep` or `fileinto` is late, since the stored copy misses it. Its
+rule is converted `IN PART`: the flag goes on just the messages that it was in time for, and the
+other actions are converted as usual.
 
 A rule is held back if it depends on an earlier one that's left out, or if a later one that's left
 out may forward what it deletes.
@@ -74,14 +77,16 @@ assumption. The claims are on `convert` in src/convert.stet.
 - No new filter deletes, forwards or does anything else to a message unless the old rules did.
 - No new filter deletes a message that the old rules would have kept or filed.
 - No new filter deletes a message unless it's still forwarded everywhere that the old rules sent it.
-- If every rule is converted, every message gets exactly the same actions.
-- A converted rule's filters do all that it did and no more, even if other rules are left out. A
-  rule that's left out does nothing.
-- A rule with an untranslatable test or command is never converted.
-- No converted rule flags a message that the old rules would have stored without that flag.
-  Telling which comes first within one rule is only tested.
-- Every rule gets a verdict. It's only converted if every earlier rule that can intercept it is. If
-  it's refused because a rule may undo it, that's a later rule with an untranslatable command.
+- If every rule is converted in full, every message gets exactly the same actions. If some are
+  converted in part and none is left out, all that's missing is any flag that a stored copy lacked.
+- A converted rule's filters do all that it did and no more, even if other rules are left out. So do
+  those of a rule converted in part, except that its flag skips any message that it, or an earlier
+  rule, stored without first adding that flag itself. A rule that's left out does nothing.
+- A rule with an untranslatable test or command is always left out.
+- No new filter flags a message that the old rules would have stored without that flag. Telling
+  which comes first within one rule is only tested.
+- Every rule gets a verdict. It's left out if any earlier rule that can intercept it is. If it's
+  refused because a rule may undo it, that's a later rule with an untranslatable command.
 - Following the reasons from a held-back rule leads to an untranslatable one. A rule is only held
   back for a later one if it deletes with no `stop`, and that one forwards.
 - No condition is longer than `--max-length`, as the tool counts it.
@@ -110,8 +115,8 @@ differs from a real service in these ways:
   and writing, measuring and reading filters. These are compared with a separate Sieve interpreter,
   on generated scripts, on each kind of text test alone, and on every pair of 25 commands. Its mail
   may have no sender or subject, or two.
-- That rules aren't refused needlessly, that `compare` doesn't say UNKNOWN needlessly, and that
-  conditions come out short.
+- That rules aren't left out or converted in part needlessly, that `compare` doesn't say UNKNOWN
+  needlessly, and that conditions come out short.
 - The reports and exit codes, including that the user is told of each rule that's left out.
 - That the filter file is never left half written, and never replaces the old rules.
 
@@ -124,3 +129,6 @@ Nothing has been tried against a real mail service. NOTES.md says what's assumed
 With `--one-sender`, thousands of rules for different senders convert in about a second. Without it,
 each has to exclude all those that stop before it, so only about 40 fit the default length, and
 `discard` rules with no `stop` get slow: 200 before an `if` with 200 branches take over a minute.
+
+Either way, 1,000 flags that are each late for 1,000 rules take about 25 seconds. And 1,000 deletes
+take about 15 seconds if 1,000 rules may stop their mail before a forward that's left out.

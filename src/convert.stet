@@ -1,23 +1,26 @@
 // Converts ordered rules to independent filters, and says what became of each rule.
 import ./check { Unknown }
 import ./condition { Condition }
-import ./exclusions { Analysis, intercepts, is_undisturbed }
-import ./filter { Action, Filter, filters_do }
+import ./exclusions { Analysis, intercepts, is_never_late, is_undisturbed }
+import ./filter { Action, Filter, add_action, filters_do }
 import ./holding { blames_earlier, hold_back_deletes, is_explained, names_forwarder, needs }
 import ./message { Message, Scope }
 import ./notation { length_of }
-import ./old_rules { Rule, Unsupported, flags_late, is_saved, rule_does, rules_do }
+import ./old_rules {
+  Rule, Unsupported, does_in_time, first_is_in_time, is_saved, is_stored_without, rule_does,
+  rules_do,
+}
 import ./split { Limits, SplitError, split }
 
 pub type Problem =
   | unknown_test(Unknown)
   | unsupported(Unsupported)
   | undone(by: Size)  // A later rule's untranslatable command may take back what this one does.
-  | late_flag(after: Size)  // That rule may store a copy before this one adds its flag.
   | too_long(SplitError)
 
 pub type Verdict =
   | converted
+  | in_part(saver: Size)  // That rule may store a copy before this one adds its flag.
   | untranslatable(Problem)
   | held_back(blocker: Size)  // If that's a later rule, it may forward what this one deletes.
 
@@ -65,16 +68,24 @@ pub fn convert(rules: [Rule], limits: Limits, scope: Scope) -> List<Outcome> {
     }
   }
 
+  // If some are converted in part, all that's missing is any flag that a stored copy lacked.
+  claim if result.all(outcome => not outcome.is_left_out()) { is_complete(rules, result, scope) }
+
   // A rule with an untranslatable test or command is never converted.
   claim every at in 0..rules.size {
     if not result[at].is_left_out() { is_translatable(rules[at]) }
   }
 
-  // Even if others are left out, a converted rule does just what it did, and they do nothing.
+  // Even if others are left out, a rule does just what it did in time, and they do nothing.
   claim every at in 0..rules.size { is_faithful(result[at], rules, at, scope) }
 
-  // No converted rule flags a message that the old rules would have stored without that flag.
-  claim every at in 0..rules.size { flags_in_time(result[at], rules, at, scope) }
+  // For a rule that's converted in full, that's all that it did.
+  claim every at in 0..rules.size {
+    if result[at].is_converted() { is_never_late(rules, at, scope) }
+  }
+
+  // No filter flags a message that the old rules would have stored without that flag.
+  claim every at in 0..rules.size { flags_in_time(result[at], rules, scope) }
 
   // A rule is only converted if every rule that can intercept it is.
   claim every at in 0..rules.size { respects_interceptors(rules, result, at, scope) }
@@ -105,6 +116,12 @@ pub fn convert(rules: [Rule], limits: Limits, scope: Scope) -> List<Outcome> {
   }
 
   hold_back_deletes(edit outcomes, analysis)
+  prove if outcomes.all(outcome => not outcome.is_left_out()) {
+    is_complete(rules, outcomes, scope)
+  } by {
+    none_left_out(rules, outcomes, scope)
+  }
+
   outcomes
 }
 
@@ -151,9 +168,46 @@ spec fn has_earlier_needs(analysis: Analysis, outcomes: [Outcome], at: Int) -> B
   }
 }
 
-spec fn flags_in_time(outcome: Outcome, rules: [Rule], at: Int, scope: Scope) -> Bool {
+spec fn flags_in_time(outcome: Outcome, rules: [Rule], scope: Scope) -> Bool {
   every message: Message {
-    if not outcome.is_left_out() and scope.covers(message) { not flags_late(rules, at, message) }
+    every action: Action {
+      if scope.covers(message) and filters_do(outcome.filters, message, action) {
+        not is_stored_without(rules, message, action)
+      }
+    }
+  }
+}
+
+spec fn is_complete(rules: [Rule], outcomes: [Outcome], scope: Scope) -> Bool {
+  every message: Message {
+    every action: Action {
+      if scope.covers(message)
+          and rules_do(rules, message, action)
+          and not is_stored_without(rules, message, action) {
+        new_set_does(outcomes, message, action)
+      }
+    }
+  }
+}
+
+proof fn none_left_out(rules: [Rule], outcomes: [Outcome], scope: Scope) {
+  require outcomes.size == rules.size
+  require every at in 0..rules.size {
+    not outcomes[at].is_left_out()
+      and is_translatable(rules[at])
+      and is_faithful(outcomes[at], rules, at, scope)
+  }
+
+  claim is_complete(rules, outcomes, scope)
+
+  prove every message: Message {
+    every action: Action {
+      if rules_do(rules, message, action) and not is_stored_without(rules, message, action) {
+        any at in 0..rules.size { does_in_time(rules, at, message, action) }
+      }
+    }
+  } by {
+    first_is_in_time(rules, rules.size, message, action)
   }
 }
 
@@ -167,13 +221,13 @@ spec fn all_fit(filters: [Filter], limits: Limits) -> Bool {
   every filter in filters { length_of(filter.condition) <= limits.max_length }
 }
 
-// A converted rule's filters do just what it did, and any other rule's do nothing.
+// A rule's filters do just what it did, apart from a late flag, or nothing if it's left out.
 pub spec fn is_faithful(outcome: Outcome, rules: [Rule], at: Int, scope: Scope) -> Bool {
   every message: Message {
     every action: Action {
       if scope.covers(message) {
         filters_do(outcome.filters, message, action)
-          == (not outcome.is_left_out() and rule_does(rules, at, message, action))
+          == (not outcome.is_left_out() and does_in_time(rules, at, message, action))
       }
     }
   }
@@ -190,7 +244,8 @@ fn convert_next(analysis: Analysis, outcomes: [Outcome], limits: Limits) -> Outc
   claim all_fit(result.filters, limits)
   claim if not result.is_left_out() { is_translatable(analysis.rules[outcomes.size]) }
   claim names_undoer(result, analysis.rules, outcomes.size)
-  claim flags_in_time(result, analysis.rules, outcomes.size, analysis.scope)
+  claim flags_in_time(result, analysis.rules, analysis.scope)
+  claim if result.is_converted() { is_never_late(analysis.rules, outcomes.size, analysis.scope) }
   claim if not result.is_left_out() { has_earlier_needs(analysis, outcomes, outcomes.size) }
   claim if result.verdict is :held_back(blocker) {
     blocker < outcomes.size and outcomes[blocker].is_left_out()
@@ -211,15 +266,17 @@ fn convert_next(analysis: Analysis, outcomes: [Outcome], limits: Limits) -> Outc
     return Outcome { verdict: :untranslatable(:undone(later)), interceptors }
   }
 
-  if analysis.early_saver(at) is some(saver) {
-    return Outcome { verdict: :untranslatable(:late_flag(saver)), interceptors }
+  savers = analysis.early_savers(at)
+  if savers.first_where(saver => saver < at and outcomes[saver].is_left_out()) is some(blocker) {
+    return Outcome { verdict: :held_back(blocker), interceptors }
   }
 
-  filters = rule_filters(analysis, at, limits) catch problem {
+  filters = rule_filters(analysis, at, limits, has_late_flag: not savers.is_empty()) catch problem {
     return Outcome { verdict: :untranslatable(problem), interceptors }
   }
 
-  Outcome { verdict: :converted, interceptors, filters }
+  verdict: Verdict = if savers.first() is some(saver) { :in_part(saver) } else { :converted }
+  Outcome { verdict, interceptors, filters }
 }
 
 fn own_problem(rule: Rule) -> Problem? {
@@ -227,14 +284,16 @@ fn own_problem(rule: Rule) -> Problem? {
   :unsupported(try rule.unsupported.first())
 }
 
-// A delete gets filters of its own if it applies to fewer messages than the rule's other actions.
-fn rule_filters(analysis: Analysis, at: Size, limits: Limits) -> List<Filter> {
+// A delete or a flag gets filters of its own if it applies to fewer messages than the rule's other
+// actions.
+fn rule_filters(analysis: Analysis, at: Size, limits: Limits, has_late_flag: Bool) -> List<Filter> {
   require at < analysis.rules.size
+  proved require has_late_flag or is_never_late(analysis.rules, at, analysis.scope)
   claim if succeeds {
     every message: Message {
       every action: Action {
         if analysis.scope.covers(message) and is_undisturbed(analysis.rules, at, message) {
-          filters_do(result, message, action) == rule_does(analysis.rules, at, message, action)
+          filters_do(result, message, action) == does_in_time(analysis.rules, at, message, action)
         }
       }
     }
@@ -242,18 +301,53 @@ fn rule_filters(analysis: Analysis, at: Size, limits: Limits) -> List<Filter> {
 
   claim if succeeds { all_fit(result, limits) }
 
-  (actions, scope) = (analysis.rules[at].actions, analysis.scope)
   running = analysis.running_condition(at)
-  if actions.has(:delete) {
-    deleting = analysis.deleting_condition(at)
-    if deleting != running {
-      others = actions.filter(action => action is not :delete)
-      return filters_for(running, others, limits, scope)
-        + filters_for(deleting, [:delete], limits, scope)
+  var unsplit: List<Filter> = [Filter { condition: running, actions: [] }]
+  actions = analysis.rules[at].actions
+  for done, action in actions {
+    invariant every message: Message {
+      every other: Action {
+        if analysis.scope.covers(message) and is_undisturbed(analysis.rules, at, message) {
+          filters_do(unsplit, message, other)
+            == (actions[..done].has(other) and does_in_time(analysis.rules, at, message, other))
+        }
+      }
+    }
+
+    match action {
+      :delete => add_action(edit unsplit, analysis.deleting_condition(at), action)
+      :flag(_) if has_late_flag =>
+        add_action(edit unsplit, analysis.flagging_condition(at, action), action)
+      else => add_action(edit unsplit, running, action)
     }
   }
 
-  filters_for(running, actions, limits, scope)
+  split_filters(unsplit, limits, analysis.scope)
+}
+
+fn split_filters(unsplit: [Filter], limits: Limits, scope: Scope) -> List<Filter> {
+  claim if succeeds {
+    act_alike(result, unsplit, scope) and all_fit(result, limits)
+  }
+
+  var filters = List<Filter>()
+  for done, filter in unsplit {
+    invariant act_alike(filters, unsplit[..done], scope) and all_fit(filters, limits)
+
+    filters += filters_for(filter.condition, filter.actions, limits, scope)
+  }
+
+  filters
+}
+
+spec fn act_alike(first: [Filter], second: [Filter], scope: Scope) -> Bool {
+  every message: Message {
+    every action: Action {
+      if scope.covers(message) {
+        filters_do(first, message, action) == filters_do(second, message, action)
+      }
+    }
+  }
 }
 
 fn filters_for(

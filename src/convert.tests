@@ -84,10 +84,9 @@ test "nothing is refused without a reason" (seed: u64, scope: Scope) {
   if rules.any(rule => rule.condition.first_unknown() is not none) { return }
   for at, outcome in convert(rules, roomy, scope) {
     match outcome.verdict {
-      :untranslatable(:late_flag(saver)) =>
+      :in_part(saver) =>
         expect saver <= at and rules[saver].saves() and rules[at].actions.has(:flag("seen"))
-      // It's proved that a rule is only held back for one that was left out.
-      verdict => expect verdict is :converted | :held_back(_)
+      verdict => expect verdict is :converted
     }
   }
 }

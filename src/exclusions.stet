@@ -1,8 +1,10 @@
 // Works out which earlier rules can intercept each rule, and turns the order into conditions.
 import ./condition { Condition, all_hold, all_of, any_of, everything, nothing }
-import ./filter { Filter, filters_do }
+import ./filter { Action, Filter, filters_do }
 import ./message { Message, Scope }
-import ./old_rules { Rule, applies, does_save, flags_late, is_saved, reaches, rule_does, runs }
+import ./old_rules {
+  Rule, applies, does_save, is_late, is_saved, reaches, rule_does, runs, stores_first,
+}
 import ./simplify { simplify }
 
 // Whether one rule gets in the way of a later one for this message: by being an earlier branch of
@@ -37,9 +39,28 @@ pub spec fn deletes_before(rules: [Rule], at: Int, later: Int) -> Bool {
     and rules[later].forwards()
 }
 
+// Whether the saver stores this message before this rule has added one of its flags.
+spec fn stores_before_flag(rules: [Rule], saver: Int, at: Int, message: Message) -> Bool {
+  saver <= at
+    and runs(rules, at, message)
+    and any flag in rules[at].actions { stores_first(rules, saver, message, flag) }
+}
+
+pub spec fn is_never_late(rules: [Rule], at: Int, scope: Scope) -> Bool {
+  every message: Message {
+    every action: Action {
+      if scope.covers(message) and runs(rules, at, message) and rules[at].actions.has(action) {
+        not is_late(rules, at, message, action)
+      }
+    }
+  }
+}
+
 // Whether it could harm this message to convert this rule without the other.
 pub spec fn relies_on(rules: [Rule], at: Int, other: Int, message: Message) -> Bool {
-  intercepts(rules, other, at, message) or relies_on_forward(rules, other, at, message)
+  intercepts(rules, other, at, message)
+    or relies_on_forward(rules, other, at, message)
+    or stores_before_flag(rules, other, at, message)
 }
 
 // Whether it takes an unfamiliar command to tell if this rule runs on this message.
@@ -172,7 +193,7 @@ pub fn Analysis.depends_on(self, at: Size, earlier: Size) -> Bool {
     if @scope.covers(message) and relies_on(@rules, at, earlier, message) { result }
   }
 
-  @may_intercept(earlier, at) or @may_share_forward(earlier, at)
+  @may_intercept(earlier, at) or @may_share_forward(earlier, at) or @is_early_saver(earlier, at)
 }
 
 // Whether the other rule comes after this one, and may forward what this one's filters delete.
@@ -237,25 +258,39 @@ pub fn Analysis.undoer(self, at: Size) -> Size? {
   none
 }
 
-// Returns the position of the first rule that may store a message before this one has flagged it.
-// That may be this rule itself.
-pub fn Analysis.early_saver(self, at: Size) -> Size? {
+// Returns the positions of the rules that may store a message before this one has flagged it. The
+// last may be this rule itself.
+pub fn Analysis.early_savers(self, at: Size) -> List<Size> {
   require at < @rules.size
-  claim if result is some(saver) { saver <= at and @rules[saver].may_save() }
-  claim every message: Message {
-    if result is none and @scope.covers(message) { not flags_late(@rules, at, message) }
+  claim every saver in result { saver <= at and @rules[saver].may_save() }
+  claim every saver in 0..at + 1 {
+    every message: Message {
+      if @scope.covers(message) and stores_before_flag(@rules, saver, at, message) {
+        result.has(saver)
+      }
+    }
   }
 
-  rule = @rules[at]
-  flags = rule.actions.filter(action => action is :flag(_))
+  claim if result.is_empty() { is_never_late(@rules, at, @scope) }
+
+  if not @rules[at].actions.any(action => action is :flag(_)) { return [] }
+  var found = List<Size>()
   for saver in 0..at + 1 {
-    other = @rules[saver]
-    if flags.all(flag => other.adds_first(flag)) or not other.may_save() { continue }
-    is_cut_off = other.stops or rule.earlier_branches.has(saver)
-    if saver == at or (not is_cut_off and @may_overlap(saver, at)) { return saver }
+    if @is_early_saver(saver, at) { found.push(saver) }
   }
 
-  none
+  found
+}
+
+fn Analysis.is_early_saver(self, saver: Size, at: Size) -> Bool {
+  @rules[at].actions.any(action => action is :flag(_) and @may_store_first(saver, at, action))
+}
+
+fn Analysis.may_store_first(self, saver: Size, at: Size, flag: Action) -> Bool {
+  other = @rules[saver]
+  if other.adds_first(flag) or not other.may_save() { return false }
+  is_cut_off = other.stops or @rules[at].earlier_branches.has(saver)
+  saver == at or (not is_cut_off and @may_overlap(saver, at))
 }
 
 fn Analysis.may_overlap(self, a: Size, b: Size) -> Bool {
@@ -284,6 +319,38 @@ pub fn Analysis.running_condition(self, at: Size) -> Condition {
     if @rules[at].earlier_branches.has(earlier) { continue }
     if @rules[earlier].stops and @may_overlap(earlier, at) {
       parts.push(@applying[earlier].negated())
+    }
+  }
+
+  simplify(all_of(parts), @scope)
+}
+
+// Returns a condition for exactly the messages that this rule runs on, and adds this flag to in
+// time.
+pub fn Analysis.flagging_condition(self, at: Size, flag: Action) -> Condition {
+  require at < @rules.size and flag is :flag(_)
+  claim every message: Message {
+    if @scope.covers(message) and is_undisturbed(@rules, at, message) {
+      result.holds(message)
+        == (runs(@rules, at, message) and not is_late(@rules, at, message, flag))
+    }
+  }
+
+  if @may_store_first(at, at, flag) { return nothing }
+
+  running = @running_condition(at)
+  var parts: List<Condition> = [running]
+  for saver in 0..at {
+    invariant every message: Message {
+      if @scope.covers(message) and is_undisturbed(@rules, at, message) {
+        all_hold(parts, message)
+          == (runs(@rules, at, message)
+            and every done in 0..saver { not stores_first(@rules, done, message, flag) })
+      }
+    }
+
+    if @may_store_first(saver, at, flag) and not running.excludes(@applying[saver], @scope) {
+      parts.push(@applying[saver].negated())
     }
   }
 

@@ -20,6 +20,23 @@ pub spec fn filters_do(filters: [Filter], message: Message, action: Action) -> B
   }
 }
 
+// Adds the action to the filter that has this condition, or else to a new one.
+pub fn add_action(edit filters: List<Filter>, condition: Condition, action: Action) {
+  claim every message: Message {
+    every other: Action {
+      filters_do(filters, message, other)
+        == (filters_do(old filters, message, other)
+          or (other == action and condition.holds(message)))
+    }
+  }
+
+  if filters.find_where(filter => filter.condition == condition) is some(at) {
+    filters[at].actions.push(action)
+  } else {
+    filters.push(Filter { condition, actions: [action] })
+  }
+}
+
 pub fn run_filters(filters: [Filter], message: Message) -> Set<Action> {
   claim every action: Action { result.has(action) == filters_do(filters, message, action) }
 

@@ -156,11 +156,45 @@ spec fn saves_without(rules: [Rule], at: Int, message: Message, flag: Action) ->
 }
 
 // Whether this rule adds a flag too late for a stored copy. No filter can do the same, and
-// `rule_does` doesn't describe it, so it has to be left out.
-pub spec fn flags_late(rules: [Rule], at: Int, message: Message) -> Bool {
+// `rule_does` doesn't describe it.
+spec fn flags_late(rules: [Rule], at: Int, message: Message) -> Bool {
   runs(rules, at, message) and any flag in rules[at].actions {
     flag is :flag(_) and any saver in 0..at + 1 { saves_without(rules, saver, message, flag) }
   }
+}
+
+// Whether this action is a flag that some stored copy of the message lacks.
+pub spec fn is_stored_without(rules: [Rule], message: Message, action: Action) -> Bool {
+  action is :flag(_) and any at in 0..rules.size { saves_without(rules, at, message, action) }
+}
+
+// Whether this rule stores a copy without having added this flag itself.
+pub spec fn stores_first(rules: [Rule], at: Int, message: Message, action: Action) -> Bool {
+  action is :flag(_)
+    and runs(rules, at, message)
+    and does_save(rules, at, message)
+    and not rules[at].adds_first(action)
+}
+
+// Whether a copy is stored before this rule gets to add this flag. If that copy has the flag all
+// the same, it's a third rule's doing.
+pub spec fn is_late(rules: [Rule], at: Int, message: Message, action: Action) -> Bool {
+  any saver in 0..at + 1 { stores_first(rules, saver, message, action) }
+}
+
+pub spec fn does_in_time(rules: [Rule], at: Int, message: Message, action: Action) -> Bool {
+  rule_does(rules, at, message, action) and not is_late(rules, at, message, action)
+}
+
+// If no stored copy lacks a flag, then the first rule to add it was in time.
+pub proof fn first_is_in_time(rules: [Rule], end: Int, message: Message, action: Action) {
+  require 0 <= end <= rules.size and not is_stored_without(rules, message, action)
+  require every rule in rules { rule.unsupported.size == 0 }
+  claim if any at in 0..end { rule_does(rules, at, message, action) } {
+    any at in 0..end { does_in_time(rules, at, message, action) }
+  }
+
+  if end > 0 { first_is_in_time(rules, end - 1, message, action) }
 }
 
 pub fn run_rules(rules: [Rule], message: Message) -> Set<Action> {

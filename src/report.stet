@@ -30,7 +30,9 @@ pub fn conversion_report(rules: [Rule], outcomes: [Outcome], limits: Limits, sco
   for at, outcome in outcomes {
     status = match outcome.verdict {
       :converted => converted_status(rules[at], outcome)
-      :untranslatable(problem) => "UNTRANSLATABLE: {explain(problem, rules, at, limits)}"
+      :in_part(saver) =>
+        "{converted_status(rules[at], outcome)}; IN PART: {explain_late_flag(saver, rules, at)}"
+      :untranslatable(problem) => "UNTRANSLATABLE: {explain(problem, rules, limits)}"
       :held_back(blocker) if blocker > at =>
         "HELD BACK: {rule_name(rules, blocker)} may forward what it deletes"
       :held_back(blocker) => "HELD BACK: it depends on {rule_name(rules, blocker)}"
@@ -39,9 +41,7 @@ pub fn conversion_report(rules: [Rule], outcomes: [Outcome], limits: Limits, sco
     text.add("{rule_name(rules, at)}: {status}\n")
   }
 
-  converted = outcomes.count(outcome => not outcome.is_left_out()).with_commas()
-  filters = outcomes.sum(outcome => outcome.filters.size).with_noun("filter", "filters")
-  text.add("Converted {converted} of {rules.size.with_noun("rule", "rules")} into {filters}.\n")
+  text.add(summary(outcomes))
 
   has_long_exclusions = outcomes.any(outcome => {
     outcome.verdict is :untranslatable(:too_long(_)) and not outcome.interceptors.is_empty()
@@ -52,6 +52,14 @@ pub fn conversion_report(rules: [Rule], outcomes: [Outcome], limits: Limits, sco
   }
 
   text
+}
+
+fn summary(outcomes: [Outcome]) -> Text {
+  converted = outcomes.count(outcome => outcome.is_converted()).with_commas()
+  partial = outcomes.count(outcome => outcome.verdict is :in_part(_))
+  in_part = if partial == 0 { "" } else { ", and {partial.with_commas()} in part," }
+  filters = outcomes.sum(outcome => outcome.filters.size).with_noun("filter", "filters")
+  "Converted {converted} of {outcomes.size.with_noun("rule", "rules")}{in_part} into {filters}.\n"
 }
 
 fn converted_status(rule: Rule, outcome: Outcome) -> Text {
@@ -69,13 +77,16 @@ fn converted_status(rule: Rule, outcome: Outcome) -> Text {
   }
 }
 
-fn explain(problem: Problem, rules: [Rule], at: Size, limits: Limits) -> Text {
+fn explain_late_flag(saver: Size, rules: [Rule], at: Size) -> Text {
+  if saver == at { return "it adds a flag after storing the message" }
+  "it adds a flag after {rule_name(rules, saver)} may store the message"
+}
+
+fn explain(problem: Problem, rules: [Rule], limits: Limits) -> Text {
   match problem {
     :unknown_test(test) => "it needs {test.description} on line {test.line}"
     :unsupported(command) => "it needs {command.description}"
     :undone(later) => "an untranslatable command in {rule_name(rules, later)} may undo it"
-    :late_flag(saver) if saver == at => "it adds a flag after storing the message"
-    :late_flag(saver) => "it adds a flag after {rule_name(rules, saver)} may store the message"
     :too_long(:indivisible(length)) =>
       "a condition of {length} characters can't be split to fit --max-length {limits.max_length}"
     :too_long(:too_many_parts) => "splitting its condition went past --max-parts {limits.max_parts}"

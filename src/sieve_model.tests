@@ -197,9 +197,10 @@ pub type Statement = step(Step, line: Int) | stop | choice(List<Branch>, List<St
 
 pub data Run {
   mail: Mail,
-  steps: List<(Step, Int)> = [],  // Each step that ran and wasn't undone, with its line.
-  has_doubt: Bool = false,        // Whether something that the program can't translate had a say.
-  has_bare_copy: Bool = false,    // Whether a copy was stored while the flag was off.
+  steps: List<(Step, Int)> = [],    // Each step that ran and wasn't undone, with its line.
+  history: List<(Step, Int)> = [],  // The same, with those that were undone.
+  has_doubt: Bool = false,          // Whether something that the program can't translate had a say.
+  has_bare_copy: Bool = false,      // Whether a copy was stored while the flag was off.
 }
 
 pub fn Run.new(script: [Statement], mail: Mail) -> Run {
@@ -237,6 +238,7 @@ fn Run.interpret(edit self, block: [Statement]) -> Bool {
         if step.unflags() { @steps.retain(((earlier, _)) => earlier is not :flag) }
         if step.stores and not @has_run(earlier => earlier is :flag) { @has_bare_copy = true }
         @steps.push((step, line))
+        @history.push((step, line))
         if not step.is_translatable() { @has_doubt = true }
         if step is :drop_subject | :include_edit { @mail.subjects.clear() }
         if step is :add_subject | :vendor_edit { @mail.subjects.push("big") }
@@ -263,14 +265,14 @@ fn Run.choose(edit self, branches: [Branch]) -> Size {
   branches.size
 }
 
-pub fn Run.actions(self) -> Set<Text> { @actions_from(_ => true) }
+pub fn Run.actions(self) -> Set<Text> { @actions_from((_, _) => true) }
 
-// What happens to the mail in the end because of the steps on some of the lines.
-pub fn Run.actions_from(self, is_wanted: fn(Int) -> Bool) -> Set<Text> {
+// What happens to the mail in the end because of some of the steps, each given with its line.
+pub fn Run.actions_from(self, is_wanted: fn(Step, Int) -> Bool) -> Set<Text> {
   is_stored = @has_run(step => step.stores)
   var actions = Set<Text>()
   for (step, line) in @steps {
-    if not is_wanted(line) { continue }
+    if not is_wanted(step, line) { continue }
     if not step.effect.is_empty() { actions.add(step.effect) }
     if step.cancels_default and not is_stored { actions.add("delete") }
   }

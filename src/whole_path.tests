@@ -125,13 +125,35 @@ test "the written filters agree with a Sieve interpreter" (seed: u64, scope: Sco
   }
 }
 
-// Reads the line of each rule from a report, and whether the user is told that it's left out.
-fn reported_rules(report: Str) -> List<(Int, Bool)> {
+// What the user is told of a rule.
+data Reported { line: Int, is_left_out: Bool, is_in_part: Bool }
+
+fn reported_rules(report: Str) -> List<Reported> {
   report.lines().filter(line => line.starts_with("rule ")).map(line => {
     (name, some(status)) = line.cut_text("): ") else panic("expected a status")
-    number = name.words().last()?.to_int() else panic("expected a line number")
-    (number, status.starts_with("UNTRANSLATABLE") or status.starts_with("HELD BACK"))
+    Reported {
+      line: name.words().last()?.to_int() else panic("expected a line number"),
+      is_left_out: status.starts_with("UNTRANSLATABLE") or status.starts_with("HELD BACK"),
+      is_in_part: status.contains("; IN PART: "),
+    }
   })
+}
+
+fn rule_on(line: Int, reported: [Reported]) -> Reported {
+  reported.last_where(rule => rule.line <= line) else panic("expected a rule")
+}
+
+// Whether a rule up to this one stored the mail without first adding the flag itself. If that copy
+// has the flag, it's thanks to a third rule, which may be left out.
+fn is_stored_before(rule: Reported, run: Run, reported: [Reported]) -> Bool {
+  var flaggers = List<Reported>()
+  for (step, line) in run.history {
+    other = rule_on(line, reported)
+    if step is :flag { flaggers.push(other) }
+    if step.stores and other.line <= rule.line and not flaggers.has(other) { return true }
+  }
+
+  false
 }
 
 fn expect_converted_rules_kept(
@@ -144,14 +166,15 @@ fn expect_converted_rules_kept(
   outcomes = convert(rules, limits, scope)
   reported = reported_rules(conversion_report(rules, outcomes, limits, scope))
   written = filter_file(rules, outcomes, scope)
-  expect written.count("# Left out") == reported.count(rule => rule.1)
+  expect written.count("# Left out") == reported.count(rule => rule.is_left_out)
 
   filters = parse_filters(written)
   for mail in mails {
     (actual, run) = (actions_of(filters, mail), Run(script, mail))
-    expect actual == run.actions_from(line => {
-      (_, is_left_out) = reported.last_where(rule => rule.0 <= line) else panic("expected a rule")
-      not is_left_out
+    expect actual == run.actions_from((step, line) => {
+      rule = rule_on(line, reported)
+      is_late = step is :flag and rule.is_in_part and is_stored_before(rule, run, reported)
+      not rule.is_left_out and not is_late
     })
 
     // Whatever is left out, mail that's deleted still goes everywhere that it used to.
@@ -231,10 +254,14 @@ test "each step is converted rightly, or left out, before each other step" {
         )
         expect_converted_rules_kept(script, rules, limits, :any_message, mails)
 
-        // A rule may only be left out if one of the two can't be translated, or a flag is late.
+        // A rule may only be left out if one of the two can't be translated. Otherwise, it's only
+        // converted in part if a flag is late.
+        outcomes = convert(rules, limits, :any_message)
+        is_translatable = first.is_translatable() and second.is_translatable()
         is_ever_in_doubt = mails.any(mail => Run(script, mail).has_doubt)
-        expect convert(rules, limits, :any_message).all(outcome => outcome.is_converted())
-          == (first.is_translatable() and second.is_translatable() and not is_ever_in_doubt)
+        expect outcomes.any(outcome => outcome.is_left_out()) != is_translatable
+        expect outcomes.all(outcome => outcome.is_converted())
+          == (is_translatable and not is_ever_in_doubt)
       }
     }
   }

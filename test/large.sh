@@ -56,3 +56,14 @@ code=0
 test "$code" = 1
 grep -q '^rule 1 (line 1): HELD BACK: rule 2 (line 2) may forward what it deletes' report
 grep -q '^Converted 0 of 3,001 rules' report
+
+# Each of 2,000 flags is late for receipts, and gets a filter of its own.
+awk 'BEGIN {
+  print "if header :contains \"subject\" \"receipt\" { fileinto \"Receipts\"; }"
+  for (i = 0; i < 2000; i++)
+    printf "if address \"from\" \"u%d@x\" { addflag \"f\"; fileinto \"f%d\"; stop; }\n", i, i
+}' > late.sieve
+code=0
+"$PROGRAM" convert late.sieve --out new.txt --one-sender > report || code=$?
+test "$code" = 1
+grep -q '^Converted 1 of 2,001 rules, and 2,000 in part, into 4,001 filters' report
