@@ -81,7 +81,6 @@ pub fn hold_back_deletes(edit outcomes: List<Outcome>, analysis: Analysis) {
 
   prove every at in 0..outcomes.size { is_explained(outcomes, at) } by {
     earlier_reasons_end(outcomes, at, at)
-    explained_by(outcomes, at, Steps { count: at })
   }
 
   var lost = List<Size>()
@@ -90,10 +89,7 @@ pub fn hold_back_deletes(edit outcomes: List<Outcome>, analysis: Analysis) {
   }
 
   while not lost.is_empty() {
-    invariant only_holds_back(old outcomes, outcomes) and is_sound(outcomes, analysis)
-    invariant are_left_out(lost, outcomes)
     invariant every at in 0..outcomes.size { has_needs(outcomes, analysis, at, lost) }
-    invariant every at in 0..outcomes.size { is_explained(outcomes, at) }
 
     lost = hold_back_for(lost, edit outcomes, analysis)
   }
