@@ -60,8 +60,8 @@ Anything else is reported as untranslatable. So is a rule that a later untransla
 undo, such as an `addflag` before a `removeflag`, or a `discard` or `redirect` with no `stop` before
 an `include` or a `reject`.
 
-An `addflag` that may come after a `keep` or `fileinto` is late, since the stored copy misses it. Its
-rule is converted `IN PART`: the flag goes on just the messages that it was in time for, and the
+An `addflag` that may come after a `keep` or `fileinto` is late, since the stored copy misses it.
+Its rule is converted `IN PART`: the flag goes on just the messages that it was in time for, and the
 other actions are converted as usual.
 
 A rule is held back if it depends on an earlier one that's left out, or if a later one that's left
@@ -106,6 +106,8 @@ differs from a real service in these ways:
   have left in the inbox.
 - The old service accepts the script, and translatable commands succeed, even if a folder is missing
   or the service limits redirects.
+- Only a translatable `redirect` forwards. Any other `redirect`, or an `include`, is taken to be able
+  to save the message, so no filter deletes the mail that reaches one.
 - A message stays as it arrived. It's proved that the rules after a command such as `deleteheader`
   or `include` are held back, but only tested that this is enough.
 
