@@ -4,6 +4,8 @@
 None.
 
 ## Rules that must always hold
+These cover lists and every header, however many recipients or repeated headers a message has.
+
 1. No new filter deletes or forwards a message that my old rules would have left alone.
 2. No new filter deletes a message that my old rules would have saved.
 3. A rule that depends on an untranslatable earlier rule is held back too.
@@ -17,11 +19,14 @@ None.
 9. No new filter deletes a message unless it's still forwarded everywhere that my old rules sent it.
 10. No new filter flags a message that my old rules would have stored without that flag.
 11. Following the reasons from any held-back rule leads to an untranslatable one.
+12. No filter tests a header that I named in `--no-header`.
+13. I'm told of every header that the filters test, apart from From and Subject.
 
 ## Other rules
 - The old rules are Sieve (RFC 5228), and the script is taken to be one that ran at the old service.
   So one that lacks a `require`, or gives a test two match types, is still converted.
-- A message may have two senders, unless the user passes `--one-sender`.
+- A message may have two senders or subjects, unless the user passes `--one-sender`. It may always
+  have many recipients, and repeat any other header.
 - The new service does an action once, however many filters ask for it. It has `and`, `or` and
   `not`, and matches text as Sieve does.
 - A rule is a branch of an `if`, or any other run of commands. Rules are numbered in script order.
@@ -51,6 +56,16 @@ None.
   unfamiliar, since they may fail.
 - A string with `${` is taken to use a variable. A redirect to an invalid address is untranslatable.
 - Text is matched without regard to the case of ASCII letters, and is written in lower case.
+- A header's name is one or more printable ASCII characters, with no space or colon.
+- `address :domain :is` is written as `domain in "to" is`, but for From as `sender ends with`.
+- Tests of From and Subject keep their own words, so they're never joined with another header's.
+- A list of both names and texts is split at whichever leaves the shorter halves.
+- `--no-header` may be repeated. A test that names such a header, but also has an unknown tag or a
+  variable, is reported for that.
+- In a filter file, `header` and `address in` may name From or Subject wherever Sieve may, and a
+  list may have one item. An invalid name, or `address in` a header that isn't translated, is wrong.
+- A sample's headers are unfolded and decoded. A group's members are addresses, but group names and
+  display names aren't.
 - A flag is late if its rule, or an earlier rule with no `stop`, may keep or file the same message
   without first adding that flag. If that earlier rule is left out, the flagging rule is held back,
   unless a later rule that may undo it makes it untranslatable.
