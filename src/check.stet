@@ -43,10 +43,11 @@ fn implies(first: Test, second: Test) -> Bool {
   }
 }
 
-// Whether a message could only pass both tests by having two values in one field.
+// Whether a message could only pass both tests by having two senders or two subjects.
 fn need_two_values(first: Test, second: Test) -> Bool {
   first is :text(field, a)
     and second is :text(other_field, b)
+    and field is not :other(_, _)
     and field == other_field
     and a.excludes(b)
 }

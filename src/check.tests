@@ -1,3 +1,5 @@
+import ./message { Part }
+
 fn is_exactly(field: Field, text: Str) -> Check {
   Check { test: :text(field, Pattern { kind: :exact, text }) }
 }
@@ -10,6 +12,11 @@ test "two senders exclude each other only if a message can't have both" {
   expect not ann.excludes(bob, :any_message)
   expect ann.excludes(bob, :one_sender)
   expect not ann.excludes(is_exactly(:subject, "hello"), :one_sender)
+}
+
+test "two recipients never exclude each other" {
+  field = Field.other("to", each(Part.all))
+  expect not is_exactly(field, "a").excludes(is_exactly(field, "b"), :one_sender)
 }
 
 test "a missing subject isn't an empty one" {

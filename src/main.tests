@@ -145,7 +145,7 @@ test "an error that can't reach a rule's mail doesn't stop it converting" with s
 
 test "a delete is held back if an earlier forward of its mail is left out" with scenarios {
   with_rules("", () => {
-    forwarding = `if address "to" "me@old.example" { redirect :copy "me@new.example"; }`
+    forwarding = `if envelope "to" "me@old.example" { redirect :copy "me@new.example"; }`
     expect report_on("{forwarding} discard;")[1]
       == "rule 2 (line 1): HELD BACK: it depends on rule 1 (line 1)"
     expect written().is_empty()

@@ -6,6 +6,10 @@ pub type Field =
   | user    // The part of such an address before the @.
   | domain  // The part after it.
   | subject
+  | other(header: Text, part: Part)  // The name is in lower case, and isn't From or Subject.
+
+// A header's whole text, an address in it, or what's before or after that address's @.
+pub type Part = whole | address | user | domain
 
 // Something that an untranslatable command may or may not do. An error may do all of these.
 pub type Surprise = save | stop | unflag(Text) | cancel_forward
@@ -22,10 +26,10 @@ pub data Message {
   surprises: List<(Int, Surprise)> = [],
 }
 
-// Whether no field has two different values, so there's at most one sender and one subject.
+// Whether there's at most one sender and one subject. Other headers may have any number of values.
 pub spec fn Message.is_single(self) -> Bool {
   every a in @values {
-    every b in @values { a.0 != b.0 or a.1 == b.1 }
+    every b in @values { a.0 is :other(_, _) or a.0 != b.0 or a.1 == b.1 }
   }
 }
 

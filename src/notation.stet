@@ -7,7 +7,8 @@ import scan { Scanner }
 import ./check { Check }
 import ./condition { Condition, all_of, any_of, everything, nothing }
 import ./filter { Action, Filter }
-import ./message { Field }
+import ./header { field_of }
+import ./message { Field, Part }
 import ./pattern { Kind, Pattern }
 
 pub fn filter_text(filter: Filter) -> Text {
@@ -45,9 +46,22 @@ fn operand_text(condition: Condition) -> Text {
 fn check_text(check: Check) -> Text {
   sign = if check.wanted { "" } else { "not " }
   match check.test {
-    :text(field, pattern) => "{sign}{field.name} {pattern.kind.words} {json.quote(pattern.text)}"
+    :text(field, pattern) =>
+      "{sign}{field_text(field)} {pattern.kind.words} {json.quote(pattern.text)}"
     :size_over(limit) => if check.wanted { "size over {limit}" } else { "size under {limit + 1}" }
     :unknown(_) => panic("a condition with an unknown test is refused before it's written")
+  }
+}
+
+fn field_text(field: Field) -> Text {
+  match field {
+    :from => "from"
+    :sender => "sender"
+    :user => "user"
+    :domain => "domain"
+    :subject => "subject"
+    :other(header, :whole) => "header {json.quote(header)}"
+    :other(header, part) => "{part.name} in {json.quote(header)}"
   }
 }
 
@@ -105,7 +119,7 @@ fn parse_operand(edit input: Scanner) -> Condition {
 
 fn parse_check(edit input: Scanner) -> Check {
   if eat_words(edit input, "size") { return parse_size_check(edit input) }
-  field = Field.from_name(input.eat_word(letters)) else fail input.error("expected a test")
+  field = parse_field(edit input)
   for kind in Kind.all {
     if eat_words(edit input, kind.words) {
       text = parse_string(edit input).lower_ascii()
@@ -114,6 +128,28 @@ fn parse_check(edit input: Scanner) -> Check {
   }
 
   fail input.error("expected `is`, `contains`, `starts with` or `ends with`")
+}
+
+fn parse_field(edit input: Scanner) -> Field {
+  if eat_words(edit input, "address in") { return parse_header(edit input, :address) }
+  match input.eat_word(letters) {
+    "from" => :from
+    "sender" => :sender
+    "subject" => :subject
+    "user" => if eat_words(edit input, "in") { parse_header(edit input, :user) } else { :user }
+    "domain" => if eat_words(edit input, "in") {
+      parse_header(edit input, :domain)
+    } else {
+      :domain
+    }
+    "header" => parse_header(edit input, :whole)
+    else => fail input.error("expected a test")
+  }
+}
+
+fn parse_header(edit input: Scanner, part: Part) -> Field {
+  name = parse_string(edit input)
+  field_of(name, part) else fail input.error("this test can't name the header {json.quote(name)}")
 }
 
 fn parse_size_check(edit input: Scanner) -> Check {

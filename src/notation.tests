@@ -28,13 +28,14 @@ test "any nesting reads back" (seed: u64) {
 }
 
 test "any text, size and action reads back" (
-  field: Field,
+  part: Part,
   pattern: Pattern,
   size: Size,
   action: Action,
 ) {
-  check = text_check(field, pattern.kind, pattern.text.lower_ascii())
-  for condition in [check, check.negated(), over(size), over(size).negated(), everything, nothing] {
+  fields = ["from", "subject", "to", `x-"odd\`].filter_map(name => field_of(name, part))
+  checks = fields.map(field => text_check(field, pattern.kind, pattern.text.lower_ascii()))
+  for condition in (checks + [over(size), everything]).flat_map(test => [test, test.negated()]) {
     filter = Filter { condition, actions: [action] }
     expect parse_filters(filter_text(filter)) == [filter]
   }
@@ -51,6 +52,9 @@ test "malformed filters are refused" {
     "when always then",
     "when size under 0 then keep",
     `when body contains "x" then keep`,
+    `when header "a b" is "x" then keep`,
+    `when address "to" is "x" then keep`,
+    `when address in "x-owner" is "x" then keep`,
     `when subject is "x then keep`,
     `when always then move "x"`,
   )

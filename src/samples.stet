@@ -1,30 +1,32 @@
 // Reads what the rules can test from a real message.
 import extra/mime
-import ./message { Field, Message }
+import ./header { field_of }
+import ./message { Field, Message, Part }
 
 // Returns none if the bytes don't begin with a mail header.
 pub fn parse_message(bytes: [u8]) -> Message? {
   headers = mime.Headers.parse(bytes)
-  if headers.fields().is_empty() { return none }
+  fields = headers.fields()
+  if fields.is_empty() { return none }
 
-  var values = List<(Field, Text)>()
-  for subject in headers.get_all("subject") { values.push((:subject, header_text(subject))) }
-  for from in headers.get_all("from") {
-    values.push((:from, header_text(from)))
-    for mailbox in mime.parse_mailboxes_lossy(from) {
-      address = mailbox.address.lower_ascii()
-      values.push((:sender, copy address))
-      if address.cut_last('@') is (user, some(domain)) {
-        values.push((:user, user))
-        values.push((:domain, domain))
+  values = fields.flat_map(field => header_values(field.name, field.unfolded_value()))
+  Message { values, size: size_as_sent(bytes) }
+}
+
+fn header_values(name: Str, value: [u8]) -> List<(Field, Text)> {
+  var parts: List<(Part, Text)> = [(:whole, mime.decode_header_text(value))]
+  if field_of(name, :address) is not none {
+    for mailbox in mime.parse_mailboxes_lossy(value) {
+      parts.push((:address, mailbox.address))
+      if mailbox.address.cut_last('@') is (user, some(domain)) {
+        parts.push((:user, user))
+        parts.push((:domain, domain))
       }
     }
   }
 
-  Message { values, size: size_as_sent(bytes) }
+  parts.filter_map(((part, text)) => (try field_of(name, part), text.lower_ascii()))
 }
-
-fn header_text(value: [u8]) -> Text { mime.decode_header_text(value).lower_ascii() }
 
 // Sieve counts each line ending as CR LF, even if the message is stored with just LF.
 fn size_as_sent(bytes: [u8]) -> Size {

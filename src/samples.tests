@@ -20,6 +20,19 @@ test "a message may have several senders and no subject" {
   expect values_of(:subject, mail).is_empty()
 }
 
+test "so are other headers, each time that they occur" {
+  mail = "List-Id: =?utf-8?q?D=65v?=\n Talk\nLIST-ID : ops\nList-Id:\n\nList-Id: body\n"
+  expect values_of(:other("list-id", :whole), mail) == ["dev talk", "ops", ""]
+}
+
+test "a group's members are addresses, and no name is" {
+  mail = "To: Buyers: c@x,\n Shop@Me;, \"d@x\" <b@y>\nTo: nobody:;\nTo: e@z\nX-Owner: f@x\n\n"
+  expect values_of(:other("to", :address), mail) == ["c@x", "shop@me", "b@y", "e@z"]
+  expect values_of(:other("to", :user), mail) == ["c", "shop", "b", "e"]
+  expect values_of(:other("to", :domain), mail) == ["x", "me", "y", "z"]
+  expect values_of(:other("x-owner", :whole), mail) == ["f@x"]
+}
+
 test "a message's size doesn't depend on how its lines are stored" {
   expect parse_message(each("A: b\n\nc\n", "A: b\r\n\r\nc\r\n"))?.size == 11
 }

@@ -3,7 +3,8 @@
 import json
 import ./check { Check, Unknown }
 import ./condition { Condition, all_of, any_of, everything, nothing }
-import ./message { Field }
+import ./header { field_of }
+import ./message { Field, Part }
 import ./pattern { Kind, Pattern }
 import ./sieve_syntax { Call }
 
@@ -41,7 +42,7 @@ type MatchType = exact | substring | wildcards
 // A `header` or `address` test passes if any of its headers matches any of its keys.
 fn text_condition(test: Call) -> Condition {
   is_address = test.name == "address"
-  var match_type = MatchType.exact, from_field: Field = if is_address { :sender } else { :from }
+  var match_type = MatchType.exact, part: Part = if is_address { :address } else { :whole }
   var rest = test.arguments[..]
   while rest is [:tag(tag), ..] {
     rest = rest[1..]
@@ -49,9 +50,9 @@ fn text_condition(test: Call) -> Condition {
       "is" => match_type = :exact
       "contains" => match_type = :substring
       "matches" => match_type = :wildcards
-      "all" if is_address => from_field = :sender
-      "localpart" if is_address => from_field = :user
-      "domain" if is_address => from_field = :domain
+      "all" if is_address => part = :address
+      "localpart" if is_address => part = :user
+      "domain" if is_address => part = :domain
       "comparator" if rest is [:strings(["i;ascii-casemap"]), ..] => rest = rest[1..]
       else => fail NoEquivalent { description: "the test `{test.name} :{tag}`" }
     }
@@ -61,18 +62,17 @@ fn text_condition(test: Call) -> Condition {
     else fail NoEquivalent { description: "this form of the test `{test.name}`" }
 
   any_of(headers.flat_map(header => {
-    field: Field = match header.lower_ascii() {
-      "from" => from_field
-      "subject" if not is_address => :subject
-      else => fail NoEquivalent { description: "a test of the header {json.quote(header)}" }
-    }
-
+    field = field_of(header, part) else fail untestable(header)
     keys.map(key => text_check(field, pattern_of(match_type, key.lower_ascii())))
   }))
 }
 
-// A whole domain is tested as the end of the address, so that it can be compared with rules that
-// name one sender.
+fn untestable(header: Str) -> NoEquivalent {
+  NoEquivalent { description: "a test of the header {json.quote(header)}" }
+}
+
+// A sender's whole domain is tested as the end of the address, so that it can be compared with
+// rules that name one sender.
 fn text_check(field: Field, pattern: Pattern) -> Condition {
   if field is :domain and pattern.kind is :exact and not pattern.text.has('@') {
     return text_check(:sender, Pattern { kind: :suffix, text: "@{pattern.text}" })

@@ -21,6 +21,16 @@ test "senders and subjects" {
   expect translation(`address :localpart "from" "ann"`) == `user is "ann"`
 }
 
+test "recipients and other headers" {
+  expect translation(`header :contains "List-Id" "Dev"`) == `header "list-id" contains "dev"`
+  expect translation(`address ["from", "To"] "a@x"`)
+    == `sender is "a@x" or address in "to" is "a@x"`
+  expect translation(`address :localpart "to" "a"`) == `user in "to" is "a"`
+  expect translation(`address :domain "cc" "x.example"`) == `domain in "cc" is "x.example"`
+  expect translation(`address :domain :matches "to" "*.example"`)
+    == `domain in "to" ends with ".example"`
+}
+
 test "sizes and logic" {
   expect translation("allof (true, size :over 1K, size :under 2K)")
     == "size over 1024 and size under 2048"
@@ -43,7 +53,10 @@ test "other tests are unknown" {
   expect translation(`header :regex "subject" "a"`) == "lacks the test `header :regex`"
   expect translation(`header :comparator "i;octet" "subject" "a"`)
     == "lacks the test `header :comparator`"
-  expect translation(`address ["from", "to"] "a"`) == `lacks a test of the header "to"`
+  expect translation(`address ["from", "X-Owner"] "a"`) == `lacks a test of the header "X-Owner"`
+  expect translation(`address "subject" "a"`) == `lacks a test of the header "subject"`
+  expect translation(`header ["to", "List Id"] "a"`) == `lacks a test of the header "List Id"`
+  expect translation(`envelope "to" "a"`) == "lacks the test `envelope`"
   expect translation(`header "subject" "${a}"`) == "lacks a test that uses a variable"
   expect translation(`header "subject"`) == "lacks this form of the test `header`"
 }

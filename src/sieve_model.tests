@@ -9,21 +9,44 @@ fn Author.text(self) -> Text {
   if @name.is_empty() { @address() } else { "{@name} <{@address()}>" }
 }
 
-pub data Mail { authors: List<Author>, subjects: List<Text>, size: Size }
+// One To or Cc header.
+pub data Recipients { header: Text, group: Text? = none, members: List<Author> }
+
+fn Recipients.text(self) -> Text {
+  listed = @members.map(member => member.text()).join(", ")
+  if @group is some(name) { "{name}: {listed};" } else { listed }
+}
+
+pub data Mail {
+  authors: List<Author>,
+  subjects: List<Text>,
+  size: Size,
+  recipients: List<Recipients> = [Recipients { header: "To", members: [ann] }],
+  list_ids: List<Text> = [],
+}
+
+const ann = Author { user: "ann", domain: "x" }
+const bob = Author { user: "bob", domain: "y" }
+
+fn Mail.named_in(self, header: Str) -> List<Author> {
+  @recipients.filter(line => line.header == header).flat_map(line => line.members)
+}
 
 fn Mail.from_headers(self) -> List<Text> {
   if @authors.is_empty() { [] } else { [@authors.map(author => author.text()).join(", ")] }
 }
 
 pub fn Mail.text(self) -> Text {
-  var text = "To: ann@x\r\n"
+  var text = "X: y\r\n"  // A message needs at least one header.
+  for line in @recipients { text.add("{line.header}: {line.text().upper_ascii()}\r\n") }
+  for id in @list_ids { text.add("LIST-id: {id}\r\n") }
   for from in @from_headers() { text.add("From: {from.upper_ascii()}\r\n") }
   for subject in @subjects { text.add("Subject: {subject}\r\n") }
+  if text.size + 2 > @size { panic("the headers don't fit in the mail's size") }
   "{text}\r\n".pad_end(@size)
 }
 
 pub fn all_mail(scope: Scope) -> List<Mail> {
-  (ann, bob) = (Author { user: "ann", domain: "x" }, Author { user: "bob", domain: "y" })
   var senders: List<List<Author>> = [
     [],
     [ann],
@@ -44,18 +67,50 @@ pub fn all_mail(scope: Scope) -> List<Mail> {
     }
   }
 
+  mail + addressed_mail()
+}
+
+// These have one sender and one subject at most, but repeat other headers.
+fn addressed_mail() -> List<Mail> {
+  (to_ann, to_bob) =
+    (Recipients { header: "To", members: [ann] }, Recipients { header: "To", members: [bob] })
+  recipient_lines: List<List<Recipients>> = [
+    [],
+    [to_bob],
+    [to_ann, to_bob],
+    [to_bob, Recipients { header: "Cc", members: [ann] }],
+    [Recipients { header: "Cc", group: "ann", members: [bob, Author { user: "cy", domain: "x" }] }],
+    [Recipients { header: "To", group: "bob", members: [] }],
+    [Recipients { header: "To", members: [Author { name: "ann", user: "joann", domain: "y.x" }] }],
+  ]
+  id_lines: List<List<Text>> = [[], [""], ["dev"], ["ops", "dev"]]
+
+  var mail = List<Mail>()
+  for recipients in recipient_lines {
+    for list_ids in id_lines {
+      mail.push(Mail { authors: [], subjects: [], size: 100, recipients, list_ids })
+      mail.push(Mail { authors: [ann], subjects: ["big"], size: 101, recipients, list_ids })
+    }
+  }
+
   mail
 }
 
 // What a test reads, and the words that are worth looking for there.
-pub table Part | test: Str            | headers: Str          | words: Str {
-  subject      | "header"             | `"subject"`           | "big,SALE,big sale,"
-  from         | "header"             | `"From"`              | "ann,ann@x,x>,big,"
-  either       | "header"             | `["from", "Subject"]` | "big,ann@x,sale"
-  address      | "address"            | `"from"`              | "ann@x,bob@y,cy@x,ann,@x,"
-  whole        | "address :all"       | `"from"`              | "ann@x,x"
-  localpart    | "address :localpart" | `"from"`              | "ann,Bob,ann@x,x,"
-  domain       | "address :domain"    | `"from"`              | "x,Y,y.x,ann@x,ann,"
+pub table Part | test: Str            | headers: Str                   | words: Str {
+  subject      | "header"             | `"subject"`                    | "big,SALE,big sale,"
+  from         | "header"             | `"From"`                       | "ann,ann@x,x>,big,"
+  either       | "header"             | `["from", "Subject"]`          | "big,ann@x,sale"
+  address      | "address"            | `"from"`                       | "ann@x,bob@y,cy@x,ann,@x,"
+  whole        | "address :all"       | `"from"`                       | "ann@x,x"
+  localpart    | "address :localpart" | `"from"`                       | "ann,Bob,ann@x,x,"
+  domain       | "address :domain"    | `"from"`                       | "x,Y,y.x,ann@x,ann,"
+  list_id      | "header"             | `"List-Id"`                    | "dev,OPS,e,"
+  mixed        | "header"             | `["list-id", "subject", "CC"]` | "dev,big,ann,"
+  to           | "address"            | `"to"`                         | "ann@x,bob@y,ann,bob,@x,"
+  to_or_cc     | "address"            | `["To", "cc"]`                 | "ann@x,bob@y,cy@x,ann,"
+  to_localpart | "address :localpart" | `["cc", "to"]`                 | "ann,Bob,x,"
+  cc_domain    | "address :domain"    | `["from", "cc"]`               | "x,Y,ann@x,"
 }
 
 fn Part.values(self, mail: Mail) -> List<Text> {
@@ -66,6 +121,14 @@ fn Part.values(self, mail: Mail) -> List<Text> {
     :address | :whole => mail.authors.map(author => author.address())
     :localpart => mail.authors.map(author => author.user)
     :domain => mail.authors.map(author => author.domain)
+    :list_id => mail.list_ids
+    :mixed => mail.list_ids
+      + mail.subjects
+      + mail.recipients.filter(line => line.header == "Cc").map(line => line.text())
+    :to => mail.named_in("To").map(person => person.address())
+    :to_or_cc => (mail.named_in("To") + mail.named_in("Cc")).map(person => person.address())
+    :to_localpart => (mail.named_in("To") + mail.named_in("Cc")).map(person => person.user)
+    :cc_domain => (mail.authors + mail.named_in("Cc")).map(person => person.domain)
   }
 }
 

@@ -94,7 +94,7 @@ test "each text test is written as a filter that matches the same mail" {
   for word in part.words.split(',') {
     test = Test.text(part, form, [word])
     rules = parse_rules("if {test.source()} \{ keep; }")
-    outcomes = convert(rules, Limits { max_length: 100, max_parts: 1 }, :any_message)
+    outcomes = convert(rules, Limits { max_length: 200, max_parts: 1 }, :any_message)
     expect outcomes[0].is_converted() == form.is_translatable
 
     filters = parse_filters(filter_file(rules, outcomes, :any_message))
@@ -237,7 +237,7 @@ test "so do those of rules that act on the same mail" (seed: u64, scope: Scope, 
 test "each step is converted rightly, or left out, before each other step" {
   (first, second) = (each(Step.all), each(Step.all))
   big = Test.text(:subject, :substring, ["big"])
-  mails = all_mail(:one_sender).filter(mail => mail.authors.is_empty())
+  mails = all_mail(:one_sender).filter(mail => mail.authors.is_empty() and mail.list_ids.is_empty())
   limits = Limits { max_length: 200, max_parts: 1 }
   for first_test in [big, :negation(big)] {
     for second_test in [big, :negation(big), :large] {
