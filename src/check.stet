@@ -6,7 +6,7 @@ import ./pattern { Pattern }
 // may answer differently.
 pub data Unknown { id: Int, line: Int, description: Text }
 
-pub type Test = text(Field, Pattern) | size_over(Size) | unknown(Unknown)
+pub type Test = text(Field, Pattern) | exists(header: Text) | size_over(Size) | unknown(Unknown)
 
 pub data Check { test: Test, wanted: Bool = true }
 
@@ -14,6 +14,7 @@ pub fn Check.holds(self, message: Message) -> Bool {
   answer = match @test {
     :text(field, pattern) =>
       message.values.any(value => value.0 == field and pattern.accepts(value.1))
+    :exists(header) => message.values.any(value => value.0.header() == header)
     :size_over(limit) => message.size > limit
     :unknown(unknown) => message.passes.has(unknown.id)
   }
@@ -37,7 +38,12 @@ pub fn Check.excludes(self, other: Check, scope: Scope) -> Bool {
 
 fn implies(first: Test, second: Test) -> Bool {
   match first {
-    :text(field, a) => second is :text(other_field, b) and field == other_field and a.implies(b)
+    :text(field, a) => match second {
+      :text(other_field, b) => field == other_field and a.implies(b)
+      :exists(header) => field.header() == header
+      else => false
+    }
+    :exists(a) => second is :exists(b) and a == b
     :size_over(a) => second is :size_over(b) and a >= b
     :unknown(a) => second is :unknown(b) and a.id == b.id
   }

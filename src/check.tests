@@ -19,6 +19,20 @@ test "two recipients never exclude each other" {
   expect not is_exactly(field, "a").excludes(is_exactly(field, "b"), :one_sender)
 }
 
+test "a header that matches exists" {
+  (field, header) = each(
+    (Field.other("to", :whole), "to"),
+    (Field.other("to", :user), "to"),
+    (Field.sender, "from"),
+    (Field.subject, "subject"),
+  )
+  (matches, present) = (is_exactly(field, ""), Check { test: :exists(header) })
+  expect present.holds(Message { values: [(field, "")] }) and not present.holds(Message {})
+  expect matches.excludes(Check { ..present, wanted: false }, :any_message)
+  expect not present.excludes(Check { ..matches, wanted: false }, :any_message)
+  expect not matches.excludes(Check { test: :exists("cc"), wanted: false }, :any_message)
+}
+
 test "a missing subject isn't an empty one" {
   expect not is_exactly(:subject, "").holds(Message {})
   expect is_exactly(:subject, "").holds(Message { values: [(:subject, "")] })

@@ -11,6 +11,12 @@ pub fn text_check(field: Field, kind: Kind, text: Str) -> Condition {
 
 pub fn sent_by(address: Str) -> Condition { text_check(:sender, :exact, address) }
 pub fn about(word: Str) -> Condition { text_check(:subject, :substring, word) }
+
+pub fn sent_to(header: Str, address: Str) -> Condition {
+  text_check(:other(header, :address), :exact, address)
+}
+
+pub fn has_header(name: Str) -> Condition { :check(Check { test: :exists(name) }) }
 pub fn over(size: Size) -> Condition { :check(Check { test: :size_over(size) }) }
 
 pub const body_test = Unknown { id: 0, line: 1, description: "body" }
@@ -25,6 +31,12 @@ pub fn random_condition(edit rng: random.Rng, depth: Int) -> Condition {
       about("sale"),
       about("big"),
       text_check(:subject, :prefix, "big"),
+      sent_to("to", "ann@x"),
+      sent_to("to", "bob@y"),
+      sent_to("cc", "ann@x"),
+      sent_to("cc", "bob@y"),
+      has_header("cc"),
+      has_header("subject"),
       over(10),
       over(11),
     ]
@@ -45,14 +57,25 @@ pub fn messages_in(scope: Scope) -> List<Message> {
     subjects.push(["sale", "big"])
   }
 
+  (to, cc) = (Field.other("to", :address), Field.other("cc", :address))
+  recipients: List<List<(Field, Text)>> = [
+    [],
+    [(to, "ann@x")],
+    [(cc, "cy@x")],
+    [(to, "ann@x"), (to, "bob@y")],
+    [(to, "bob@y"), (cc, "ann@x")],
+    [(cc, "bob@y")],
+  ]
+
   var messages = List<Message>()
   for addresses in senders {
     for lines in subjects {
-      values =
-        addresses.map(text => (Field.sender, text)) + lines.map(text => (Field.subject, text))
-      for size in 10..=12 {
-        messages.push(Message { values, size })
-        messages.push(Message { values, size, passes: [body_test.id] })
+      own = addresses.map(text => (Field.sender, text)) + lines.map(text => (Field.subject, text))
+      for others in recipients {
+        for size in 10..=12 {
+          messages.push(Message { values: own + others, size })
+          messages.push(Message { values: own + others, size, passes: [body_test.id] })
+        }
       }
     }
   }

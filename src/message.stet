@@ -8,6 +8,14 @@ pub type Field =
   | subject
   | other(header: Text, part: Part)  // The name is in lower case, and isn't From or Subject.
 
+pub fn Field.header(self) -> Str {
+  match self {
+    :from | :sender | :user | :domain => "from"
+    :subject => "subject"
+    :other(header, _) => header
+  }
+}
+
 // A header's whole text, an address in it, or what's before or after that address's @.
 pub type Part = whole | address | user | domain
 

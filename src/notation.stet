@@ -48,6 +48,7 @@ fn check_text(check: Check) -> Text {
   match check.test {
     :text(field, pattern) =>
       "{sign}{field_text(field)} {pattern.kind.words} {json.quote(pattern.text)}"
+    :exists(header) => "{sign}has {json.quote(header)}"
     :size_over(limit) => if check.wanted { "size over {limit}" } else { "size under {limit + 1}" }
     :unknown(_) => panic("a condition with an unknown test is refused before it's written")
   }
@@ -119,6 +120,10 @@ fn parse_operand(edit input: Scanner) -> Condition {
 
 fn parse_check(edit input: Scanner) -> Check {
   if eat_words(edit input, "size") { return parse_size_check(edit input) }
+  if eat_words(edit input, "has") {
+    return Check { test: :exists(parse_header(edit input, :whole).header()) }
+  }
+
   field = parse_field(edit input)
   for kind in Kind.all {
     if eat_words(edit input, kind.words) {

@@ -53,6 +53,7 @@ test "malformed filters are refused" {
     "when size under 0 then keep",
     `when body contains "x" then keep`,
     `when header "a b" is "x" then keep`,
+    `when has "" then keep`,
     `when address "to" is "x" then keep`,
     `when address in "x-owner" is "x" then keep`,
     `when subject is "x then keep`,

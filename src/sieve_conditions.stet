@@ -3,7 +3,7 @@
 import json
 import ./check { Check, Unknown }
 import ./condition { Condition, all_of, any_of, everything, nothing }
-import ./header { field_of }
+import ./header { field_of, header_name }
 import ./message { Field, Part }
 import ./pattern { Kind, Pattern }
 import ./sieve_syntax { Call }
@@ -30,12 +30,18 @@ fn exact_condition(test: Call) -> Condition {
     ("size", [:tag("over"), :number(limit)], []) => size_over(limit)
     ("size", [:tag("under"), :number(0)], []) => nothing
     ("size", [:tag("under"), :number(limit)], []) => size_over(limit - 1).negated()
+    ("exists", [:strings(headers)], []) => all_of(headers.map(header => exists(header)))
     ("header" | "address", _, []) => text_condition(test)
     else => fail NoEquivalent { description: "the test `{test.name}`" }
   }
 }
 
 fn size_over(limit: Size) -> Condition { :check(Check { test: :size_over(limit) }) }
+
+fn exists(header: Str) -> Condition {
+  name = header_name(header) else fail untestable(header)
+  :check(Check { test: :exists(name) })
+}
 
 type MatchType = exact | substring | wildcards
 

@@ -31,6 +31,13 @@ test "recipients and other headers" {
     == `domain in "to" ends with ".example"`
 }
 
+test "`exists` needs every header that it names" {
+  expect translation(`exists ["List-Id", "From"]`) == `has "list-id" and has "from"`
+  expect translation(`not exists ["a", "b"]`) == `not has "a" or not has "b"`
+  expect translation(`exists ["a", "B:"]`) == `lacks a test of the header "B:"`
+  expect translation(`exists :mime "a"`) == "lacks the test `exists`"
+}
+
 test "sizes and logic" {
   expect translation("allof (true, size :over 1K, size :under 2K)")
     == "size over 1024 and size under 2048"

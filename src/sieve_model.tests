@@ -36,6 +36,15 @@ fn Mail.from_headers(self) -> List<Text> {
   if @authors.is_empty() { [] } else { [@authors.map(author => author.text()).join(", ")] }
 }
 
+fn Mail.has_header(self, name: Str) -> Bool {
+  match name {
+    "From" => not @authors.is_empty()
+    "Subject" => not @subjects.is_empty()
+    "List-Id" => not @list_ids.is_empty()
+    else => @recipients.any(line => line.header == name)
+  }
+}
+
 pub fn Mail.text(self) -> Text {
   var text = "X: y\r\n"  // A message needs at least one header.
   for line in @recipients { text.add("{line.header}: {line.text().upper_ascii()}\r\n") }
@@ -166,6 +175,7 @@ fn fits_stars(key: [u8], value: [u8]) -> Bool {
 
 pub type Test =
   | text(Part, Form, words: List<Text>)
+  | exists(headers: List<Text>)
   | large
   | small
   | negation(Test)
@@ -178,6 +188,7 @@ pub fn Test.source(self) -> Text {
       keys = words.map(word => "\"{form.key(word)}\"").join(", ")
       "{part.test} {form.tag} {part.headers} {if words.size == 1 { keys } else { "[{keys}]" }}"
     }
+    :exists(headers) => "exists [{headers.map(name => "\"{name}\"").join(", ")}]"
     :large => "size :over 100"
     :small => "size :under 100"
     :negation(inner) => "not {inner.source()}"
@@ -190,6 +201,7 @@ pub fn Test.passes(self, mail: Mail) -> Bool {
   match self {
     :text(part, form, words) =>
       part.values(mail).any(value => words.any(word => form.accepts(word, value)))
+    :exists(headers) => headers.all(name => mail.has_header(name))
     :large => mail.size > 100
     :small => mail.size < 100
     :negation(inner) => not inner.passes(mail)
@@ -202,7 +214,7 @@ pub fn Test.passes(self, mail: Mail) -> Bool {
 fn Test.known_answer(self, mail: Mail) -> Bool? {
   match self {
     :text(_, form, _) if not form.is_translatable => none
-    :text(_, _, _) | :large | :small => @passes(mail)
+    :text(_, _, _) | :exists(_) | :large | :small => @passes(mail)
     :negation(inner) => not (try inner.known_answer(mail))
     :both(a, b) | :either(a, b) => match (self, a.known_answer(mail), b.known_answer(mail)) {
       (:both(_, _), some(false), _) | (:both(_, _), _, some(false)) => false

@@ -25,9 +25,13 @@ fn random_test(edit rng: Rng, depth: Int) -> Test {
     0 => :negation(random_test(edit rng, depth - 1))
     1 => :both(random_test(edit rng, depth - 1), random_test(edit rng, depth - 1))
     2 => :either(random_test(edit rng, depth - 1), random_test(edit rng, depth - 1))
-    else => match rng.below(8) {
+    else => match rng.below(9) {
       0 => :large
       1 => :small
+      2 => {
+        headers: List<Text> = ["From", "Subject", "List-Id", "To", "Cc"]
+        :exists(List.filled_by(1 + rng.below(2), _ => headers[rng.below(headers.size)]))
+      }
       else => random_text_test(edit rng)
     }
   }
