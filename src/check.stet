@@ -22,6 +22,15 @@ pub fn Check.holds(self, message: Message) -> Bool {
   answer == @wanted
 }
 
+// Returns the header that the new service has to read for this check.
+pub fn Check.header(self) -> Str? {
+  match @test {
+    :text(field, _) => field.header()
+    :exists(header) => header
+    :size_over(_) | :unknown(_) => none
+  }
+}
+
 // Returns true only if no message in the scope meets both checks.
 pub fn Check.excludes(self, other: Check, scope: Scope) -> Bool {
   claim every message: Message {

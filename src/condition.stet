@@ -134,3 +134,22 @@ pub fn Condition.first_unknown(self) -> Unknown? {
     }
   }
 }
+
+pub spec fn Condition.tests(self, header: Text) -> Bool {
+  match self {
+    :check(check) => check.header() == header
+    :all(parts) | :either(parts) => any part in parts { part.tests(header) }
+  }
+}
+
+// Adds each header that the condition tests.
+pub fn Condition.add_headers(self, edit headers: Set<Text>) {
+  claim every header: Text {
+    headers.has(header) == ((old headers).has(header) or @tests(header))
+  }
+
+  match self {
+    :check(check) => if check.header() is some(header) { headers.add(header) }
+    :all(parts) | :either(parts) => for part in parts { part.add_headers(edit headers) }
+  }
+}

@@ -471,6 +471,96 @@ test "so does anything else that isn't known to leave the message as it is" with
   })
 }
 
+fn mbox_of(messages: [Str]) -> Text {
+  messages.map(message => "From x@x.example Mon Jan  4 09:00:00 2027\n{message}\n\n").join("")
+}
+
+test "rules for spam marks, lists and aliases are converted" with scenarios {
+  with_rules("", () => {
+    script = [
+      `require ["fileinto"];`,
+      `if header :is "X-Spam-Flag" "YES" { fileinto "Junk"; stop; }`,
+      `if header :contains "List-Id" "dev talk" { fileinto "Dev"; stop; }`,
+      `if address :is ["To", "Cc"] "shop@me.example" { fileinto "Shop"; stop; }`,
+      `if exists ["List-Unsubscribe", "Precedence"] { discard; }`,
+    ].join("\n")
+    expect report_on(script) == [
+      "rule 1 (line 2): 1 filter",
+      "rule 2 (line 3): 1 filter; rule 1 can intercept it",
+      "rule 3 (line 4): 1 filter; rules 1, 2 can intercept it",
+      "rule 4 (line 5): 1 filter; rules 1, 2, 3 can intercept it",
+      "Converted 4 of 4 rules into 4 filters.",
+      "The filters need these headers: cc, list-id, list-unsubscribe, precedence, to, x-spam-flag.",
+    ]
+
+    (from, off) = ("From: a@x.example", "List-Unsubscribe: <mailto:off@x.example>")
+    messages = [
+      "{from}\nTo: shop@me.example\nX-Spam-Flag: NO\nx-spam-flag: yes\n\nHello",
+      "{from}\nCc: shop@me.example\nList-Id: =?utf-8?q?D=65v?=\n Talk <dev.lists.example>\n\nHello",
+      "{from}\nTo: b@x.example\nCc: Buyers: c@x.example,\n Shop@Me.example;\n{off}\n"
+        + "Precedence: bulk\n\nHello",
+      "{from}\nTo: \"shop@me.example\" <b@x.example>\n{off}\nPrecedence:\n\nHello",
+      "{from}\nTo: b@x.example\n{off}\n\nPrecedence: bulk\nX-Spam-Flag: YES",
+    ]
+    write_file("box", mbox_of(messages))
+    result = run_command("compare old new box")
+    expect result.exit_code == 0
+    expect result.stdout.lines() == [
+      `box #1: same: move to "Junk"`,
+      `box #2: same: move to "Dev"`,
+      `box #3: same: move to "Shop"`,
+      "box #4: same: delete",
+      "box #5: same: left alone",
+      "Messages: 5 the same, 0 different, 0 unknown.",
+    ]
+  })
+}
+
+test "--one-sender says nothing of recipients or repeated headers" with scenarios {
+  (ann, bob) = (`address "from" "ann@x.example"`, `address "from" "bob@x.example"`)
+  script = [
+    `require ["fileinto"];`,
+    "if allof ({ann}, " + `address "to" "a@me.example") { keep; stop; }`,
+    "if allof ({ann}, " + `address "to" "b@me.example") { discard; stop; }`,
+    "if allof ({bob}, " + `not exists "List-Id") { fileinto "Bob"; stop; }`,
+    "if allof ({bob}, " + `header :is "list-id" "dev") { fileinto "Dev"; stop; }`,
+    "if allof ({bob}, " + `header :is "list-id" "ops") { fileinto "Ops"; stop; }`,
+  ].join("\n")
+  with_rules(script, () => {
+    result = run_command("convert old -o new --one-sender")
+    expect result.exit_code == 0
+    expect result.stdout.lines() == [
+      "rule 1 (line 2): 1 filter",
+      "rule 2 (line 3): 1 filter; rule 1 can intercept it",
+      "rule 3 (line 4): 1 filter",
+      "rule 4 (line 5): 1 filter",
+      "rule 5 (line 6): 1 filter; rule 4 can intercept it",
+      "Converted 5 of 5 rules into 5 filters.",
+      "The filters need these headers: list-id, to.",
+    ]
+  })
+}
+
+test "the report names just the headers that the written filters test" with scenarios {
+  with_rules("", () => {
+    unwritten = each(
+      `if exists ["From", "Subject"] { keep; }`,
+      `if anyof (exists "a", not exists "a") { keep; }`,
+      `if exists "a" { stop; }`,
+      `if exists "a" { discard; } ` + forwarding_totals,
+    )
+    expect report_on(unwritten).last()?.starts_with("Converted ") == true
+
+    // An exclusion counts, and the line comes before any advice.
+    write_file("old", `if exists "B" { stop; } keep; if header "a" "long" { keep; }`)
+    expect run_command("convert old -o new --max-length 20").stdout.lines()[3..] == [
+      "Converted 2 of 3 rules into 1 filter.",
+      "The filters need these headers: b.",
+      "If the new service refuses mail with two senders or subjects, try --one-sender.",
+    ]
+  })
+}
+
 fn refusal(message: Str) -> CommandResult {
   CommandResult { exit_code: 2, stderr: "mail-rules: {message}\n" }
 }

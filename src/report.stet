@@ -42,6 +42,10 @@ pub fn conversion_report(rules: [Rule], outcomes: [Outcome], limits: Limits, sco
   }
 
   text.add(summary(outcomes))
+  headers = needed_headers(outcomes)
+  if not headers.is_empty() {
+    text.add("The filters need these headers: {headers.join(", ")}.\n")
+  }
 
   has_long_exclusions = outcomes.any(outcome => {
     outcome.verdict is :untranslatable(:too_long(_)) and not outcome.interceptors.is_empty()
@@ -60,6 +64,26 @@ fn summary(outcomes: [Outcome]) -> Text {
   in_part = if partial == 0 { "" } else { ", and {partial.with_commas()} in part," }
   filters = outcomes.sum(outcome => outcome.filters.size).with_noun("filter", "filters")
   "Converted {converted} of {outcomes.size.with_noun("rule", "rules")}{in_part} into {filters}.\n"
+}
+
+// Returns the headers that the filters test, apart from From and Subject, once each and sorted.
+fn needed_headers(outcomes: [Outcome]) -> List<Text> {
+  claim every header: Text {
+    result.has(header) == (header is not "from" | "subject" and is_tested(outcomes, header))
+  }
+
+  var headers = Set<Text>()
+  for outcome in outcomes {
+    for filter in outcome.filters { filter.condition.add_headers(edit headers) }
+  }
+
+  headers.keys().filter(header => header is not "from" | "subject").sorted()
+}
+
+spec fn is_tested(outcomes: [Outcome], header: Text) -> Bool {
+  any outcome in outcomes {
+    any filter in outcome.filters { filter.condition.tests(header) }
+  }
 }
 
 fn converted_status(rule: Rule, outcome: Outcome) -> Text {

@@ -168,9 +168,14 @@ fn expect_converted_rules_kept(
   mails: [Mail],
 ) {
   outcomes = convert(rules, limits, scope)
-  reported = reported_rules(conversion_report(rules, outcomes, limits, scope))
+  report = conversion_report(rules, outcomes, limits, scope)
+  reported = reported_rules(report)
   written = filter_file(rules, outcomes, scope)
   expect written.count("# Left out") == reported.count(rule => rule.is_left_out)
+
+  headers = ["cc", "list-id", "to"].filter(name => written.contains("\"{name}\""))
+  expect report.lines().filter(line => line.starts_with("The filters need")).join("")
+    == if headers.is_empty() { "" } else { "The filters need these headers: {headers.join(", ")}." }
 
   filters = parse_filters(written)
   for mail in mails {
