@@ -6,9 +6,10 @@ import system
 import extra/mbox
 import ./compare { Comparison }
 import ./convert { convert }
+import ./header { field_of }
 import ./message { Scope }
 import ./notation { parse_filters }
-import ./report { conversion_report, filter_file }
+import ./report { conversion_report, filter_file, needed_headers }
 import ./samples { parse_message }
 import ./sieve { parse_rules }
 import ./split { Limits, Positive }
@@ -23,14 +24,19 @@ type Command =
 type Samples = List<cli.File> where it.size > 0
 
 data ConvertOptions {
-  out: cli.File,                // write the filters to this file
-  max_length: Positive = 1500,  // the most characters in a condition
-  max_parts: Positive = 100,    // the most filters to split one condition into
-  one_sender: Bool,             // assume that no message has two senders or two subjects
+  out: cli.File,                 // write the filters to this file
+  max_length: Positive = 1500,   // the most characters in a condition
+  max_parts: Positive = 100,     // the most filters to split one condition into
+  one_sender: Bool,              // assume that no message has two senders or two subjects
+  no_header: List<HeaderNames>,  // headers that the new service lacks, with commas between them
 }
 
+type HeaderNames = Text
+  where it.split(',').all(name => field_of(name, :whole) is some(:other(_, _))),
+    "needs valid header names, other than From and Subject"
+
 Options is cli.Cli { command as "COMMAND" }
-ConvertOptions is cli.Cli { out as "-o --out" }
+ConvertOptions is cli.Cli { out as "-o --out", no_header as "--no-header NAMES" }
 
 const byte_order_mark: Str = "\u{feff}"
 
@@ -38,7 +44,9 @@ type Failure = bad_input(Text) | write_failed(Text)
 
 // Returns whether every rule was converted.
 fn run_convert(rules_file: cli.File, options: ConvertOptions) -> Bool {
-  rules = parse_file(rules_file, parse_rules)
+  lacking =
+    Set.of(options.no_header.flat_map(names => names.split(',').map(name => name.lower_ascii())))
+  rules = parse_file(rules_file, script => parse_rules(script, lacking))
   is_overwriting = io.is_same_file(rules_file.path(), options.out.path()) catch e {
     fail Failure.write_failed("{e}")
   }
@@ -50,6 +58,10 @@ fn run_convert(rules_file: cli.File, options: ConvertOptions) -> Bool {
   limits = Limits { max_length: options.max_length, max_parts: options.max_parts }
   scope: Scope = if options.one_sender { :one_sender } else { :any_message }
   outcomes = convert(rules, limits, scope)
+  if needed_headers(outcomes).any(header => lacking.has(header)) {
+    panic("a test of a header in --no-header is read as untranslatable, so no filter has one")
+  }
+
   io.save_or_print(options.out.path(), add => add(filter_file(rules, outcomes, scope))) catch e {
     fail Failure.write_failed("{e}")
   }
@@ -60,7 +72,7 @@ fn run_convert(rules_file: cli.File, options: ConvertOptions) -> Bool {
 
 // Returns whether every message gets the same actions from both sets.
 fn run_compare(rules_file: cli.File, filters_file: cli.File, samples: [cli.File]) -> Bool {
-  rules = parse_file(rules_file, parse_rules)
+  rules = parse_file(rules_file, script => parse_rules(script))
   var comparison = Comparison(rules, parse_file(filters_file, parse_filters)), report = ""
   for file in samples {
     for_each_message(file, (name, bytes) => {

@@ -561,6 +561,44 @@ test "the report names just the headers that the written filters test" with scen
   })
 }
 
+test "a rule that tests a header in --no-header is left out" with scenarios {
+  script = [
+    `require ["envelope", "fileinto"];`,
+    `if address "To" "shop@me.example" { fileinto "Shop"; stop; }`,
+    `if exists ["List-Id", "X-Trusted"] { keep; stop; }`,
+    `if header :contains "Precedence" "bulk" { discard; stop; }`,
+    `if not header :is "X-Spam-Flag" "NO" { discard; stop; }`,
+    `if address "X-Owner" "me@me.example" { keep; stop; }`,
+    `if envelope "to" "me@me.example" { keep; }`,
+  ].join("\n")
+  with_rules(script, () => {
+    names = each("x-spam-flag,X-TRUSTED", "x-spam-flag --no-header X-TRUSTED")
+    result = run_command("convert old -o new --no-header {names}")
+    expect result.exit_code == 1
+    expect result.stdout.lines() == [
+      "rule 1 (line 2): 1 filter",
+      `rule 2 (line 3): UNTRANSLATABLE: it needs a test of the header "X-Trusted" on line 3`,
+      "rule 3 (line 4): HELD BACK: it depends on rule 2 (line 3)",
+      `rule 4 (line 5): UNTRANSLATABLE: it needs a test of the header "X-Spam-Flag" on line 5`,
+      `rule 5 (line 6): UNTRANSLATABLE: it needs a test of the header "X-Owner" on line 6`,
+      "rule 6 (line 7): UNTRANSLATABLE: it needs the test `envelope` on line 7",
+      "Converted 1 of 6 rules into 1 filter.",
+      "The filters need these headers: to.",
+    ]
+    expect written() == [`when address in "to" is "shop@me.example"`, `then move to "Shop"`]
+  })
+}
+
+test "--no-header can't name From, Subject, or an empty or invalid header" with scenarios {
+  with_rules("keep;", () => {
+    names = each("x-spam-flag,Subject", "FROM", "", "a,", ",a", "a,,b", "a:", "é")
+    result = run_command("convert old -o new --no-header={names}")
+    expect (result.exit_code, result.stdout) == (2, "")
+    expect result.stderr.contains("--no-header")
+    expect read_file("new") is none
+  })
+}
+
 fn refusal(message: Str) -> CommandResult {
   CommandResult { exit_code: 2, stderr: "mail-rules: {message}\n" }
 }

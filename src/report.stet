@@ -67,7 +67,7 @@ fn summary(outcomes: [Outcome]) -> Text {
 }
 
 // Returns the headers that the filters test, apart from From and Subject, once each and sorted.
-fn needed_headers(outcomes: [Outcome]) -> List<Text> {
+pub fn needed_headers(outcomes: [Outcome]) -> List<Text> {
   claim every header: Text {
     result.has(header) == (header is not "from" | "subject" and is_tested(outcomes, header))
   }

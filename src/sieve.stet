@@ -11,10 +11,12 @@ import ./sieve_syntax { Call, Command, parse_script }
 
 type Misplaced { offset: Size, message: Text }
 
-pub fn parse_rules(script: Str) -> List<Rule> {
+// `lacking` names the headers that the new service won't have, in lower case.
+pub fn parse_rules(script: Str, lacking: Set<Text> = Set()) -> List<Rule> {
   var rules = List<Rule>()
   commands = parse_script(script)
-  add_commands(edit rules, commands, Rule { condition: everything }, has_open_rule: false) catch e {
+  top = Rule { condition: everything }
+  add_commands(edit rules, commands, top, lacking, has_open_rule: false) catch e {
     fail scan.new(script).error_at(e.offset, e.message)
   }
 
@@ -23,7 +25,13 @@ pub fn parse_rules(script: Str) -> List<Rule> {
 
 // `enclosing` is an empty rule that applies wherever these commands are reached. If a rule is open,
 // it's the last in the list, and the first commands are added to it.
-fn add_commands(edit rules: List<Rule>, commands: [Command], enclosing: Rule, has_open_rule: Bool) {
+fn add_commands(
+  edit rules: List<Rule>,
+  commands: [Command],
+  enclosing: Rule,
+  lacking: Set<Text>,
+  has_open_rule: Bool,
+) {
   var is_open = has_open_rule
   var chain = List<Int>()  // The branches so far of an `if` that may go on.
   for Command { call, block } in commands {
@@ -36,7 +44,7 @@ fn add_commands(edit rules: List<Rule>, commands: [Command], enclosing: Rule, ha
 
       branch = Rule {
         line: call.line,
-        condition: all_of([copy enclosing.condition, branch_condition(call)]),
+        condition: all_of([copy enclosing.condition, branch_condition(call, lacking)]),
         earlier_branches: Set.of(chain).union(enclosing.earlier_branches),
       }
 
@@ -47,7 +55,7 @@ fn add_commands(edit rules: List<Rule>, commands: [Command], enclosing: Rule, ha
       if call.name == "else" { chain.clear() } else { chain.push(rules.size) }
       rules.push(branch)
       inner = block else fail misplaced(call, "needs a block")
-      add_commands(edit rules, inner, branch, has_open_rule: true)
+      add_commands(edit rules, inner, branch, lacking, has_open_rule: true)
       is_open = false
       continue
     }
@@ -90,11 +98,11 @@ fn misplaced(call: Call, complaint: Str) -> Misplaced {
   Misplaced { offset: call.offset, message: "`{call.name}` {complaint}" }
 }
 
-fn branch_condition(call: Call) -> Condition {
+fn branch_condition(call: Call, lacking: Set<Text>) -> Condition {
   match (call.name[..], call.arguments[..], call.tests[..]) {
     ("else", [], []) => everything
     ("else", _, _) => fail misplaced(call, "takes no test")
-    (_, [], [test]) => condition_of(test)
+    (_, [], [test]) => condition_of(test, lacking)
     else => fail misplaced(call, "needs one test")
   }
 }

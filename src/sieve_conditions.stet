@@ -10,13 +10,14 @@ import ./sieve_syntax { Call }
 
 type NoEquivalent { description: Text }
 
-pub fn condition_of(test: Call) -> Condition {
-  exact_condition(test) catch NoEquivalent { description } {
+// `lacking` names the headers that the new service won't have, in lower case.
+pub fn condition_of(test: Call, lacking: Set<Text>) -> Condition {
+  exact_condition(test, lacking) catch NoEquivalent { description } {
     :check(Check { test: :unknown(Unknown { id: test.offset, line: test.line, description }) })
   }
 }
 
-fn exact_condition(test: Call) -> Condition {
+fn exact_condition(test: Call, lacking: Set<Text>) -> Condition {
   if test.uses_variables() {
     fail NoEquivalent { description: "a test that uses a variable" }
   }
@@ -24,29 +25,32 @@ fn exact_condition(test: Call) -> Condition {
   match (test.name[..], test.arguments[..], test.tests[..]) {
     ("true", [], []) => everything
     ("false", [], []) => nothing
-    ("not", [], [inner]) => condition_of(inner).negated()
-    ("allof", [], [_, ..]) => all_of(test.tests.map(condition_of))
-    ("anyof", [], [_, ..]) => any_of(test.tests.map(condition_of))
+    ("not", [], [inner]) => condition_of(inner, lacking).negated()
+    ("allof", [], [_, ..]) => all_of(test.tests.map(inner => condition_of(inner, lacking)))
+    ("anyof", [], [_, ..]) => any_of(test.tests.map(inner => condition_of(inner, lacking)))
     ("size", [:tag("over"), :number(limit)], []) => size_over(limit)
     ("size", [:tag("under"), :number(0)], []) => nothing
     ("size", [:tag("under"), :number(limit)], []) => size_over(limit - 1).negated()
-    ("exists", [:strings(headers)], []) => all_of(headers.map(header => exists(header)))
-    ("header" | "address", _, []) => text_condition(test)
+    ("exists", [:strings(headers)], []) => exists_condition(headers, lacking)
+    ("header" | "address", _, []) => text_condition(test, lacking)
     else => fail NoEquivalent { description: "the test `{test.name}`" }
   }
 }
 
 fn size_over(limit: Size) -> Condition { :check(Check { test: :size_over(limit) }) }
 
-fn exists(header: Str) -> Condition {
-  name = header_name(header) else fail untestable(header)
-  :check(Check { test: :exists(name) })
+fn exists_condition(headers: [Text], lacking: Set<Text>) -> Condition {
+  refuse_lacking(headers, lacking)
+  all_of(headers.map(header => {
+    name = header_name(header) else fail untestable(header)
+    :check(Check { test: :exists(name) })
+  }))
 }
 
 type MatchType = exact | substring | wildcards
 
 // A `header` or `address` test passes if any of its headers matches any of its keys.
-fn text_condition(test: Call) -> Condition {
+fn text_condition(test: Call, lacking: Set<Text>) -> Condition {
   is_address = test.name == "address"
   var match_type = MatchType.exact, part: Part = if is_address { :address } else { :whole }
   var rest = test.arguments[..]
@@ -67,10 +71,17 @@ fn text_condition(test: Call) -> Condition {
   [:strings(headers), :strings(keys)] = rest
     else fail NoEquivalent { description: "this form of the test `{test.name}`" }
 
+  refuse_lacking(headers, lacking)
   any_of(headers.flat_map(header => {
     field = field_of(header, part) else fail untestable(header)
     keys.map(key => text_check(field, pattern_of(match_type, key.lower_ascii())))
   }))
+}
+
+fn refuse_lacking(headers: [Text], lacking: Set<Text>) {
+  for header in headers {
+    if lacking.has(header.lower_ascii()) { fail untestable(header) }
+  }
 }
 
 fn untestable(header: Str) -> NoEquivalent {

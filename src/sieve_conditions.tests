@@ -1,7 +1,9 @@
 import ./notation { condition_text }
 import ./sieve_syntax { parse_script }
 
-fn parsed(test: Str) -> Condition { condition_of(parse_script("if {test} \{}")[0].call.tests[0]) }
+fn parsed(test: Str) -> Condition {
+  condition_of(parse_script("if {test} \{}")[0].call.tests[0], lacking: Set.of(["bcc", "x-spam"]))
+}
 
 fn translation(test: Str) -> Text {
   condition = parsed(test)
@@ -36,6 +38,17 @@ test "`exists` needs every header that it names" {
   expect translation(`not exists ["a", "b"]`) == `not has "a" or not has "b"`
   expect translation(`exists ["a", "B:"]`) == `lacks a test of the header "B:"`
   expect translation(`exists :mime "a"`) == "lacks the test `exists`"
+}
+
+test "a test that names a header which the new service lacks is unknown" {
+  test = each(
+    `exists ["To", "BCC", "X-Spam"]`,
+    `not header :contains ["subject", "BCC", "x-spam"] ""`,
+    `header :matches ["subject", "BCC"] "a*b"`,
+    `anyof (size :over 9, allof (true, address :domain ["to", "BCC"] "x"))`,
+  )
+  expect translation(test) == `lacks a test of the header "BCC"`
+  expect translation(`header "x-spam-flag" "bcc"`) == `header "x-spam-flag" is "bcc"`
 }
 
 test "sizes and logic" {

@@ -80,13 +80,13 @@ fn Writer.choice(edit self, depth: Int) -> Statement {
 }
 
 // Returns a script, and the rules that the program reads from its text.
-fn random_script(seed: u64) -> (List<Statement>, List<Rule>) {
+fn random_script(seed: u64, lacking: Set<Text> = Set()) -> (List<Statement>, List<Rule>) {
   var writer = Writer { rng: random.new(seed) }
   script = List.filled_by(1 + writer.rng.below(4), _ => {
     if writer.rng.below(4) == 0 { writer.statement(0) } else { writer.choice(2) }
   })
 
-  (script, parse_rules(writer.lines.join("\n")))
+  (script, parse_rules(writer.lines.join("\n"), lacking))
 }
 
 fn sample_of(mail: Mail) -> Message { parse_message(mail.text()) else panic("expected a message") }
@@ -200,6 +200,14 @@ test "the filters do all that the rules reported as converted did" (
 ) {
   (script, rules) = random_script(seed)
   limits = Limits { max_length: 60 + 4 * Int(extra), max_parts: 30 }
+  expect_converted_rules_kept(script, rules, limits, scope, all_mail(scope))
+}
+
+test "no filter tests a header that the new service lacks" (seed: u64, scope: Scope) {
+  header = each("cc", "list-id")
+  (script, rules) = random_script(seed, lacking: Set.of([header]))
+  limits = Limits { max_length: 400, max_parts: 30 }
+  expect not filter_file(rules, convert(rules, limits, scope), scope).contains("\"{header}\"")
   expect_converted_rules_kept(script, rules, limits, scope, all_mail(scope))
 }
 
