@@ -651,6 +651,51 @@ test "the comparison uses the filters as they are in the file" with scenarios {
   })
 }
 
+test "the comparison reads lists and tests of other headers" with scenarios {
+  script = [
+    `require ["imap4flags"];`,
+    `if allof (address :localpart :matches "Delivered-To" "shop*",`
+      + ` address :domain :matches "Reply-To" "*.example") { addflag "shop"; }`,
+    `if allof (header :contains "List-Id" "",`
+      + ` not header :contains ["List-Id", "X-Topic"] ["dev", "ops"]) { addflag "other"; }`,
+    `if address ["to", "cc"] ["c@me.example", "d@me.example", "e@me.example"] { stop; }`,
+    `if address "from" ["a@x.example", "b@x.example"] { discard; }`,
+  ].join("\n")
+  filters = [
+    `when sender is ["a@x.example", "b@x.example"]`
+      + ` and not address in ["to", "cc"] is ["c@me.example", "d@me.example"]`,
+    "then delete",
+    `when user in "delivered-to" starts with "shop" and domain in "reply-to" ends with ".example"`,
+    `then flag "shop"`,
+    `when has "list-id" and not header ["list-id", "x-topic"] contains ["dev", "ops"]`,
+    `then flag "other"`,
+  ].join("\n")
+  messages = [
+    "From: b@x.example\nTo: undisclosed-recipients:;\n\nHello",
+    "From: a@x.example\nTo: z@x.example\nCc: y@x.example, d@me.example\nList-Id: news\n"
+      + "X-Topic: Ops\n\nHello",
+    "From: z@x.example\nDelivered-To: me@me.example\nDelivered-To: shop1@me.example\n"
+      + "Reply-To: Help <help@store.example>\nList-Id: news\n\nHello",
+    "From: a@x.example\nTo: e@me.example\n\nHello",
+  ]
+  with_rules(script, () => {
+    write_file("new", filters)
+    write_file("box", mbox_of(messages))
+    result = run_command("compare old new box")
+    expect result.exit_code == 1
+    expect result.stdout.lines() == [
+      "box #1: same: delete",
+      "box #2: same: left alone",
+      `box #3: same: flag "other", flag "shop"`,
+      "box #4: DIFFERENT: old: left alone; new: delete",
+      "Messages: 3 the same, 1 different, 0 unknown.",
+    ]
+
+    write_file("new", "when not sender is [] then delete")
+    expect run_command("compare old new box").exit_code == 2
+  })
+}
+
 test "a result that hangs on an untranslatable rule is never called the same" with scenarios {
   script = [
     `if address "from" "a@x" { stop; } elsif address "from" "b@x" { vacation "Away"; }`,

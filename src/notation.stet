@@ -112,44 +112,67 @@ fn parse_operand(edit input: Scanner) -> Condition {
   if eat_words(edit input, "not") { return parse_operand(edit input).negated() }
   if eat_words(edit input, "always") { return everything }
   if eat_words(edit input, "never") { return nothing }
-  if not input.eat_token("(") { return :check(parse_check(edit input)) }
+  if not input.eat_token("(") { return parse_test(edit input) }
   inner = parse_condition(edit input)
   input.expect_token(")")
   inner
 }
 
-fn parse_check(edit input: Scanner) -> Check {
-  if eat_words(edit input, "size") { return parse_size_check(edit input) }
+fn parse_test(edit input: Scanner) -> Condition {
+  if eat_words(edit input, "size") { return :check(parse_size_check(edit input)) }
   if eat_words(edit input, "has") {
-    return Check { test: :exists(parse_header(edit input, :whole).header()) }
+    return :check(Check { test: :exists(parse_header(edit input, :whole).header()) })
   }
 
-  field = parse_field(edit input)
+  fields = parse_fields(edit input)
+  kind = parse_kind(edit input)
+  patterns = parse_items(edit input, (edit rest) => {
+    Pattern { kind, text: parse_string(edit rest).lower_ascii() }
+  })
+
+  any_of(fields.flat_map(field => {
+    patterns.map(pattern => Condition.check(Check { test: :text(field, pattern) }))
+  }))
+}
+
+fn parse_kind(edit input: Scanner) -> Kind {
   for kind in Kind.all {
-    if eat_words(edit input, kind.words) {
-      text = parse_string(edit input).lower_ascii()
-      return Check { test: :text(field, Pattern { kind, text }) }
-    }
+    if eat_words(edit input, kind.words) { return kind }
   }
 
   fail input.error("expected `is`, `contains`, `starts with` or `ends with`")
 }
 
-fn parse_field(edit input: Scanner) -> Field {
-  if eat_words(edit input, "address in") { return parse_header(edit input, :address) }
-  match input.eat_word(letters) {
-    "from" => :from
-    "sender" => :sender
-    "subject" => :subject
-    "user" => if eat_words(edit input, "in") { parse_header(edit input, :user) } else { :user }
-    "domain" => if eat_words(edit input, "in") {
-      parse_header(edit input, :domain)
+fn parse_fields(edit input: Scanner) -> List<Field> {
+  part: Part = match input.eat_word(letters) {
+    "from" => return [:from]
+    "sender" => return [:sender]
+    "subject" => return [:subject]
+    "header" => :whole
+    "address" => if eat_words(edit input, "in") {
+      :address
     } else {
-      :domain
+      fail input.error("expected `in`")
     }
-    "header" => parse_header(edit input, :whole)
+    "user" => if eat_words(edit input, "in") { :user } else { return [:user] }
+    "domain" => if eat_words(edit input, "in") { :domain } else { return [:domain] }
     else => fail input.error("expected a test")
   }
+
+  parse_items(edit input, (edit rest) => parse_header(edit rest, part))
+}
+
+// Reads one item, or a list of at least one.
+fn parse_items<T: Owned>(
+  edit input: Scanner,
+  parse_item: fn(edit Scanner) -> T fails scan.ParseError,
+) -> List<T> {
+  is_list = input.eat_token("[")
+  var items: List<T> = [parse_item(edit input)]
+  if not is_list { return items }
+  while input.eat_token(",") { items.push(parse_item(edit input)) }
+  input.expect_token("]")
+  items
 }
 
 fn parse_header(edit input: Scanner, part: Part) -> Field {

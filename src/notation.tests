@@ -1,5 +1,5 @@
 import random
-import ./examples { about, over, random_condition, sent_by, text_check }
+import ./examples { about, over, random_condition, sent_by, sent_to, text_check }
 
 test "a filter is written in plain words, and read back" {
   filter = Filter {
@@ -13,6 +13,16 @@ test "a filter is written in plain words, and read back" {
     `then move to "Offers", flag "\\Seen"`,
   ]
   expect parse_filters("# Twice\n{text}\n{text}") == [filter, filter]
+}
+
+fn parsed(condition: Str) -> Condition { parse_filters("when {condition} then keep")[0].condition }
+
+test "a list matches if any name matches any text" {
+  any_pair =
+    any_of([sent_to("to", "a"), sent_to("to", "b"), sent_to("cc", "a"), sent_to("cc", "b")])
+  expect parsed(`address in ["To", "cc"] is ["a", "B"]`) == any_pair
+  expect parsed(`not address in ["to","cc"] is [ "a" , "b" ]`) == any_pair.negated()
+  expect parsed(`address in ["from", "to"] is ["a"]`) == any_of([sent_by("a"), sent_to("to", "a")])
 }
 
 test "length counts characters and not bytes" {
@@ -54,6 +64,11 @@ test "malformed filters are refused" {
     `when body contains "x" then keep`,
     `when header "a b" is "x" then keep`,
     `when has "" then keep`,
+    `when has ["to", "cc"] then keep`,
+    `when subject is [] then keep`,
+    `when not header [] is "x" then keep`,
+    `when subject is ["x",] then keep`,
+    `when subject is ["x" "y"] then keep`,
     `when address "to" is "x" then keep`,
     `when address in "x-owner" is "x" then keep`,
     `when subject is "x then keep`,
