@@ -41,7 +41,7 @@ test "the example is converted as far as is safe" with scenarios {
       "then keep",
       `when sender ends with "@work.example" and not sender is "boss@work.example"`,
       `then move to "Work"`,
-      `when (subject contains "lottery" or subject contains "prize") and size under 102400`
+      `when subject contains ["lottery", "prize"] and size under 102400`
         + ` and not sender ends with "@work.example"`,
       "then delete",
     ]
@@ -68,6 +68,51 @@ test "--one-sender drops exclusions, and the limits decide what's split" with sc
     expect limited.stdout.contains(
       "UNTRANSLATABLE: splitting its condition went past --max-parts 1"
     )
+  })
+}
+
+test "exclusions from different rules are joined, and counted as they're written" with scenarios {
+  script = [
+    `require ["fileinto"];`,
+    `if address ["to", "cc"] "a@me.example" { fileinto "A"; stop; }`,
+    `if header :contains "subject" "party" { fileinto "Fun"; stop; }`,
+    `if anyof (address "cc" "b@me.example", address "to" "b@me.example") { fileinto "B"; stop; }`,
+    `if address ["to", "cc"] "c@me.example" { fileinto "C"; stop; }`,
+  ].join("\n")
+  with_rules(script, () => {
+    result = run_command("convert old -o new --max-length 142")
+    expect result.exit_code == 0
+    expect result.stdout.lines() == [
+      "rule 1 (line 2): 1 filter",
+      "rule 2 (line 3): 1 filter; rule 1 can intercept it",
+      "rule 3 (line 4): 1 filter; rules 1, 2 can intercept it",
+      "rule 4 (line 5): 1 filter; rules 1, 2, 3 can intercept it",
+      "Converted 4 of 4 rules into 4 filters.",
+      "The filters need these headers: cc, to.",
+    ]
+    expect written()[6]
+      == `when address in ["to", "cc"] is "c@me.example"`
+        + ` and not address in ["to", "cc"] is ["a@me.example", "b@me.example"]`
+        + ` and not subject contains "party"`
+  })
+}
+
+test "a list is split unless it's negated" with scenarios {
+  script = [
+    `require ["fileinto"];`,
+    `if address "from" ["a@x.example", "b@x.example", "c@x.example", "d@x.example"]`
+      + " \{ discard; stop; }",
+    `if exists "List-Id" { fileinto "Lists"; }`,
+  ].join("\n")
+  with_rules(script, () => {
+    result = run_command("convert old -o new --one-sender --max-length 40")
+    expect result.exit_code == 1
+    expect result.stdout.lines() == [
+      "rule 1 (line 2): 2 filters",
+      "rule 2 (line 3): UNTRANSLATABLE: a condition of 92 characters can't be split to fit"
+        + " --max-length 40",
+      "Converted 1 of 2 rules into 2 filters.",
+    ]
   })
 }
 

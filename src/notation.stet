@@ -1,6 +1,6 @@
 // Writes filters as text, and reads that text back:
 //
-//     when subject contains "sale" and (size over 5000 or not sender is "ann@example.com")
+//     when subject contains "sale" and (size over 5000 or not address in ["to", "cc"] is "ann@x")
 //     then move to "Offers", flag "\\Seen"
 import json
 import scan { Scanner }
@@ -8,6 +8,7 @@ import ./check { Check }
 import ./condition { Condition, all_of, any_of, everything, nothing }
 import ./filter { Action, Filter }
 import ./header { field_of }
+import ./lists { Joined, ListCheck, join_lists }
 import ./message { Field, Part }
 import ./pattern { Kind, Pattern }
 
@@ -29,8 +30,11 @@ pub fn action_text(action: Action) -> Text {
 // The number of characters in a condition as it's written.
 pub fn length_of(condition: Condition) -> Int { condition_text(condition).char_count() }
 
-pub fn condition_text(condition: Condition) -> Text {
+pub fn condition_text(condition: Condition) -> Text { joined_text(join_lists(condition)) }
+
+fn joined_text(condition: Joined) -> Text {
   match condition {
+    :list(list) => list_text(list)
     :check(check) => check_text(check)
     :all([]) => "always"
     :either([]) => "never"
@@ -39,31 +43,45 @@ pub fn condition_text(condition: Condition) -> Text {
   }
 }
 
-fn operand_text(condition: Condition) -> Text {
-  if condition is :check(check) { check_text(check) } else { "({condition_text(condition)})" }
+fn operand_text(condition: Joined) -> Text {
+  text = joined_text(condition)
+  if condition is :list(_) | :check(_) { text } else { "({text})" }
 }
 
 fn check_text(check: Check) -> Text {
-  sign = if check.wanted { "" } else { "not " }
   match check.test {
-    :text(field, pattern) =>
-      "{sign}{field_text(field)} {pattern.kind.words} {json.quote(pattern.text)}"
-    :exists(header) => "{sign}has {json.quote(header)}"
+    :exists(header) => "{sign(check.wanted)}has {json.quote(header)}"
     :size_over(limit) => if check.wanted { "size over {limit}" } else { "size under {limit + 1}" }
+    :text(_, _) => panic("each text test is made a list before it's written")
     :unknown(_) => panic("a condition with an unknown test is refused before it's written")
   }
 }
 
-fn field_text(field: Field) -> Text {
-  match field {
+fn list_text(list: ListCheck) -> Text {
+  texts = items_text(list.texts.map(text => json.quote(text)))
+  "{sign(list.wanted)}{fields_text(list.fields)} {list.kind.words} {texts}"
+}
+
+fn sign(wanted: Bool) -> Str {
+  if wanted { "" } else { "not " }
+}
+
+fn fields_text(fields: Set<Field>) -> Text {
+  match fields.key_at(0) {
     :from => "from"
     :sender => "sender"
     :user => "user"
     :domain => "domain"
     :subject => "subject"
-    :other(header, :whole) => "header {json.quote(header)}"
-    :other(header, part) => "{part.name} in {json.quote(header)}"
+    :other(_, part) => {
+      names = items_text(fields.map(field => json.quote(field.header())))
+      if part is :whole { "header {names}" } else { "{part.name} in {names}" }
+    }
   }
+}
+
+fn items_text(items: [Text]) -> Text {
+  if items is [only] { only } else { "[{items.join(", ")}]" }
 }
 
 const letters = ascii_set_where(c => c.is_letter())

@@ -1,5 +1,5 @@
 import random
-import ./examples { about, over, random_condition, sent_by, sent_to, text_check }
+import ./examples { about, messages_in, over, random_condition, sent_by, sent_to, text_check }
 
 test "a filter is written in plain words, and read back" {
   filter = Filter {
@@ -29,11 +29,15 @@ test "length counts characters and not bytes" {
   expect length_of(about("é")) == `subject contains "e"`.size
 }
 
+// Joining may reorder a group's checks, and drops any that it repeats.
 test "any nesting reads back" (seed: u64) {
   var rng = random.new(seed)
-  filter = Filter { condition: random_condition(edit rng, 3), actions: [:keep] }
-  if filter.condition.first_unknown() is none {
-    expect parse_filters(filter_text(filter)) == [filter]
+  original = random_condition(edit rng, 3)
+  if original.first_unknown() is not none { return }
+  read_back = parsed(condition_text(original))
+  expect condition_text(read_back) == condition_text(original)
+  for sample in messages_in(:any_message) {
+    expect read_back.matches(sample) == original.matches(sample)
   }
 }
 

@@ -14,7 +14,7 @@ fn translation(test: Str) -> Text {
 test "senders and subjects" {
   expect translation(`header "Subject" "Hi"`) == `subject is "hi"`
   expect translation(`header :contains ["from", "subject"] ["a", "b"]`)
-    == `from contains "a" or from contains "b" or subject contains "a" or subject contains "b"`
+    == `from contains ["a", "b"] or subject contains ["a", "b"]`
   expect translation(`address :comparator "i;ascii-casemap" :all :is "From" "A@x"`)
     == `sender is "a@x"`
   expect translation(`address :domain "from" "x.example"`) == `sender ends with "@x.example"`

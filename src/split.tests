@@ -8,17 +8,15 @@ fn parts_of(condition: Condition, max_length: Positive, max_parts: Positive = 10
 fn any_word(words: Str) -> Condition { any_of(words.words().map(about)) }
 
 test "a condition is split only when it's over the limit" {
-  whole = `subject contains "a" or subject contains "b"`
+  whole = `subject contains ["a", "b"]`
   expect parts_of(any_word("a b"), whole.size) == [whole]
   expect parts_of(any_word("a b"), whole.size - 1)
     == [`subject contains "a"`, `subject contains "b"`]
 }
 
 test "every part keeps the exclusions" {
-  expect parts_of(all_of([any_word("a b c"), over(9).negated()]), 70) == [
-    `(subject contains "a" or subject contains "b") and size under 10`,
-    `subject contains "c" and size under 10`,
-  ]
+  expect parts_of(all_of([any_word("a b c"), over(9).negated()]), 45)
+    == [`subject contains ["a", "b"] and size under 10`, `subject contains "c" and size under 10`]
 }
 
 test "an \"and\" is never split, since each half would match too much" {

@@ -211,16 +211,28 @@ test "no filter tests a header that the new service lacks" (seed: u64, scope: Sc
   expect_converted_rules_kept(script, rules, limits, scope, all_mail(scope))
 }
 
-// Draws short rules that often overlap and seldom stop. About one in six can't be translated.
-fn overlapping_script(seed: u64) -> (List<Statement>, List<Rule>) {
-  tests: List<Test> = [
-    :text(:subject, :substring, ["big"]),
-    :text(:subject, :substring, ["sale"]),
-    :text(:address, :exact, ["ann@x"]),
-    :large,
-    :small,
-    :text(:subject, :inner_star, [""]),
-  ]
+// One in six can't be translated.
+const overlapping_tests: List<Test> = [
+  :text(:subject, :substring, ["big"]),
+  :text(:subject, :substring, ["sale"]),
+  :text(:address, :exact, ["ann@x"]),
+  :large,
+  :small,
+  :text(:subject, :inner_star, [""]),
+]
+
+const joinable_tests: List<Test> = [
+  :text(:to_or_cc, :exact, ["ann@x"]),
+  :text(:to_or_cc, :exact, ["bob@y"]),
+  :text(:to_or_cc, :exact, ["cy@x", "joann@y.x"]),
+  :text(:to, :exact, ["bob@y"]),
+  :text(:list_id, :exact, ["dev"]),
+  :text(:mixed, :exact, ["ops", "big"]),
+  :negation(:exists(["List-Id"])),
+]
+
+// Draws short rules that often overlap and seldom stop.
+fn overlapping_script(seed: u64, tests: [Test]) -> (List<Statement>, List<Rule>) {
   steps = Step.all.filter(step => step.is_translatable())
   var rng = random.new(seed), script = List<Statement>(), text = ""
   for line in 1..=2 + rng.below(5) {
@@ -245,7 +257,13 @@ fn overlapping_script(seed: u64) -> (List<Statement>, List<Rule>) {
 }
 
 test "so do those of rules that act on the same mail" (seed: u64, scope: Scope, extra: u8) {
-  (script, rules) = overlapping_script(seed)
+  (script, rules) = overlapping_script(seed, overlapping_tests)
+  limits = Limits { max_length: 30 + Int(extra), max_parts: 30 }
+  expect_converted_rules_kept(script, rules, limits, scope, all_mail(scope))
+}
+
+test "so do those whose tests are joined into lists" (seed: u64, scope: Scope, extra: u8) {
+  (script, rules) = overlapping_script(seed, joinable_tests)
   limits = Limits { max_length: 30 + Int(extra), max_parts: 30 }
   expect_converted_rules_kept(script, rules, limits, scope, all_mail(scope))
 }
