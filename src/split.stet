@@ -1,4 +1,5 @@
 // Splits a long condition into shorter ones, which together match the same messages.
+import ./check { Check }
 import ./condition { Condition, all_of, any_of, nothing }
 import ./message { Message, Scope }
 import ./notation { length_of }
@@ -65,7 +66,9 @@ fn halve(condition: Condition) -> (Condition, Condition)? {
     :check(_) => none
     :either(options) => {
       middle = options.size.ceil_div(2)
-      (any_of(options[..middle]), any_of(options[middle..]))
+      in_order = (any_of(options[..middle]), any_of(options[middle..]))
+      by_text = halve_by_text(options)
+      if longer_half(by_text) < longer_half(in_order) { by_text } else { in_order }
     }
     :all(parts) => {
       at = try parts.find_max_by(part => if part is :check(_) { 0 } else { length_of(part) })
@@ -74,4 +77,27 @@ fn halve(condition: Condition) -> (Condition, Condition)? {
       (all_of([earlier, first, later]), all_of([earlier, second, later]))
     }
   }
+}
+
+// Keeps the tests of one text together. Otherwise a list for To and Cc would be cut between those
+// headers, and each half would still have all the texts.
+fn halve_by_text(options: [Condition]) -> (Condition, Condition) {
+  texts = Set.of(options.filter_map(text_of)).keys()
+  first_texts = Set.of(texts[..texts.size.ceil_div(2)])
+  (
+    any_of(options.filter(option => tests_one_of(option, first_texts))),
+    any_of(options.filter(option => not tests_one_of(option, first_texts))),
+  )
+}
+
+fn text_of(option: Condition) -> Text? {
+  if option is :check(Check { test: :text(_, pattern), .. }) { pattern.text } else { none }
+}
+
+fn tests_one_of(option: Condition, texts: Set<Text>) -> Bool {
+  text_of(option) is some(text) and texts.has(text)
+}
+
+fn longer_half(halves: (Condition, Condition)) -> Int {
+  max(length_of(halves.0), length_of(halves.1))
 }

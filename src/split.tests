@@ -1,4 +1,4 @@
-import ./examples { about, over }
+import ./examples { about, over, sent_to }
 import ./notation { condition_text }
 
 fn parts_of(condition: Condition, max_length: Positive, max_parts: Positive = 100) -> List<Text> {
@@ -17,6 +17,20 @@ test "a condition is split only when it's over the limit" {
 test "every part keeps the exclusions" {
   expect parts_of(all_of([any_word("a b c"), over(9).negated()]), 45)
     == [`subject contains ["a", "b"] and size under 10`, `subject contains "c" and size under 10`]
+}
+
+fn any_pair(headers: Str, texts: Str) -> Condition {
+  any_of(
+    headers.words().list().flat_map(header => texts.words().map(text => sent_to(header, text)))
+  )
+}
+
+test "a list of names and texts is split at whichever leaves the shorter halves" {
+  expect parts_of(any_pair("to cc", "ann bob cy di"), 41)
+    == [`address in ["to", "cc"] is ["ann", "bob"]`, `address in ["to", "cc"] is ["cy", "di"]`]
+  expect parts_of(any_pair("delivered-to x-original-to", "a b"), 41)
+    == [`address in "delivered-to" is ["a", "b"]`, `address in "x-original-to" is ["a", "b"]`]
+  expect parts_of(any_pair("to cc", "a b"), `address in "to" is "a"`.size).size == 4
 }
 
 test "an \"and\" is never split, since each half would match too much" {
