@@ -18,6 +18,14 @@ pub fn Comparison.new(take rules: List<Rule>, take filters: List<Filter>) -> Com
   Comparison { rules, filters }
 }
 
+// Returns the headers that either set tests. Nothing else in a sample's header matters.
+pub fn Comparison.headers(self) -> Set<Text> {
+  var headers = Set<Text>()
+  for rule in @rules { rule.condition.add_headers(edit headers) }
+  for filter in @filters { filter.condition.add_headers(edit headers) }
+  headers
+}
+
 // Compares both sets on one message, and returns its line of the report.
 pub fn Comparison.add(edit self, name: Str, message: Message) -> Text {
   // Each message is counted once.

@@ -74,9 +74,11 @@ fn run_convert(rules_file: cli.File, options: ConvertOptions) -> Bool {
 fn run_compare(rules_file: cli.File, filters_file: cli.File, samples: [cli.File]) -> Bool {
   rules = parse_file(rules_file, script => parse_rules(script))
   var comparison = Comparison(rules, parse_file(filters_file, parse_filters)), report = ""
+  headers = comparison.headers()
   for file in samples {
     for_each_message(file, (name, bytes) => {
-      sample = parse_message(bytes) else fail Failure.bad_input("{name} isn't a mail message")
+      sample =
+        parse_message(bytes, headers) else fail Failure.bad_input("{name} isn't a mail message")
       report.add(comparison.add(name, sample))
     }) catch e {
       fail match e {

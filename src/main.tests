@@ -693,6 +693,12 @@ test "the comparison uses the filters as they are in the file" with scenarios {
     write_file("new", `when sender is "B@x" then delete`)
     expect run_command("compare old new joint").stdout
       .starts_with("joint: DIFFERENT: old: keep; new: delete\n")
+
+    // The old rules never test this header.
+    write_file("new", `when has "list-id" then delete`)
+    write_file("list", "List-Id: dev\n\n")
+    expect run_command("compare old new list").stdout
+      .starts_with("list: DIFFERENT: old: left alone; new: delete\n")
   })
 }
 

@@ -3,13 +3,16 @@ import extra/mime
 import ./header { field_of }
 import ./message { Field, Message, Part }
 
-// Returns none if the bytes don't begin with a mail header.
-pub fn parse_message(bytes: [u8]) -> Message? {
+// Returns none if the bytes don't begin with a mail header. Only the named headers are kept, since
+// real mail has dozens, and every check looks at every value.
+pub fn parse_message(bytes: [u8], names: Set<Text>) -> Message? {
   headers = mime.Headers.parse(bytes)
   fields = headers.fields()
   if fields.is_empty() { return none }
 
-  values = fields.flat_map(field => header_values(field.name, field.unfolded_value()))
+  values = fields
+    .filter(field => names.has(field.name.lower_ascii()))
+    .flat_map(field => header_values(field.name, field.unfolded_value()))
   Message { values, size: size_as_sent(bytes) }
 }
 

@@ -1,5 +1,7 @@
+const names = Set.of<Text>(["from", "subject", "to", "list-id", "x-owner"])
+
 fn values_of(field: Field, mail: Str) -> List<Text> {
-  sample = parse_message(mail) else panic("expected a message")
+  sample = parse_message(mail, names) else panic("expected a message")
   sample.values.filter(value => value.0 == field).map(value => value.1)
 }
 
@@ -33,8 +35,14 @@ test "a group's members are addresses, and no name is" {
   expect values_of(:other("x-owner", :whole), mail) == ["f@x"]
 }
 
-test "a message's size doesn't depend on how its lines are stored" {
-  expect parse_message(each("A: b\n\nc\n", "A: b\r\n\r\nc\r\n"))?.size == 11
+test "a header that nothing tests isn't kept" {
+  expect parse_message("Received: by x\n\n", names)?.values.size == 0
 }
 
-test "other files aren't messages" { expect parse_message(each("", "just some text\n")) is none }
+test "a message's size doesn't depend on how its lines are stored" {
+  expect parse_message(each("A: b\n\nc\n", "A: b\r\n\r\nc\r\n"), names)?.size == 11
+}
+
+test "other files aren't messages" {
+  expect parse_message(each("", "just some text\n"), names) is none
+}

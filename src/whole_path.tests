@@ -89,7 +89,11 @@ fn random_script(seed: u64, lacking: Set<Text> = Set()) -> (List<Statement>, Lis
   (script, parse_rules(writer.lines.join("\n"), lacking))
 }
 
-fn sample_of(mail: Mail) -> Message { parse_message(mail.text()) else panic("expected a message") }
+const all_headers = Set.of<Text>(["from", "subject", "to", "cc", "list-id"])
+
+fn sample_of(mail: Mail, headers: Set<Text> = all_headers) -> Message {
+  parse_message(mail.text(), headers) else panic("expected a message")
+}
 
 test "each text test is written as a filter that matches the same mail" {
   (part, form) = (each(Part.all), each(Form.all))
@@ -314,7 +318,7 @@ test "a comparison is unknown just if something untranslatable has a say" (seed:
     run = Run(script, mail)
     (before, after) = (listed(run.actions()), listed(actions_of(filters, mail)))
     var comparison = Comparison(rules, filters)
-    line = comparison.add("m", sample_of(mail))
+    line = comparison.add("m", sample_of(mail, comparison.headers()))
     expect comparison.is_exact() == (not run.has_doubt and before == after)
     if run.has_doubt {
       expect line.starts_with("m: UNKNOWN: old: depends on rule ") and line.ends_with("{after}\n")
