@@ -67,3 +67,32 @@ code=0
 "$PROGRAM" convert late.sieve --out new.txt --one-sender > report || code=$?
 test "$code" = 1
 grep -q '^Converted 1 of 2,001 rules, and 2,000 in part, into 4,001 filters' report
+
+# A list of 3,000 blocked aliases, each of which may be in To or Cc.
+awk 'BEGIN {
+  printf "if address [\"to\", \"cc\"] [\"u0@x.example\""
+  for (i = 1; i < 3000; i++) printf ", \"u%d@x.example\"", i
+  print "] { discard; }"
+}' > blocked.sieve
+awk 'BEGIN {
+  for (i = 0; i < 6000; i++) {
+    print "From u@x.example Mon Jan  4 09:00:00 2027"
+    for (j = 0; j < 40; j++) printf "X-Header-%d: some text\n", j
+    printf "To: me@x.example\nCc: you@x.example, u%d@x.example\n\nHello\n\n", i
+  }
+}' > aliases.mbox
+"$PROGRAM" convert blocked.sieve --out new.txt > report
+grep -q '^Converted 1 of 1 rule into 64 filters' report
+"$PROGRAM" compare blocked.sieve new.txt aliases.mbox > comparison
+test "$(grep -c ': same: delete$' comparison)" = 3000
+
+# Each of 2,000 rules for an alias excludes all those before it, in one list that can't be split.
+awk 'BEGIN {
+  for (i = 0; i < 2000; i++)
+    printf "if address [\"to\", \"cc\"] \"u%d@x.example\" { fileinto \"f%d\"; stop; }\n", i, i
+}' > aliases.sieve
+code=0
+"$PROGRAM" convert aliases.sieve --out new.txt > report || code=$?
+test "$code" = 1
+grep -q '^Converted 85 of 2,000 rules' report
+awk '/^when / && length($0) - 5 > 1500 { exit 1 }' new.txt
