@@ -1,6 +1,6 @@
 // Runs the old rules and the new filters on sample messages, and reports where they differ.
 import printf
-import ./filter { Action, Filter, filters_do, run_filters }
+import ./filter { Action, Filter, add_filter_headers, filters_do, run_filters }
 import ./message { Message }
 import ./notation { action_text }
 import ./old_rules { Rule, first_doubt, rules_do, run_rules }
@@ -22,7 +22,7 @@ pub fn Comparison.new(take rules: List<Rule>, take filters: List<Filter>) -> Com
 pub fn Comparison.headers(self) -> Set<Text> {
   var headers = Set<Text>()
   for rule in @rules { rule.condition.add_headers(edit headers) }
-  for filter in @filters { filter.condition.add_headers(edit headers) }
+  add_filter_headers(@filters, edit headers)
   headers
 }
 

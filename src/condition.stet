@@ -142,6 +142,18 @@ pub spec fn Condition.tests(self, header: Text) -> Bool {
   }
 }
 
+// A condition's answer never hangs on a header that `tests` leaves out.
+pub proof fn ignores_untested(condition: Condition, header: Text, first: Message, second: Message) {
+  require not condition.tests(header) and first.differs_only_in(header, second)
+  claim condition.holds(first) == condition.holds(second)
+
+  if condition is :all(parts) | :either(parts) {
+    prove every part in parts { part.holds(first) == part.holds(second) } by {
+      ignores_untested(part, header, first, second)
+    }
+  }
+}
+
 // Adds each header that the condition tests.
 pub fn Condition.add_headers(self, edit headers: Set<Text>) {
   claim every header: Text {

@@ -47,3 +47,15 @@ pub fn run_filters(filters: [Filter], message: Message) -> Set<Action> {
 
   actions
 }
+
+pub spec fn filters_test(filters: [Filter], header: Text) -> Bool {
+  any filter in filters { filter.condition.tests(header) }
+}
+
+pub fn add_filter_headers(filters: [Filter], edit headers: Set<Text>) {
+  claim every header: Text {
+    headers.has(header) == ((old headers).has(header) or filters_test(filters, header))
+  }
+
+  for filter in filters { filter.condition.add_headers(edit headers) }
+}

@@ -52,20 +52,33 @@ fn join_by(difference: Difference, parts: [Joined], wanted: Bool) -> List<Joined
   }
 
   var joined = List<Joined>()
-  for part in parts {
-    if part is :list(list)
-        and list.wanted == wanted
-        and joined.find_where(other => other is :list(first) and first.can_join(list, difference))
-          is some(at)
-        and edit joined[at] is :list(first) {
-      first.fields.add_all(list.fields)
-      first.texts.add_all(list.texts)
+  for done, part in parts {
+    invariant every message: Message {
+      any_answers(joined, wanted, message) == any_answers(parts[..done], wanted, message)
+    }
+
+    if part is :list(list) and list.wanted == wanted {
+      add_list(edit joined, list, difference)
     } else {
       joined.push(part)
     }
   }
 
   joined
+}
+
+fn add_list(edit parts: List<Joined>, list: ListCheck, difference: Difference) {
+  claim every message: Message {
+    any_answers(parts, list.wanted, message)
+      == (any_answers(old parts, list.wanted, message) or list.passes(message))
+  }
+
+  if parts.find_where(part => part is :list(other) and other.can_join(list, difference)) is some(at)
+      and edit parts[at] is :list(first) {
+    first.join(list)
+  } else {
+    parts.push(:list(list))
+  }
 }
 
 // One true part settles an "or", and one false part an "and".
@@ -81,4 +94,15 @@ fn ListCheck.can_join(self, other: ListCheck, difference: Difference) -> Bool {
       and other.fields.key_at(0) is :other(_, other_part)
       and part == other_part
   }
+}
+
+fn ListCheck.join(edit self, other: ListCheck) {
+  proved require @kind == other.kind and (@fields == other.fields or @texts == other.texts)
+  claim @wanted == old @wanted
+  claim every message: Message {
+    @passes(message) == ((old self).passes(message) or other.passes(message))
+  }
+
+  @fields.add_all(other.fields)
+  @texts.add_all(other.texts)
 }

@@ -46,6 +46,13 @@ pub spec fn Message.looks_like(self, other: Message) -> Bool {
   @values == other.values and @size == other.size
 }
 
+// Whether two messages are the same, apart from what this header says or whether it's there.
+pub spec fn Message.differs_only_in(self, header: Text, other: Message) -> Bool {
+  @size == other.size and @passes == other.passes and every value in @values + other.values {
+    value.0.header() == header or (@values.has(value) and other.values.has(value))
+  }
+}
+
 // The messages that a conversion has to be right for.
 pub type Scope = any_message | one_sender
 

@@ -1,5 +1,6 @@
 // The two results of a conversion: the file of new filters, and a report on every rule.
 import ./convert { Outcome, Problem }
+import ./filter { add_filter_headers, filters_test }
 import ./message { Scope }
 import ./notation { filter_text }
 import ./old_rules { Rule }
@@ -73,17 +74,17 @@ pub fn needed_headers(outcomes: [Outcome]) -> List<Text> {
   }
 
   var headers = Set<Text>()
-  for outcome in outcomes {
-    for filter in outcome.filters { filter.condition.add_headers(edit headers) }
+  for done, outcome in outcomes {
+    invariant every header: Text { headers.has(header) == is_tested(outcomes[..done], header) }
+
+    add_filter_headers(outcome.filters, edit headers)
   }
 
   headers.keys().filter(header => header is not "from" | "subject").sorted()
 }
 
 spec fn is_tested(outcomes: [Outcome], header: Text) -> Bool {
-  any outcome in outcomes {
-    any filter in outcome.filters { filter.condition.tests(header) }
-  }
+  any outcome in outcomes { filters_test(outcome.filters, header) }
 }
 
 fn converted_status(rule: Rule, outcome: Outcome) -> Text {
