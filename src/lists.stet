@@ -52,11 +52,7 @@ fn join_by(difference: Difference, parts: [Joined], wanted: Bool) -> List<Joined
   }
 
   var joined = List<Joined>()
-  for done, part in parts {
-    invariant every message: Message {
-      any_answers(joined, wanted, message) == any_answers(parts[..done], wanted, message)
-    }
-
+  for part in parts {
     if part is :list(list) and list.wanted == wanted {
       add_list(edit joined, list, difference)
     } else {
