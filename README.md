@@ -25,6 +25,13 @@ The file has filters like this one, for you to enter at the new service:
 The new service is taken to do an action once, however many filters ask for it. **A service that
 doesn't could forward a message twice,** since several filters may match it, even from one rule.
 
+Tests that differ only in their text are joined into a list, and then so are those that differ only
+in their header's name. Such a test passes if any name matches any text, and `not` means none does:
+
+    when sender is ["a@x.example", "b@x.example"] and not address in ["to", "cc"] is "c@me.example"
+
+A list that's too long is split into several filters, unless it's negated.
+
 Compare both sets on your own mail, in .eml or mbox files:
 
     $ tmp/main compare example/old.sieve tmp/new.txt example/samples.mbox
@@ -38,10 +45,26 @@ Compare both sets on your own mail, in .eml or mbox files:
 |-|-|
 | `--max-length N` | The most characters in a condition, as it's written here. The default is 1500. |
 | `--max-parts N` | The most filters to split one condition into. The default is 100. |
-| `--one-sender` | Assume that no message has two senders or two subjects. Rules for different senders then needn't exclude each other, so filters are far shorter. Use it if the new service refuses such mail. |
+| `--one-sender` | Assume that no message has two senders or two subjects. Rules for different senders then needn't exclude each other, so filters are far shorter. Use it if the new service refuses such mail. It assumes nothing about recipients or other headers. |
+| `--no-header NAMES` | Headers that the new service lacks, with commas between them. A test that names one is untranslatable. From and Subject can't be named. |
 
 The exit code is 0 if every rule was converted in full or every message compared the same, and 1 if
 not. It's 2 for a wrong option or input, and 3 if the output couldn't be written.
+
+### Headers that won't be there
+
+If the filters test any header but From and Subject, the report names them after its summary:
+
+    The filters need these headers: cc, list-id, to, x-spam-flag.
+
+Check that mail at the new service will have each one. Your old service may have added some itself,
+such as X-Spam-Flag or X-Original-To. Without them, a filter that needs one never fires, and **an
+exclusion that needs one stops protecting your mail.** `compare` won't show that on mail that the
+old service delivered. Name any such headers, and convert again:
+
+    $ tmp/main convert old.sieve --out new.txt --no-header x-spam-flag,x-spam-score
+
+The rules that test them are then left out, and so are the rules that depend on those.
 
 ## What's translated
 
@@ -49,6 +72,9 @@ not. It's 2 for a wrong option or input, and 3 if the output couldn't be written
 |-|-|
 | `header` of Subject or From | `subject`, or `from`, which includes the display name |
 | `address` of From, with `:all`, `:localpart` or `:domain` | `sender`, `user` or `domain` |
+| `header` of any other header | `header "list-id"` |
+| `address` of To, Cc, Bcc, Sender, Reply-To, Resent-From, Resent-To, Delivered-To or X-Original-To | `address in "to"`, `user in "to"` or `domain in "to"` |
+| `exists` | `has "list-id"` |
 | `:is`, `:contains`, and `:matches` with stars only at the ends | `is`, `contains`, `starts with`, `ends with` |
 | `size :over`, `size :under` | `size over`, `size under`, in bytes |
 | `allof`, `anyof`, `not`, `true`, `false`, `if`, `elsif`, `else`, `stop` | `and`, `or`, `not`, `always` |
@@ -56,9 +82,12 @@ not. It's 2 for a wrong option or input, and 3 if the output couldn't be written
 | `discard` | `delete`, except for messages that another rule keeps or files |
 | `redirect` | `forward to`, and the same `delete`, since Sieve leaves no copy |
 
-Anything else is reported as untranslatable. So is a rule that a later untranslatable command may
-undo, such as an `addflag` before a `removeflag`, or a `discard` or `redirect` with no `stop` before
-an `include` or a `reject`.
+A test passes if any occurrence of its header, or any address in one, matches. A missing header
+matches nothing, and an empty one exists.
+
+Anything else, such as `envelope`, is reported as untranslatable. So is a rule that a later
+untranslatable command may undo, such as an `addflag` before a `removeflag`, or a `discard` or
+`redirect` with no `stop` before an `include` or a `reject`.
 
 An `addflag` that may come after a `keep` or `fileinto` is late, since the stored copy misses it.
 Its rule is converted `IN PART`: the flag goes on just the messages that it was in time for, and the
@@ -71,8 +100,9 @@ out may forward what it deletes.
 
 These hold for every set of rules and every message, whatever the untranslatable tests would
 answer, and whether or not the untranslatable commands do what they may: save the message, stop,
-take a flag off, or cancel a forward. With `--one-sender`, they only cover messages that meet its
-assumption. The claims are on `convert` in src/convert.stet.
+take a flag off, or cancel a forward. A message may have any number of recipients and repeated
+headers, but with `--one-sender` they only cover those with at most one sender and one subject. The
+claims are on `convert` in src/convert.stet.
 
 - No new filter deletes, forwards or does anything else to a message unless the old rules did.
 - No new filter deletes a message that the old rules would have kept or filed.
@@ -90,6 +120,10 @@ assumption. The claims are on `convert` in src/convert.stet.
 - Following the reasons from a held-back rule leads to an untranslatable one. A rule is only held
   back for a later one if it deletes with no `stop`, and that one forwards.
 - No condition is longer than `--max-length`, as the tool counts it.
+
+Joining tests into lists never changes which messages a condition matches (`join_lists` in
+src/lists.stet). The headers that are gathered for the report are exactly those that the filters
+test, apart from From and Subject (`needed_headers` in src/report.stet).
 
 For `compare`, the claims are on `Comparison.add` in src/compare.stet and `first_doubt` in
 src/old_rules.stet. Each message is counted once. It's only counted as the same, or as different, if
@@ -116,21 +150,29 @@ differs from a real service in these ways:
 - Reading Sieve and mail, what each test and action means, what each untranslatable command may do,
   and writing, measuring and reading filters. These are compared with a separate Sieve interpreter,
   on generated scripts, on each kind of text test alone, and on every pair of 25 commands. Its mail
-  may have no sender or subject, or two.
+  may have no sender or subject, or two, and may have groups of recipients and repeated headers.
+- That every list which could be joined is, and that `compare` reads each header that either set
+  tests.
 - That rules aren't left out or converted in part needlessly, that `compare` doesn't say UNKNOWN
   needlessly, and that conditions come out short.
-- The reports and exit codes, including that the user is told of each rule that's left out.
+- The reports and exit codes, including that the user is told of each rule that's left out, and
+  that the needed headers are printed once each and in order.
 - That the filter file is never left half written, and never replaces the old rules.
 
-That no untranslatable test is written into a filter is checked on every run.
+That no untranslatable test is written into a filter is checked on every run. So is that no filter
+tests a header in `--no-header`.
 
 Nothing has been tried against a real mail service. NOTES.md says what's assumed of the new one.
 
 ## Large sets
 
 With `--one-sender`, thousands of rules for different senders convert in about a second. Without it,
-each has to exclude all those that stop before it, so only about 40 fit the default length, and
+each has to exclude all those that stop before it, so only about 85 fit the default length, and
 `discard` rules with no `stop` get slow: 200 before an `if` with 200 branches take over a minute.
 
-Either way, 1,000 flags that are each late for 1,000 rules take about 25 seconds. And 1,000 deletes
+Rules for different recipients always have to exclude each other, so about 85 of those that stop fit
+the default length, with or without `--one-sender`. One rule that lists 3,000 aliases for To and Cc
+becomes 64 filters in under two seconds.
+
+In any case, 1,000 flags that are each late for 1,000 rules take about 25 seconds. And 1,000 deletes
 take about 15 seconds if 1,000 rules may stop their mail before a forward that's left out.
