@@ -1,7 +1,10 @@
 # Notes
 
 ## Open questions about the spec
-None.
+- Should `--no-forward` still delete mail that it no longer forwards? The ticket converts a rule's
+  other actions as usual, but a plain `redirect` is a forward and a delete, and a `discard` may meet
+  mail that another rule forwards. Those deletes would destroy the only copy, against rule 9 below.
+  So rule 9 is kept: that mail stays in the inbox, and the deleting rule is converted in part.
 
 ## Rules that must always hold
 These cover lists and every header, however many recipients or repeated headers a message has.
@@ -10,17 +13,19 @@ These cover lists and every header, however many recipients or repeated headers 
 2. No new filter deletes a message that my old rules would have saved.
 3. A rule that depends on an untranslatable earlier rule is held back too.
 4. If no rule is left out, every message gets the same actions as before, except for a flag that a
-   stored copy lacked.
+   stored copy lacked and, with `--no-forward`, the forwards and the deletes that go with them.
 5. No filter's condition is longer than my new service allows.
 6. No rule is left out without my being told.
 7. A converted rule does all that it did and no more, even if others are left out. So does one
-   that's converted in part, apart from its late flag.
+   that's converted in part, apart from the late flag, forwards or delete that its line names.
 8. A sample is only called the same, or different, if no untranslatable test or command has a say.
 9. No new filter deletes a message unless it's still forwarded everywhere that my old rules sent it.
 10. No new filter flags a message that my old rules would have stored without that flag.
 11. Following the reasons from any held-back rule leads to an untranslatable one.
 12. No filter tests a header that I named in `--no-header`.
 13. I'm told of every header that the filters test, apart from From and Subject.
+14. With `--no-forward`, no filter forwards anything.
+15. I'm told of every forward that's dropped from a rule that isn't left out.
 
 ## Other rules
 - The old rules are Sieve (RFC 5228), and the script is taken to be one that ran at the old service.
@@ -41,8 +46,8 @@ These cover lists and every header, however many recipients or repeated headers 
   `return`, `redirect` and `vacation`. So may the tests `convert` and `filter`, each of which counts
   as a rule of its own.
 - A rule that's too long counts as untranslatable, and a held-back rule holds back others in turn.
-- A rule is converted whole or not at all, unless its only trouble is a late flag. Then it's
-  converted in part: it isn't left out and holds back no other rule, but the exit code is 1.
+- A rule is converted whole or not at all, unless its only trouble is a late flag or `--no-forward`.
+  Then it's converted in part: it isn't left out and holds back no other rule, but the exit code is 1.
 - A deleting rule with no `stop` is untranslatable if it takes an untranslatable test or an
   unfamiliar command to tell whether a later rule saves the message.
 - A flagging rule with no `stop` is untranslatable if a later rule may take the flag off, by a
@@ -75,6 +80,13 @@ These cover lists and every header, however many recipients or repeated headers 
 - A flag is late even if a third rule added the same one in time. That rule's filters add it, unless
   it's left out.
 - A sample that's flagged too late is unknown.
+- With `--no-forward`, a rule's addresses are listed even if no message can reach it. Two that differ
+  in case are both listed. The reasons go in this order: late flag, delete, forwards.
+- With `--no-forward`, a rule that forwards loses its own delete too. It then deletes nothing, so no
+  later rule can hold it back for that delete, or make it untranslatable by maybe saving its mail.
+- Any other delete that isn't left out skips the mail that a dropped forward sent, in filters of its
+  own. Its line names the first rule that may forward that mail. If no filter within the limits can
+  skip just that mail, the whole delete is dropped, and the rule still isn't left out.
 - A sample's size counts each line ending as two bytes. Its result is unknown if an untranslatable
   test or command may affect it.
 - The filters that could be converted are written even if other rules are left out. `--out` replaces
