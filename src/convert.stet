@@ -18,9 +18,15 @@ pub type Problem =
   | undone(by: Size)  // A later rule's untranslatable command may take back what this one does.
   | too_long(SplitError)
 
+// What a rule's filters leave undone.
+pub data Gaps {
+  saver: Size? = none,         // That rule may store a copy before this one adds its flag.
+  addresses: List<Text> = [],  // The forwards that are dropped.
+}
+
 pub type Verdict =
   | converted
-  | in_part(saver: Size)  // That rule may store a copy before this one adds its flag.
+  | in_part(Gaps)
   | untranslatable(Problem)
   | held_back(blocker: Size)  // If that's a later rule, it may forward what this one deletes.
 
@@ -275,7 +281,9 @@ fn convert_next(analysis: Analysis, outcomes: [Outcome], limits: Limits) -> Outc
     return Outcome { verdict: :untranslatable(problem), interceptors }
   }
 
-  verdict: Verdict = if savers.first() is some(saver) { :in_part(saver) } else { :converted }
+  var gaps = Gaps { saver: savers.first() }
+  if not limits.can_forward { gaps.addresses = analysis.rules[at].forward_addresses() }
+  verdict: Verdict = if gaps == Gaps {} { :converted } else { :in_part(gaps) }
   Outcome { verdict, interceptors, filters }
 }
 
@@ -315,6 +323,7 @@ fn rule_filters(analysis: Analysis, at: Size, limits: Limits, has_late_flag: Boo
     }
 
     match action {
+      :forward(_) if not limits.can_forward => {}
       :delete => add_action(edit unsplit, analysis.deleting_condition(at), action)
       :flag(_) if has_late_flag =>
         add_action(edit unsplit, analysis.flagging_condition(at, action), action)

@@ -29,6 +29,7 @@ data ConvertOptions {
   max_parts: Positive = 100,     // the most filters to split one condition into
   one_sender: Bool,              // assume that no message has two senders or two subjects
   no_header: List<HeaderNames>,  // headers that the new service lacks, with commas between them
+  no_forward: Bool,              // drop every forward, for a service that refuses them
 }
 
 type HeaderNames = Text
@@ -55,7 +56,12 @@ fn run_convert(rules_file: cli.File, options: ConvertOptions) -> Bool {
     fail Failure.bad_input("--out would overwrite the old rules")
   }
 
-  limits = Limits { max_length: options.max_length, max_parts: options.max_parts }
+  limits = Limits {
+    max_length: options.max_length,
+    max_parts: options.max_parts,
+    can_forward: not options.no_forward,
+  }
+
   scope: Scope = if options.one_sender { :one_sender } else { :any_message }
   outcomes = convert(rules, limits, scope)
   if needed_headers(outcomes).any(header => lacking.has(header)) {

@@ -128,9 +128,9 @@ test "rules that need no filter are reported too" with scenarios {
 }
 
 // Converts a script, and checks that the exit code agrees with the report that it returns.
-fn report_on(script: Str) -> List<Text> {
+fn report_on(script: Str, options: Str = "") -> List<Text> {
   write_file("old", script)
-  result = run_command("convert old -o new")
+  result = run_command("convert old -o new {options}".trim())
   is_incomplete =
     [": UNTRANSLATABLE", ": HELD BACK", "; IN PART"].any(mark => result.stdout.contains(mark))
   expect result.exit_code == if is_incomplete { 1 } else { 0 }
@@ -641,6 +641,117 @@ test "--no-header can't name From, Subject, or an empty or invalid header" with 
     expect (result.exit_code, result.stdout) == (2, "")
     expect result.stderr.contains("--no-header")
     expect read_file("new") is none
+  })
+}
+
+test "--no-forward drops a forward, and compare shows the difference" with scenarios {
+  script = [
+    `require ["fileinto", "copy"];`,
+    `if address "from" "spam@x.example" { discard; stop; }`,
+    "{invoice} \{ {to_books} fileinto \"Money\"; stop; }",
+    `if address :domain "from" "shop.example" { fileinto "Shop"; }`,
+  ].join("\n")
+  with_rules("", () => {
+    expect report_on(script, "--no-forward") == [
+      "rule 1 (line 2): 1 filter",
+      "rule 2 (line 3): 1 filter; rule 1 can intercept it;"
+        + ` IN PART: it forwards to "books@home.example"`,
+      "rule 3 (line 4): 1 filter; rules 1, 2 can intercept it",
+      "Converted 2 of 3 rules, and 1 in part, into 3 filters.",
+    ]
+
+    write_file(
+      "box",
+      mbox_entry("spam@x.example", "invoice")
+        + mbox_entry("a@shop.example", "Your invoice")
+        + mbox_entry("a@shop.example", "Sale"),
+    )
+    result = run_command("compare old new box")
+    expect result.exit_code == 1
+    expect result.stdout.lines() == [
+      "box #1: same: delete",
+      `box #2: DIFFERENT: old: forward to "books@home.example", move to "Money";`
+        + ` new: move to "Money"`,
+      `box #3: same: move to "Shop"`,
+      "Messages: 2 the same, 1 different, 0 unknown.",
+    ]
+
+    expect report_on(script) == [
+      "rule 1 (line 2): 1 filter",
+      "rule 2 (line 3): 1 filter; rule 1 can intercept it",
+      "rule 3 (line 4): 1 filter; rules 1, 2 can intercept it",
+      "Converted 3 of 3 rules into 3 filters.",
+    ]
+  })
+}
+
+test "a filter that only forwarded isn't written, but its rule still intercepts" with scenarios {
+  script = [
+    `require ["fileinto", "copy"];`,
+    `if exists "List-Id" { redirect :copy "b@x.example"; redirect :copy "a@x.example";`
+      + ` redirect :copy "b@x.example"; stop; }`,
+    `if header :contains "subject" "party" { fileinto "Fun"; }`,
+    `if address "to" "the-whole-family-and-all-their-friends@me.example"`
+      + ` { redirect :copy "c@x.example"; }`,
+  ].join("\n")
+  with_rules("", () => {
+    expect report_on(script, "--no-forward --max-length 60") == [
+      `rule 1 (line 2): 0 filters; IN PART: it forwards to "b@x.example", "a@x.example"`,
+      "rule 2 (line 3): 1 filter; rule 1 can intercept it",
+      `rule 3 (line 4): 0 filters; rule 1 can intercept it; IN PART: it forwards to "c@x.example"`,
+      "Converted 1 of 3 rules, and 2 in part, into 1 filter.",
+      "The filters need these headers: list-id.",
+    ]
+
+    write_file("box", mbox_of([
+      "From: z@x.example\nList-Id: dev\nSubject: party\n\nHello",
+      "From: z@x.example\nSubject: party\n\nHello",
+    ]))
+    result = run_command("compare old new box")
+    expect result.exit_code == 1
+    expect result.stdout.lines() == [
+      `box #1: DIFFERENT: old: forward to "a@x.example", forward to "b@x.example"; new: left alone`,
+      `box #2: same: move to "Fun"`,
+      "Messages: 1 the same, 1 different, 0 unknown.",
+    ]
+  })
+}
+
+test "forwards are listed after a late flag, and not for a rule that's left out" with scenarios {
+  script = [
+    `require ["fileinto", "copy", "imap4flags"];`,
+    `if address "from" "boss@work.example"`
+      + ` { keep; addflag "work"; redirect :copy "a@x.example"; stop; }`,
+    `if header "X-Spam-Flag" "YES" { redirect :copy "abuse@x.example"; fileinto "Junk"; stop; }`,
+    "{invoice} \{ {to_books} fileinto \"Money\"; }",
+  ].join("\n")
+  with_rules("", () => {
+    expect report_on(script, "--no-forward --no-header x-spam-flag") == [
+      "rule 1 (line 2): 1 filter; IN PART: it adds a flag after storing the message;"
+        + ` it forwards to "a@x.example"`,
+      `rule 2 (line 3): UNTRANSLATABLE: it needs a test of the header "X-Spam-Flag" on line 3`,
+      "rule 3 (line 4): HELD BACK: it depends on rule 2 (line 3)",
+      "Converted 0 of 3 rules, and 1 in part, into 1 filter.",
+    ]
+  })
+}
+
+test "--no-forward makes no difference to a script that doesn't forward" with scenarios {
+  script = [
+    `require ["fileinto"];`,
+    `if address "from" "ann@x.example" { fileinto "Ann"; stop; }`,
+    `if address "from" "bob@x.example" { discard; stop; }`,
+  ].join("\n")
+  with_rules("", () => {
+    report = report_on(script, "--one-sender --no-forward")
+    expect report == [
+      "rule 1 (line 2): 1 filter",
+      "rule 2 (line 3): 1 filter",
+      "Converted 2 of 2 rules into 2 filters.",
+    ]
+
+    filters = read_file("new")
+    expect report_on(script, "--one-sender") == report and read_file("new") == filters
   })
 }
 

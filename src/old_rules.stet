@@ -56,6 +56,10 @@ pub fn Rule.may_save(self) -> Bool { @saves() or @is_unfamiliar() }
 
 pub fn Rule.forwards(self) -> Bool { @actions.any(action => action is :forward(_)) }
 
+pub fn Rule.forward_addresses(self) -> List<Text> {
+  @actions.filter_map(action => if action is :forward(address) { copy address } else { none })
+}
+
 pub fn Rule.may_stop(self) -> Bool { @stops or @is_unfamiliar() }
 
 // Whether the rules after this one may be given a changed message.

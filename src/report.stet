@@ -1,5 +1,6 @@
 // The two results of a conversion: the file of new filters, and a report on every rule.
-import ./convert { Outcome, Problem }
+import json
+import ./convert { Gaps, Outcome, Problem }
 import ./filter { add_filter_headers, filters_test }
 import ./message { Scope }
 import ./notation { filter_text }
@@ -31,8 +32,8 @@ pub fn conversion_report(rules: [Rule], outcomes: [Outcome], limits: Limits, sco
   for at, outcome in outcomes {
     status = match outcome.verdict {
       :converted => converted_status(rules[at], outcome)
-      :in_part(saver) =>
-        "{converted_status(rules[at], outcome)}; IN PART: {explain_late_flag(saver, rules, at)}"
+      :in_part(gaps) =>
+        "{converted_status(rules[at], outcome)}; IN PART: {explain_gaps(gaps, rules, at)}"
       :untranslatable(problem) => "UNTRANSLATABLE: {explain(problem, rules, limits)}"
       :held_back(blocker) if blocker > at =>
         "HELD BACK: {rule_name(rules, blocker)} may forward what it deletes"
@@ -89,7 +90,8 @@ spec fn is_tested(outcomes: [Outcome], header: Text) -> Bool {
 
 fn converted_status(rule: Rule, outcome: Outcome) -> Text {
   if rule.actions.is_empty() { return "needs no filter, since it has no actions of its own" }
-  status = if outcome.filters.is_empty() {
+  has_dropped = outcome.verdict is :in_part(gaps) and not gaps.addresses.is_empty()
+  status = if outcome.filters.is_empty() and not has_dropped {
     "needs no filter, since it never has any effect"
   } else {
     outcome.filters.size.with_noun("filter", "filters")
@@ -100,6 +102,16 @@ fn converted_status(rule: Rule, outcome: Outcome) -> Text {
     [only] => "{status}; rule {only} can intercept it"
     several => "{status}; rules {several.join(", ")} can intercept it"
   }
+}
+
+fn explain_gaps(gaps: Gaps, rules: [Rule], at: Size) -> Text {
+  var reasons = List<Text>()
+  if gaps.saver is some(saver) { reasons.push(explain_late_flag(saver, rules, at)) }
+  if not gaps.addresses.is_empty() {
+    reasons.push("it forwards to {gaps.addresses.map(address => json.quote(address)).join(", ")}")
+  }
+
+  reasons.join("; ")
 }
 
 fn explain_late_flag(saver: Size, rules: [Rule], at: Size) -> Text {
