@@ -18,9 +18,14 @@ pub type Problem =
   | undone(by: Size)  // A later rule's untranslatable command may take back what this one does.
   | too_long(SplitError)
 
+// Deleting mail whose forward is dropped would destroy its only copy.
+pub type Spared =
+  | with_own_forward  // The rule itself forwards all that it deletes.
+
 // What a rule's filters leave undone.
 pub data Gaps {
   saver: Size? = none,         // That rule may store a copy before this one adds its flag.
+  spared: Spared? = none,      // The mail that it no longer deletes.
   addresses: List<Text> = [],  // The forwards that are dropped.
 }
 
@@ -282,7 +287,11 @@ fn convert_next(analysis: Analysis, outcomes: [Outcome], limits: Limits) -> Outc
   }
 
   var gaps = Gaps { saver: savers.first() }
-  if not limits.can_forward { gaps.addresses = analysis.rules[at].forward_addresses() }
+  if not limits.can_forward and analysis.rules[at].forwards() {
+    gaps.addresses = analysis.rules[at].forward_addresses()
+    if analysis.may_delete(at) { gaps.spared = :with_own_forward }
+  }
+
   verdict: Verdict = if gaps == Gaps {} { :converted } else { :in_part(gaps) }
   Outcome { verdict, interceptors, filters }
 }
@@ -312,6 +321,7 @@ fn rule_filters(analysis: Analysis, at: Size, limits: Limits, has_late_flag: Boo
   running = analysis.running_condition(at)
   var unsplit: List<Filter> = [Filter { condition: running, actions: [] }]
   actions = analysis.rules[at].actions
+  loses_forward = not limits.can_forward and analysis.rules[at].forwards()
   for done, action in actions {
     invariant every message: Message {
       every other: Action {
@@ -323,7 +333,7 @@ fn rule_filters(analysis: Analysis, at: Size, limits: Limits, has_late_flag: Boo
     }
 
     match action {
-      :forward(_) if not limits.can_forward => {}
+      :forward(_) | :delete if loses_forward => {}
       :delete => add_action(edit unsplit, analysis.deleting_condition(at), action)
       :flag(_) if has_late_flag =>
         add_action(edit unsplit, analysis.flagging_condition(at, action), action)

@@ -84,7 +84,7 @@ test "nothing is refused without a reason" (seed: u64, scope: Scope) {
   if rules.any(rule => rule.condition.first_unknown() is not none) { return }
   for at, outcome in convert(rules, roomy, scope) {
     match outcome.verdict {
-      :in_part(Gaps { saver: some(saver), addresses: [], .. }) =>
+      :in_part(Gaps { saver: some(saver), spared: none, addresses: [] }) =>
         expect saver <= at and rules[saver].saves() and rules[at].actions.has(:flag("seen"))
       verdict => expect verdict is :converted
     }

@@ -357,6 +357,11 @@ pub fn Analysis.flagging_condition(self, at: Size, flag: Action) -> Condition {
   simplify(all_of(parts), @scope)
 }
 
+// Whether this rule may delete any message. Its `discard` does nothing to those that are saved.
+pub fn Analysis.may_delete(self, at: Size) -> Bool {
+  @rules[at].actions.has(:delete) and @deleting_condition(at) != nothing
+}
+
 // Returns a condition for exactly the messages that this rule runs on, and that no rule saves.
 pub fn Analysis.deleting_condition(self, at: Size) -> Condition {
   require at < @rules.size and @rules[at].actions.has(:delete)

@@ -755,6 +755,44 @@ test "--no-forward makes no difference to a script that doesn't forward" with sc
   })
 }
 
+const to_home: Str = `redirect "me@home.example";`
+const forwards_home: Str = `it forwards to "me@home.example"`
+
+test "a rule that loses its forward doesn't delete the only copy" with scenarios {
+  with_rules("", () => {
+    commands = each(copy to_home, `discard; redirect :copy "me@home.example";`)
+    expect report_on("{invoice} \{ {commands} stop; } discard;", "--no-forward") == [
+      "rule 1 (line 1): 0 filters; IN PART: its delete is dropped with its forward; {forwards_home}",
+      "rule 2 (line 1): 1 filter; rule 1 can intercept it",
+      "Converted 1 of 2 rules, and 1 in part, into 1 filter.",
+    ]
+    expect written() == [`when not subject contains "invoice"`, "then delete"]
+  })
+}
+
+test "a redirect of mail that's saved anyway has no delete to lose" with scenarios {
+  with_rules("", () => {
+    expect report_on("{to_home} keep;", "--no-forward")[0]
+      == "rule 1 (line 1): 1 filter; IN PART: {forwards_home}"
+    expect report_on("{invoice} \{ {to_home} } keep;", "--no-forward")[0]
+      == "rule 1 (line 1): 0 filters; IN PART: {forwards_home}"
+  })
+}
+
+test "a redirect isn't left out for the sake of a delete that's dropped" with scenarios {
+  with_rules("", () => {
+    later = each(copy forwarding_totals, `if body "x" { keep; }`)
+    script = "{invoice} \{ {to_home} addflag \"f\"; } {later}"
+    expect not report_on(script)[0].contains("filter")
+    expect report_on(script, "--no-forward")[0]
+      == "rule 1 (line 1): 1 filter; IN PART: its delete is dropped with its forward; {forwards_home}"
+    expect written() == [`when subject contains "invoice"`, `then flag "f"`]
+
+    expect report_on("{invoice} \{ {to_home} }", "--no-forward --max-length 5")[0]
+      .starts_with("rule 1 (line 1): 0 filters; IN PART")
+  })
+}
+
 fn refusal(message: Str) -> CommandResult {
   CommandResult { exit_code: 2, stderr: "mail-rules: {message}\n" }
 }

@@ -1,6 +1,6 @@
 // The two results of a conversion: the file of new filters, and a report on every rule.
 import json
-import ./convert { Gaps, Outcome, Problem }
+import ./convert { Gaps, Outcome, Problem, Spared }
 import ./filter { add_filter_headers, filters_test }
 import ./message { Scope }
 import ./notation { filter_text }
@@ -107,6 +107,7 @@ fn converted_status(rule: Rule, outcome: Outcome) -> Text {
 fn explain_gaps(gaps: Gaps, rules: [Rule], at: Size) -> Text {
   var reasons = List<Text>()
   if gaps.saver is some(saver) { reasons.push(explain_late_flag(saver, rules, at)) }
+  if gaps.spared is some(spared) { reasons.push(explain_spared(spared)) }
   if not gaps.addresses.is_empty() {
     reasons.push("it forwards to {gaps.addresses.map(address => json.quote(address)).join(", ")}")
   }
@@ -117,6 +118,12 @@ fn explain_gaps(gaps: Gaps, rules: [Rule], at: Size) -> Text {
 fn explain_late_flag(saver: Size, rules: [Rule], at: Size) -> Text {
   if saver == at { return "it adds a flag after storing the message" }
   "it adds a flag after {rule_name(rules, saver)} may store the message"
+}
+
+fn explain_spared(spared: Spared) -> Text {
+  match spared {
+    :with_own_forward => "its delete is dropped with its forward"
+  }
 }
 
 fn explain(problem: Problem, rules: [Rule], limits: Limits) -> Text {
