@@ -10,6 +10,7 @@ import ./old_rules {
   Rule, Unsupported, does_in_time, first_is_in_time, is_saved, is_stored_without, rule_does,
   rules_do,
 }
+import ./sparing { spare_forwarded }
 import ./split { Limits, SplitError, split }
 
 pub type Problem =
@@ -20,7 +21,9 @@ pub type Problem =
 
 // Deleting mail whose forward is dropped would destroy its only copy.
 pub type Spared =
-  | with_own_forward  // The rule itself forwards all that it deletes.
+  | with_own_forward           // The rule itself forwards all that it deletes.
+  | forwarded_by(first: Size)  // Just the mail that's forwarded, by that rule or a later one.
+  | all_mail(forwarder: Size)  // No filter within the limits could skip just that mail.
 
 // What a rule's filters leave undone.
 pub data Gaps {
@@ -39,6 +42,10 @@ pub data Outcome { verdict: Verdict, interceptors: List<Size>, filters: List<Fil
 
 pub fn Outcome.is_converted(self) -> Bool { @verdict is :converted }
 pub fn Outcome.is_left_out(self) -> Bool { @verdict is :untranslatable(_) | :held_back(_) }
+
+pub fn Outcome.gaps(self) -> Gaps {
+  if @verdict is :in_part(gaps) { gaps } else { Gaps {} }
+}
 
 // Whether any of the new filters does this action to this message.
 spec fn new_set_does(outcomes: [Outcome], message: Message, action: Action) -> Bool {
@@ -127,6 +134,7 @@ pub fn convert(rules: [Rule], limits: Limits, scope: Scope) -> List<Outcome> {
   }
 
   hold_back_deletes(edit outcomes, analysis)
+  if not limits.can_forward { spare_forwarded(edit outcomes, analysis, limits) }
   prove if outcomes.all(outcome => not outcome.is_left_out()) {
     is_complete(rules, outcomes, scope)
   } by {
@@ -369,7 +377,7 @@ spec fn act_alike(first: [Filter], second: [Filter], scope: Scope) -> Bool {
   }
 }
 
-fn filters_for(
+pub fn filters_for(
   condition: Condition,
   actions: [Action],
   limits: Limits,

@@ -214,6 +214,27 @@ pub fn Analysis.may_forward_deleted(self, other: Size, at: Size, filters: [Filte
   filters.any(filter => filter.actions.has(:delete) and @may_reach(filter.condition, at, other))
 }
 
+// Returns the position of the first other rule that may forward what this one's filters delete.
+pub fn Analysis.first_forwarder(self, at: Size, filters: [Filter]) -> Size? {
+  require at < @rules.size
+
+  deletes = filters.filter(filter => filter.actions.has(:delete))
+  if deletes.is_empty() { return none }
+  for earlier in 0..at {
+    is_cut_off = @rules[earlier].stops or @rules[at].earlier_branches.has(earlier)
+    if is_cut_off or not @may_share_forward(earlier, at) or @rules[earlier].saves() { continue }
+    if deletes.any(filter => not filter.condition.excludes(@applying[earlier], @scope)) {
+      return earlier
+    }
+  }
+
+  for later in at + 1..@rules.size {
+    if @may_forward_deleted(later, at, deletes) { return later }
+  }
+
+  none
+}
+
 // Whether a message that meets the condition may get from this rule to a later one, and match it.
 fn Analysis.may_reach(self, condition: Condition, at: Size, later: Size) -> Bool {
   require at < later < @rules.size
@@ -411,4 +432,23 @@ fn Analysis.saving_condition(self, at: Size) -> Condition {
   }
 
   saving
+}
+
+// Returns a condition that says which of the messages that this rule deletes are forwarded by any
+// of these others. It's built in the same way.
+pub fn Analysis.forwarding_condition(self, at: Size, forwarders: Set<Int>) -> Condition {
+  require at < @rules.size and @rules[at].actions.has(:delete)
+
+  var forwarded = copy nothing
+  for other in reverse 0..@rules.size {
+    is_cut_off = other != at and @rules[min(other, at)].stops
+    if is_cut_off or @rules[other].saves() or not @may_overlap(other, at) { continue }
+    if forwarders.has(other) {
+      forwarded = any_of([@applying[other], forwarded])
+    } else if @rules[other].stops and not @applying[other].excludes(forwarded, @scope) {
+      forwarded = all_of([@applying[other].negated(), forwarded])
+    }
+  }
+
+  forwarded
 }

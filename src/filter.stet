@@ -37,6 +37,17 @@ pub fn add_action(edit filters: List<Filter>, condition: Condition, action: Acti
   }
 }
 
+// Leaves out any filter that has no other action.
+pub fn without_action(filters: [Filter], action: Action) -> List<Filter> {
+  var kept = List<Filter>()
+  for filter in filters {
+    actions = filter.actions.filter(other => other != action)
+    if not actions.is_empty() { kept.push(Filter { ..filter, actions }) }
+  }
+
+  kept
+}
+
 pub fn run_filters(filters: [Filter], message: Message) -> Set<Action> {
   claim every action: Action { result.has(action) == filters_do(filters, message, action) }
 

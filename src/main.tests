@@ -793,6 +793,92 @@ test "a redirect isn't left out for the sake of a delete that's dropped" with sc
   })
 }
 
+test "another rule's delete skips the mail that's no longer forwarded" with scenarios {
+  with_rules("", () => {
+    (forwarding, deleting) =
+      ("{invoice} \{ {to_books} }", `if size :over 9 { addflag "f"; discard; }`)
+    filters: List<Text> = [
+      "when size over 9",
+      `then flag "f"`,
+      `when size over 9 and not subject contains "invoice"`,
+      "then delete",
+    ]
+    expect report_on("{forwarding}\n{deleting}", "--no-forward")[1..] == [
+      "rule 2 (line 2): 2 filters; IN PART: its delete skips mail that rule 1 (line 1) may forward",
+      "Converted 0 of 2 rules, and 2 in part, into 2 filters.",
+    ]
+    expect written() == filters
+
+    expect report_on("{deleting}\n{forwarding}", "--no-forward")[0]
+      == "rule 1 (line 1): 2 filters; IN PART: its delete skips mail that rule 2 (line 2) may forward"
+    expect written() == filters
+
+    // Mail that stops before the forward is still deleted.
+    _ = report_on("discard; if size :over 9 \{ stop; } {forwarding}", "--no-forward")
+    expect written() == [`when size over 9 or not subject contains "invoice"`, "then delete"]
+
+    expect report_on("{to_books} {invoice} \{ discard; }", "--no-forward")[1]
+      == "rule 2 (line 1): 0 filters; IN PART: its delete skips mail that rule 1 (line 1) may forward"
+  })
+}
+
+test "a delete that can't meet a dropped forward is converted in full" with scenarios {
+  with_rules("", () => {
+    script = each(
+      "{invoice} \{ discard; stop; } {to_books}",
+      "{invoice} \{ discard; } else \{ {to_books} }",
+      "{invoice} \{ discard; } if size :over 9 \{ stop; } if size :over 20 \{ {to_books} }",
+      "{invoice} \{ discard; } if size :over 9 \{ {to_books} keep; }",
+      "if size :over 9 \{ {to_books} stop; } {invoice} \{ discard; }",
+      "if size :over 9 \{ {to_books} } else \{ discard; }",
+      "if size :over 9 \{ {to_books} } if size :under 5 \{ discard; }",
+      "if size :over 9 \{ {to_books} } if size :over 5 \{ keep; } discard;",
+    )
+    report = report_on(script, "--no-forward")
+    expect report.last()?.contains(", and 1 in part,") == true
+    expect written().has("then delete")
+  })
+}
+
+test "a delete that can't skip just that mail is dropped, and holds nothing back" with scenarios {
+  with_rules("", () => {
+    script = "{invoice} \{ {to_books} } if size :over 9 \{ discard; stop; } keep;"
+    expect report_on(script, "--no-forward --max-length 20")[1..] == [
+      "rule 2 (line 1): 0 filters; IN PART: its delete is dropped, since no filter can skip just the"
+        + " mail that rule 1 (line 1) may forward",
+      "rule 3 (line 1): 1 filter; rule 2 can intercept it",
+      "Converted 1 of 3 rules, and 2 in part, into 1 filter.",
+    ]
+    expect written() == ["when size under 10", "then keep"]
+  })
+}
+
+test "a delete is held back as ever for a forward that's left out" with scenarios {
+  with_rules("", () => {
+    script = each(
+      "{invoice} \{ discard; } {forwarding_totals}",
+      "{forwarding_totals} {invoice} \{ discard; }",
+      "{invoice} \{ discard; } if body \"x\" \{ stop; } {to_books}",
+      "{invoice} \{ discard; } vacation \"Away\"; {to_books}",
+    )
+    report = report_on(script, "--no-forward")
+    expect report == report_on(script) and report.any(line => line.contains("HELD BACK"))
+  })
+}
+
+test "a rule that's left out and can't meet the mail has no say in what's skipped" with scenarios {
+  with_rules("", () => {
+    script = [
+      "discard;",
+      `if allof (size :over 9, body "x") { stop; }`,
+      "if size :under 5 \{ {to_books} }",
+    ].join("\n")
+    expect report_on(script, "--no-forward")[0]
+      == "rule 1 (line 1): 1 filter; IN PART: its delete skips mail that rule 3 (line 3) may forward"
+    expect written() == ["when size over 4", "then delete"]
+  })
+}
+
 fn refusal(message: Str) -> CommandResult {
   CommandResult { exit_code: 2, stderr: "mail-rules: {message}\n" }
 }

@@ -90,7 +90,7 @@ spec fn is_tested(outcomes: [Outcome], header: Text) -> Bool {
 
 fn converted_status(rule: Rule, outcome: Outcome) -> Text {
   if rule.actions.is_empty() { return "needs no filter, since it has no actions of its own" }
-  has_dropped = outcome.verdict is :in_part(gaps) and not gaps.addresses.is_empty()
+  has_dropped = not outcome.gaps().addresses.is_empty() or outcome.gaps().spared is not none
   status = if outcome.filters.is_empty() and not has_dropped {
     "needs no filter, since it never has any effect"
   } else {
@@ -107,7 +107,7 @@ fn converted_status(rule: Rule, outcome: Outcome) -> Text {
 fn explain_gaps(gaps: Gaps, rules: [Rule], at: Size) -> Text {
   var reasons = List<Text>()
   if gaps.saver is some(saver) { reasons.push(explain_late_flag(saver, rules, at)) }
-  if gaps.spared is some(spared) { reasons.push(explain_spared(spared)) }
+  if gaps.spared is some(spared) { reasons.push(explain_spared(spared, rules)) }
   if not gaps.addresses.is_empty() {
     reasons.push("it forwards to {gaps.addresses.map(address => json.quote(address)).join(", ")}")
   }
@@ -120,9 +120,12 @@ fn explain_late_flag(saver: Size, rules: [Rule], at: Size) -> Text {
   "it adds a flag after {rule_name(rules, saver)} may store the message"
 }
 
-fn explain_spared(spared: Spared) -> Text {
+fn explain_spared(spared: Spared, rules: [Rule]) -> Text {
   match spared {
     :with_own_forward => "its delete is dropped with its forward"
+    :forwarded_by(first) => "its delete skips mail that {rule_name(rules, first)} may forward"
+    :all_mail(forwarder) => "its delete is dropped, since no filter can skip just the mail that"
+      + " {rule_name(rules, forwarder)} may forward"
   }
 }
 
