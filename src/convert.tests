@@ -90,3 +90,26 @@ test "nothing is refused without a reason" (seed: u64, scope: Scope) {
     }
   }
 }
+
+test "dropping forwards leaves out no more rules, and changes only those that forward or delete" (
+  seed: u64,
+  scope: Scope,
+  extra: u8,
+) {
+  rules = random_rules(seed)
+  limits = Limits { max_length: 30 + Int(extra), max_parts: 20 }
+  before = convert(rules, limits, scope)
+  after = convert(rules, Limits { ..limits, can_forward: false }, scope)
+  if not rules.any(rule => rule.forwards()) { expect after == before }
+  for at, rule in rules {
+    expect after[at].interceptors == before[at].interceptors
+    if before[at].is_left_out() { continue }
+    expect not after[at].is_left_out()
+    if not rule.forwards() and not rule.actions.has(:delete) { expect after[at] == before[at] }
+  }
+}
+
+test "a delete that has room skips just the forwarded mail" (seed: u64, scope: Scope) {
+  outcomes = convert(random_rules(seed), Limits { ..roomy, can_forward: false }, scope)
+  expect not outcomes.any(outcome => outcome.gaps().spared is some(:all_mail(_)))
+}

@@ -134,7 +134,14 @@ test "the written filters agree with a Sieve interpreter" (seed: u64, scope: Sco
 }
 
 // What the user is told of a rule.
-data Reported { line: Int, is_left_out: Bool, is_in_part: Bool }
+data Reported {
+  line: Int,
+  is_left_out: Bool,
+  is_in_part: Bool,
+  drops_delete: Bool,
+  skips_deletes: Bool,
+  forwards: List<Text>,
+}
 
 fn reported_rules(report: Str) -> List<Reported> {
   report.lines().filter(line => line.starts_with("rule ")).map(line => {
@@ -143,6 +150,13 @@ fn reported_rules(report: Str) -> List<Reported> {
       line: name.words().last()?.to_int() else panic("expected a line number"),
       is_left_out: status.starts_with("UNTRANSLATABLE") or status.starts_with("HELD BACK"),
       is_in_part: status.contains("; IN PART: "),
+      drops_delete: status.contains("its delete is dropped"),
+      skips_deletes: status.contains("its delete skips"),
+      forwards: if status.cut_text("it forwards to ").1 is some(addresses) {
+        addresses.split_text(", ").map(address => "forward to {address}")
+      } else {
+        []
+      },
     }
   })
 }
@@ -177,6 +191,14 @@ fn expect_converted_rules_kept(
   written = filter_file(rules, outcomes, scope)
   expect written.count("# Left out") == reported.count(rule => rule.is_left_out)
 
+  if limits.can_forward {
+    expect reported.all(
+      rule => rule.forwards.is_empty() and not rule.drops_delete and not rule.skips_deletes
+    )
+  } else {
+    expect not written.contains("forward to")
+  }
+
   headers = ["cc", "list-id", "to"].filter(name => written.contains("\"{name}\""))
   expect report.lines().filter(line => line.starts_with("The filters need")).join("")
     == if headers.is_empty() { "" } else { "The filters need these headers: {headers.join(", ")}." }
@@ -184,10 +206,12 @@ fn expect_converted_rules_kept(
   filters = parse_filters(written)
   for mail in mails {
     (actual, run) = (actions_of(filters, mail), Run(script, mail))
+    is_forwarded = run.actions().any(action => action.starts_with("forward"))
     expect actual == run.actions_from((step, line) => {
       rule = rule_on(line, reported)
       is_late = step is :flag and rule.is_in_part and is_stored_before(rule, run, reported)
-      not rule.is_left_out and not is_late
+      is_spared = step is :discard and (rule.drops_delete or (rule.skips_deletes and is_forwarded))
+      not rule.is_left_out and not is_late and not is_spared and not rule.forwards.has(step.effect)
     })
 
     // Whatever is left out, mail that's deleted still goes everywhere that it used to.
@@ -272,6 +296,21 @@ test "so do those whose tests are joined into lists" (seed: u64, scope: Scope, e
   expect_converted_rules_kept(script, rules, limits, scope, all_mail(scope))
 }
 
+test "with no forwarding, the filters do all but what's reported as dropped" (
+  seed: u64,
+  scope: Scope,
+  extra: u8,
+) {
+  (script, rules) = if each(false, true) {
+    overlapping_script(seed, overlapping_tests)
+  } else {
+    random_script(seed)
+  }
+
+  limits = Limits { max_length: 30 + Int(extra), max_parts: 30, can_forward: false }
+  expect_converted_rules_kept(script, rules, limits, scope, all_mail(scope))
+}
+
 // A drawn script seldom puts two rare steps side by side, with nothing else in the way.
 test "each step is converted rightly, or left out, before each other step" {
   (first, second) = (each(Step.all), each(Step.all))
@@ -292,6 +331,10 @@ test "each step is converted rightly, or left out, before each other step" {
             + "if {second_test.source()} \{ {second.source}; }"
         )
         expect_converted_rules_kept(script, rules, limits, :any_message, mails)
+        if [first, second].any(step => step is :redirect | :send_copy) {
+          no_forward = Limits { ..limits, can_forward: false }
+          expect_converted_rules_kept(script, rules, no_forward, :any_message, mails)
+        }
 
         // A rule may only be left out if one of the two can't be translated. Otherwise, it's only
         // converted in part if a flag is late.
