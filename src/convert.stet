@@ -309,6 +309,12 @@ fn own_problem(rule: Rule) -> Problem? {
   :unsupported(try rule.unsupported.first())
 }
 
+// A rule that loses its forward loses its delete too, which would destroy the only copy.
+fn kept_actions(rule: Rule, limits: Limits) -> List<Action> {
+  if limits.can_forward or not rule.forwards() { return rule.actions }
+  rule.actions.filter(action => action is not :forward(_) | :delete)
+}
+
 // A delete or a flag gets filters of its own if it applies to fewer messages than the rule's other
 // actions.
 fn rule_filters(analysis: Analysis, at: Size, limits: Limits, has_late_flag: Bool) -> List<Filter> {
@@ -326,10 +332,11 @@ fn rule_filters(analysis: Analysis, at: Size, limits: Limits, has_late_flag: Boo
 
   claim if succeeds { all_fit(result, limits) }
 
+  actions = kept_actions(analysis.rules[at], limits)
+  if actions.is_empty() { return [] }  // Working out the exclusions can take long.
+
   running = analysis.running_condition(at)
   var unsplit: List<Filter> = [Filter { condition: running, actions: [] }]
-  actions = analysis.rules[at].actions
-  loses_forward = not limits.can_forward and analysis.rules[at].forwards()
   for done, action in actions {
     invariant every message: Message {
       every other: Action {
@@ -341,7 +348,6 @@ fn rule_filters(analysis: Analysis, at: Size, limits: Limits, has_late_flag: Boo
     }
 
     match action {
-      :forward(_) | :delete if loses_forward => {}
       :delete => add_action(edit unsplit, analysis.deleting_condition(at), action)
       :flag(_) if has_late_flag =>
         add_action(edit unsplit, analysis.flagging_condition(at, action), action)

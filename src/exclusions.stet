@@ -380,7 +380,8 @@ pub fn Analysis.flagging_condition(self, at: Size, flag: Action) -> Condition {
 
 // Whether this rule may delete any message. Its `discard` does nothing to those that are saved.
 pub fn Analysis.may_delete(self, at: Size) -> Bool {
-  @rules[at].actions.has(:delete) and @deleting_condition(at) != nothing
+  @rules[at].actions.has(:delete)
+    and simplify(all_of([@applying[at], @saving_condition(at).negated()]), @scope) != nothing
 }
 
 // Returns a condition for exactly the messages that this rule runs on, and that no rule saves.

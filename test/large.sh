@@ -96,3 +96,27 @@ code=0
 test "$code" = 1
 grep -q '^Converted 85 of 2,000 rules' report
 awk '/^when / && length($0) - 5 > 1500 { exit 1 }' new.txt
+
+# With no forwarding, 5,000 redirects need no filter, however long their exclusions would be.
+awk 'BEGIN {
+  for (i = 0; i < 5000; i++)
+    printf "if address \"from\" \"u%d@x\" { redirect \"m%d@x.example\"; stop; }\n", i, i
+}' > redirects.sieve
+code=0
+"$PROGRAM" convert redirects.sieve --out new.txt --no-forward > report || code=$?
+test "$code" = 1
+grep -q '^Converted 0 of 5,000 rules, and 5,000 in part, into 0 filters' report
+test "$(grep -c 'it forwards to "m[0-9]*@x.example"$' report)" = 5000
+
+# Each of 2,500 deletes has two senders, and has to skip the one whose mail was forwarded.
+awk 'BEGIN {
+  for (i = 0; i < 2500; i++) {
+    printf "if address \"from\" \"u%d@x\" { redirect :copy \"me@x.example\"; }\n", i
+    printf "if address \"from\" [\"u%d@x\", \"v%d@x\"] { discard; }\n", i, i
+  }
+}' > spared.sieve
+code=0
+"$PROGRAM" convert spared.sieve --out new.txt --no-forward --one-sender > report || code=$?
+test "$code" = 1
+grep -q '^Converted 0 of 5,000 rules, and 5,000 in part, into 2,500 filters' report
+test "$(grep -c '^when sender is "v[0-9]*@x"$' new.txt)" = 2500
