@@ -2,15 +2,15 @@
 import ./check { Unknown }
 import ./condition { Condition }
 import ./exclusions { Analysis, intercepts, is_never_late, is_undisturbed }
-import ./filter { Action, Filter, add_action, filters_do }
+import ./filter { Action, Filter, add_action, filters_do, has_no_forward, never_forward }
 import ./holding { blames_earlier, hold_back_deletes, is_explained, names_forwarder, needs }
 import ./message { Message, Scope }
 import ./notation { length_of }
 import ./old_rules {
-  Rule, Unsupported, does_in_time, first_is_in_time, is_saved, is_stored_without, rule_does,
-  rules_do,
+  Rule, Unsupported, does_in_time, first_is_in_time, is_forwarded, is_saved, is_stored_without,
+  rule_does, rules_do,
 }
-import ./sparing { spare_forwarded }
+import ./sparing { is_ready_to_spare, spare_forwarded }
 import ./split { Limits, SplitError, split }
 
 pub type Problem =
@@ -47,6 +47,8 @@ pub fn Outcome.gaps(self) -> Gaps {
   if @verdict is :in_part(gaps) { gaps } else { Gaps {} }
 }
 
+pub fn Outcome.spares(self) -> Bool { @gaps().spared is not none }
+
 // Whether any of the new filters does this action to this message.
 spec fn new_set_does(outcomes: [Outcome], message: Message, action: Action) -> Bool {
   any outcome in outcomes { filters_do(outcome.filters, message, action) }
@@ -76,25 +78,28 @@ pub fn convert(rules: [Rule], limits: Limits, scope: Scope) -> List<Outcome> {
   claim every at in 0..rules.size { keeps_forwards(rules, result, at, scope) }
 
   // If every rule is converted, each message gets exactly the same actions.
-  claim if result.all(outcome => outcome.is_converted()) {
-    every message: Message {
-      every action: Action {
-        if scope.covers(message) {
-          new_set_does(result, message, action) == rules_do(rules, message, action)
-        }
-      }
-    }
+  claim if result.all(outcome => outcome.is_converted()) { is_exact(rules, result, scope) }
+
+  // If some are converted in part, all that's missing is any flag that a stored copy lacked, and
+  // what's reported as dropped.
+  claim if result.all(outcome => not outcome.is_left_out()) { is_complete(rules, result, scope) }
+
+  // If the new service can't forward, no filter has a forward.
+  claim if not limits.can_forward {
+    every outcome in result { never_forward(outcome.filters) }
   }
 
-  // If some are converted in part, all that's missing is any flag that a stored copy lacked.
-  claim if result.all(outcome => not outcome.is_left_out()) { is_complete(rules, result, scope) }
+  // Each forward that this drops is reported, unless its rule is left out. Otherwise none is
+  // dropped, and nor is a delete.
+  claim every at in 0..rules.size { reports_drops(result[at], rules, at, limits) }
 
   // A rule with an untranslatable test or command is never converted.
   claim every at in 0..rules.size {
     if not result[at].is_left_out() { is_translatable(rules[at]) }
   }
 
-  // Even if others are left out, a rule does just what it did in time, and they do nothing.
+  // Even if others are left out, a rule does just what it did in time and isn't reported as
+  // dropped, and they do nothing.
   claim every at in 0..rules.size { is_faithful(result[at], rules, at, scope) }
 
   // For a rule that's converted in full, that's all that it did.
@@ -128,13 +133,22 @@ pub fn convert(rules: [Rule], limits: Limits, scope: Scope) -> List<Outcome> {
       if not outcomes[done].is_left_out() { has_earlier_needs(analysis, outcomes, done) }
     }
 
+    invariant every done in 0..at {
+      if outcomes[done].is_converted() { is_never_late(rules, done, scope) }
+    }
+
     invariant blames_earlier(outcomes)
+    invariant every done in 0..at { is_ready_to_spare(outcomes[done], analysis, done, limits) }
 
     outcomes.push(convert_next(analysis, outcomes, limits))
   }
 
   hold_back_deletes(edit outcomes, analysis)
   if not limits.can_forward { spare_forwarded(edit outcomes, analysis, limits) }
+  prove if outcomes.all(outcome => outcome.is_converted()) { is_exact(rules, outcomes, scope) } by {
+    all_converted(rules, outcomes, scope)
+  }
+
   prove if outcomes.all(outcome => not outcome.is_left_out()) {
     is_complete(rules, outcomes, scope)
   } by {
@@ -197,6 +211,27 @@ spec fn flags_in_time(outcome: Outcome, rules: [Rule], scope: Scope) -> Bool {
   }
 }
 
+spec fn is_exact(rules: [Rule], outcomes: [Outcome], scope: Scope) -> Bool {
+  every message: Message {
+    every action: Action {
+      if scope.covers(message) {
+        new_set_does(outcomes, message, action) == rules_do(rules, message, action)
+      }
+    }
+  }
+}
+
+proof fn all_converted(rules: [Rule], outcomes: [Outcome], scope: Scope) {
+  require outcomes.size == rules.size
+  require every at in 0..rules.size {
+    outcomes[at].is_converted()
+      and is_never_late(rules, at, scope)
+      and is_faithful(outcomes[at], rules, at, scope)
+  }
+
+  claim is_exact(rules, outcomes, scope)
+}
+
 spec fn is_complete(rules: [Rule], outcomes: [Outcome], scope: Scope) -> Bool {
   every message: Message {
     every action: Action {
@@ -204,8 +239,35 @@ spec fn is_complete(rules: [Rule], outcomes: [Outcome], scope: Scope) -> Bool {
           and rules_do(rules, message, action)
           and not is_stored_without(rules, message, action) {
         new_set_does(outcomes, message, action)
+          or any outcome in outcomes { is_dropped(outcome.gaps(), rules, message, action) }
       }
     }
+  }
+}
+
+spec fn is_dropped(gaps: Gaps, rules: [Rule], message: Message, action: Action) -> Bool {
+  match action {
+    :forward(address) => gaps.addresses.has(address)
+    :delete => gaps.spared is some(spared)
+      and (spared is not :forwarded_by(_) or is_forwarded(rules, message))
+    else => false
+  }
+}
+
+pub spec fn reports_drops(outcome: Outcome, rules: [Rule], at: Int, limits: Limits) -> Bool {
+  require 0 <= at < rules.size
+
+  if outcome.is_left_out() { return true }
+  is_delete_explained = match outcome.gaps().spared {
+    none => true
+    some(:with_own_forward) => not limits.can_forward and rules[at].forwards()
+    some(:forwarded_by(other) | :all_mail(other)) =>
+      not limits.can_forward and other < rules.size and rules[other].forwards()
+  }
+
+  is_delete_explained and every address: Text {
+    outcome.gaps().addresses.has(address)
+      == (not limits.can_forward and rules[at].actions.has(:forward(address)))
   }
 }
 
@@ -236,17 +298,19 @@ spec fn names_undoer(outcome: Outcome, rules: [Rule], at: Int) -> Bool {
   }
 }
 
-spec fn all_fit(filters: [Filter], limits: Limits) -> Bool {
+pub spec fn all_fit(filters: [Filter], limits: Limits) -> Bool {
   every filter in filters { length_of(filter.condition) <= limits.max_length }
 }
 
-// A rule's filters do just what it did, apart from a late flag, or nothing if it's left out.
+// A rule's filters do just what it did, apart from its gaps, or nothing if it's left out.
 pub spec fn is_faithful(outcome: Outcome, rules: [Rule], at: Int, scope: Scope) -> Bool {
   every message: Message {
     every action: Action {
       if scope.covers(message) {
         filters_do(outcome.filters, message, action)
-          == (not outcome.is_left_out() and does_in_time(rules, at, message, action))
+          == (not outcome.is_left_out()
+            and does_in_time(rules, at, message, action)
+            and not is_dropped(outcome.gaps(), rules, message, action))
       }
     }
   }
@@ -260,7 +324,7 @@ fn convert_next(analysis: Analysis, outcomes: [Outcome], limits: Limits) -> Outc
   }
 
   claim is_faithful(result, analysis.rules, outcomes.size, analysis.scope)
-  claim all_fit(result.filters, limits)
+  claim is_ready_to_spare(result, analysis, outcomes.size, limits)
   claim if not result.is_left_out() { is_translatable(analysis.rules[outcomes.size]) }
   claim names_undoer(result, analysis.rules, outcomes.size)
   claim flags_in_time(result, analysis.rules, analysis.scope)
@@ -309,8 +373,18 @@ fn own_problem(rule: Rule) -> Problem? {
   :unsupported(try rule.unsupported.first())
 }
 
+spec fn is_kept(action: Action, rule: Rule, limits: Limits) -> Bool {
+  limits.can_forward or not rule.forwards() or action is not :forward(_) | :delete
+}
+
 // A rule that loses its forward loses its delete too, which would destroy the only copy.
 fn kept_actions(rule: Rule, limits: Limits) -> List<Action> {
+  claim every action: Action {
+    result.has(action) == (rule.actions.has(action) and is_kept(action, rule, limits))
+  }
+
+  claim limits.can_forward or has_no_forward(result)
+
   if limits.can_forward or not rule.forwards() { return rule.actions }
   rule.actions.filter(action => action is not :forward(_) | :delete)
 }
@@ -324,13 +398,16 @@ fn rule_filters(analysis: Analysis, at: Size, limits: Limits, has_late_flag: Boo
     every message: Message {
       every action: Action {
         if analysis.scope.covers(message) and is_undisturbed(analysis.rules, at, message) {
-          filters_do(result, message, action) == does_in_time(analysis.rules, at, message, action)
+          filters_do(result, message, action)
+            == (is_kept(action, analysis.rules[at], limits)
+              and does_in_time(analysis.rules, at, message, action))
         }
       }
     }
   }
 
   claim if succeeds { all_fit(result, limits) }
+  claim if succeeds and not limits.can_forward { never_forward(result) }
 
   actions = kept_actions(analysis.rules[at], limits)
   if actions.is_empty() { return [] }  // Working out the exclusions can take long.
@@ -346,6 +423,8 @@ fn rule_filters(analysis: Analysis, at: Size, limits: Limits, has_late_flag: Boo
         }
       }
     }
+
+    invariant limits.can_forward or never_forward(unsplit)
 
     match action {
       :delete => add_action(edit unsplit, analysis.deleting_condition(at), action)
@@ -363,9 +442,12 @@ fn split_filters(unsplit: [Filter], limits: Limits, scope: Scope) -> List<Filter
     act_alike(result, unsplit, scope) and all_fit(result, limits)
   }
 
+  claim if succeeds and never_forward(unsplit) { never_forward(result) }
+
   var filters = List<Filter>()
   for done, filter in unsplit {
     invariant act_alike(filters, unsplit[..done], scope) and all_fit(filters, limits)
+    invariant if never_forward(unsplit) { never_forward(filters) }
 
     filters += filters_for(filter.condition, filter.actions, limits, scope)
   }
@@ -400,6 +482,7 @@ pub fn filters_for(
   }
 
   claim if succeeds { all_fit(result, limits) }
+  claim if succeeds and has_no_forward(actions) { never_forward(result) }
 
   if actions.is_empty() { return [] }
   if condition.first_unknown() is some(unknown) { fail Problem.unknown_test(unknown) }

@@ -27,7 +27,7 @@ pub spec fn intercepts(rules: [Rule], earlier: Int, at: Int, message: Message) -
 
 // Whether this rule deletes a message that the other forwards, so that the forwarded copy is the
 // only one.
-spec fn relies_on_forward(rules: [Rule], other: Int, at: Int, message: Message) -> Bool {
+pub spec fn relies_on_forward(rules: [Rule], other: Int, at: Int, message: Message) -> Bool {
   runs(rules, other, message) and rules[other].forwards() and rule_does(rules, at, message, :delete)
 }
 
@@ -217,6 +217,20 @@ pub fn Analysis.may_forward_deleted(self, other: Size, at: Size, filters: [Filte
 // Returns the position of the first other rule that may forward what this one's filters delete.
 pub fn Analysis.first_forwarder(self, at: Size, filters: [Filter]) -> Size? {
   require at < @rules.size
+  claim if result is some(other) {
+    other < @rules.size and @rules[other].forwards() and @rules[at].actions.has(:delete)
+  }
+
+  claim every other in 0..@rules.size {
+    every message: Message {
+      if result is none
+          and other != at
+          and @scope.covers(message)
+          and filters_do(filters, message, :delete) {
+        not relies_on_forward(@rules, other, at, message)
+      }
+    }
+  }
 
   deletes = filters.filter(filter => filter.actions.has(:delete))
   if deletes.is_empty() { return none }
@@ -380,6 +394,16 @@ pub fn Analysis.flagging_condition(self, at: Size, flag: Action) -> Condition {
 
 // Whether this rule may delete any message. Its `discard` does nothing to those that are saved.
 pub fn Analysis.may_delete(self, at: Size) -> Bool {
+  require at < @rules.size
+  claim if result { @rules[at].actions.has(:delete) }
+  claim every message: Message {
+    if @scope.covers(message)
+        and is_undisturbed(@rules, at, message)
+        and rule_does(@rules, at, message, :delete) {
+      result
+    }
+  }
+
   @rules[at].actions.has(:delete)
     and simplify(all_of([@applying[at], @saving_condition(at).negated()]), @scope) != nothing
 }
@@ -439,9 +463,28 @@ fn Analysis.saving_condition(self, at: Size) -> Condition {
 // of these others. It's built in the same way.
 pub fn Analysis.forwarding_condition(self, at: Size, forwarders: Set<Int>) -> Condition {
   require at < @rules.size and @rules[at].actions.has(:delete)
+  claim every message: Message {
+    if @scope.covers(message)
+        and rule_does(@rules, at, message, :delete)
+        and is_undisturbed(@rules, at, message) {
+      result.holds(message)
+        == any other in 0..@rules.size { forwarders.has(other) and runs(@rules, other, message) }
+    }
+  }
 
   var forwarded = copy nothing
   for other in reverse 0..@rules.size {
+    invariant every message: Message {
+      if @scope.covers(message)
+          and rule_does(@rules, at, message, :delete)
+          and is_undisturbed(@rules, at, message)
+          and reaches(@rules, other, message) {
+        forwarded.holds(message) == any later in other..@rules.size {
+          forwarders.has(later) and runs(@rules, later, message)
+        }
+      }
+    }
+
     is_cut_off = other != at and @rules[min(other, at)].stops
     if is_cut_off or @rules[other].saves() or not @may_overlap(other, at) { continue }
     if forwarders.has(other) {

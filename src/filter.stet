@@ -20,6 +20,15 @@ pub spec fn filters_do(filters: [Filter], message: Message, action: Action) -> B
   }
 }
 
+// Whether no filter has a forward, even one that no message could match.
+pub spec fn never_forward(filters: [Filter]) -> Bool {
+  every filter in filters { has_no_forward(filter.actions) }
+}
+
+pub spec fn has_no_forward(actions: [Action]) -> Bool {
+  every action in actions { action is not :forward(_) }
+}
+
 // Adds the action to the filter that has this condition, or else to a new one.
 pub fn add_action(edit filters: List<Filter>, condition: Condition, action: Action) {
   claim every message: Message {
@@ -30,6 +39,8 @@ pub fn add_action(edit filters: List<Filter>, condition: Condition, action: Acti
     }
   }
 
+  claim if never_forward(old filters) and action is not :forward(_) { never_forward(filters) }
+
   if filters.find_where(filter => filter.condition == condition) is some(at) {
     filters[at].actions.push(action)
   } else {
@@ -39,8 +50,28 @@ pub fn add_action(edit filters: List<Filter>, condition: Condition, action: Acti
 
 // Leaves out any filter that has no other action.
 pub fn without_action(filters: [Filter], action: Action) -> List<Filter> {
+  claim every message: Message {
+    every other: Action {
+      filters_do(result, message, other)
+        == (other != action and filters_do(filters, message, other))
+    }
+  }
+
+  claim every left in result {
+    any filter in filters { identical(filter.condition, left.condition) }
+  }
+
+  claim if never_forward(filters) { never_forward(result) }
+
   var kept = List<Filter>()
-  for filter in filters {
+  for done, filter in filters {
+    invariant every message: Message {
+      every other: Action {
+        filters_do(kept, message, other)
+          == (other != action and filters_do(filters[..done], message, other))
+      }
+    }
+
     actions = filter.actions.filter(other => other != action)
     if not actions.is_empty() { kept.push(Filter { ..filter, actions }) }
   }

@@ -44,20 +44,22 @@ spec fn only_holds_back(before: [Outcome], after: [Outcome]) -> Bool {
   }
 }
 
-spec fn is_sound(outcomes: [Outcome], analysis: Analysis) -> Bool {
+pub spec fn is_sound(outcomes: [Outcome], analysis: Analysis) -> Bool {
   outcomes.size == analysis.rules.size and every at in 0..outcomes.size {
     is_faithful(outcomes[at], analysis.rules, at, analysis.scope)
       and names_forwarder(outcomes[at], analysis.rules, at)
   }
 }
 
-// Whether all that this rule needs is converted, if it is itself, apart from some later rules.
+// Whether all that this rule needs is converted, if it is itself, apart from some later rules. It
+// needs no later rule if it has given up its delete.
 pub spec fn has_needs(outcomes: [Outcome], analysis: Analysis, at: Int, excused: [Size]) -> Bool {
   require 0 <= at < outcomes.size
 
   every other in 0..outcomes.size {
     if not outcomes[at].is_left_out() and needs(analysis, at, other) {
-      not outcomes[other].is_left_out() or (other > at and excused.has(other))
+      not outcomes[other].is_left_out()
+        or (other > at and (excused.has(other) or outcomes[at].spares()))
     }
   }
 }
@@ -150,7 +152,7 @@ fn find_blocker(
     every other in held { not needs(analysis, at, other) }
   }
 
-  claim if result is none {
+  claim if result is none and not outcome.spares() {
     every other in lost { other <= at or not needs(analysis, at, other) }
   }
 
@@ -207,8 +209,27 @@ proof fn earlier_reasons_end(outcomes: [Outcome], at: Int, steps: Int) {
   }
 }
 
+// Whether each rule that was left out still is, for the same reason.
+pub spec fn keeps_reasons(before: [Outcome], after: [Outcome]) -> Bool {
+  after.size == before.size and every at in 0..before.size {
+    if before[at].is_left_out() { identical(after[at], before[at]) }
+  }
+}
+
+pub proof fn still_explained(before: [Outcome], after: [Outcome], at: Int) {
+  require keeps_reasons(before, after) and 0 <= at < before.size
+  require before[at].is_left_out() and is_explained(before, at)
+  claim is_explained(after, at)
+
+  prove every steps: Steps {
+    if ends_within(before, at, steps.count) { ends_within(after, at, steps.count) }
+  } by {
+    reasons_still_end(before, after, at, steps.count)
+  }
+}
+
 proof fn reasons_still_end(before: [Outcome], after: [Outcome], at: Int, steps: Int) {
-  require only_holds_back(before, after)
+  require keeps_reasons(before, after)
   claim if ends_within(before, at, steps) { ends_within(after, at, steps) }
 
   if 0 <= at < before.size and steps >= 0 and before[at].verdict is :held_back(blocker) {

@@ -57,6 +57,8 @@ pub fn Rule.may_save(self) -> Bool { @saves() or @is_unfamiliar() }
 pub fn Rule.forwards(self) -> Bool { @actions.any(action => action is :forward(_)) }
 
 pub fn Rule.forward_addresses(self) -> List<Text> {
+  claim every address: Text { result.has(address) == @actions.has(:forward(address)) }
+
   @actions.filter_map(action => if action is :forward(address) { copy address } else { none })
 }
 
@@ -119,6 +121,10 @@ pub spec fn runs(rules: [Rule], at: Int, message: Message) -> Bool {
 
 pub spec fn is_saved(rules: [Rule], message: Message) -> Bool {
   any at in 0..rules.size { does_save(rules, at, message) and runs(rules, at, message) }
+}
+
+pub spec fn is_forwarded(rules: [Rule], message: Message) -> Bool {
+  any at in 0..rules.size { rules[at].forwards() and runs(rules, at, message) }
 }
 
 // Whether a rule in this range takes a flag off again, or cancels a forward.
