@@ -47,6 +47,7 @@ Compare both sets on your own mail, in .eml or mbox files:
 | `--max-parts N` | The most filters to split one condition into. The default is 100. |
 | `--one-sender` | Assume that no message has two senders or two subjects. Rules for different senders then needn't exclude each other, so filters are far shorter. Use it if the new service refuses such mail. It assumes nothing about recipients or other headers. |
 | `--no-header NAMES` | Headers that the new service lacks, with commas between them. A test that names one is untranslatable. From and Subject can't be named. |
+| `--no-forward` | Drop every `forward to`, for a service that refuses them. Mail that was forwarded is then never deleted. |
 
 The exit code is 0 if every rule was converted in full or every message compared the same, and 1 if
 not. It's 2 for a wrong option or input, and 3 if the output couldn't be written.
@@ -65,6 +66,22 @@ old service delivered. Name any such headers, and convert again:
     $ tmp/main convert old.sieve --out new.txt --no-header x-spam-flag,x-spam-score
 
 The rules that test them are then left out, and so are the rules that depend on those.
+
+### A service that can't forward
+
+With `--no-forward`, a rule that forwards is converted `IN PART`, and its line ends with the
+addresses. It still intercepts later rules, and a filter with no action left isn't written.
+`compare` shows each dropped forward as a difference.
+
+**Mail that your old rules forwarded and then deleted now stays in the inbox,** since that's the
+only copy. So a plain `redirect` loses its delete too, and another rule's `discard` skips that mail:
+
+    rule 1 (line 2): 1 filter; IN PART: it forwards to "books@home.example"
+    rule 2 (line 3): 0 filters; IN PART: its delete is dropped with its forward; it forwards to "me@home.example"
+    rule 3 (line 4): 1 filter; IN PART: its delete skips mail that rule 2 (line 3) may forward
+
+The line names the first such rule, but the delete skips the mail of them all. If no filter within
+`--max-length` and `--max-parts` can do that, the whole delete is dropped, and the line says so.
 
 ## What's translated
 
@@ -108,10 +125,14 @@ claims are on `convert` in src/convert.stet.
 - No new filter deletes a message that the old rules would have kept or filed.
 - No new filter deletes a message unless it's still forwarded everywhere that the old rules sent it.
 - If every rule is converted in full, every message gets exactly the same actions. If some are
-  converted in part and none is left out, all that's missing is any flag that a stored copy lacked.
+  converted in part and none is left out, all that's missing is any flag that a stored copy lacked,
+  and the forwards and deletes that are recorded as dropped. Without `--no-forward`, none are.
+- With `--no-forward`, no filter has a forward. The addresses that are recorded for a rule's line
+  are exactly those that it forwards to, unless it's left out.
 - A converted rule's filters do all that it did and no more, even if other rules are left out. So do
   those of a rule converted in part, except that its flag skips any message that it, or an earlier
-  rule, stored without first adding that flag itself. A rule that's left out does nothing.
+  rule, stored without first adding that flag itself, and except for what's recorded as dropped. A
+  delete that skips forwarded mail skips nothing else. A rule that's left out does nothing.
 - A rule with an untranslatable test or command is always left out.
 - No new filter flags a message that the old rules would have stored without that flag. Telling
   which comes first within one rule is only tested.
@@ -156,7 +177,9 @@ differs from a real service in these ways:
 - That rules aren't left out or converted in part needlessly, that `compare` doesn't say UNKNOWN
   needlessly, and that conditions come out short.
 - The reports and exit codes, including that the user is told of each rule that's left out, and
-  that the needed headers are printed once each and in order.
+  that the needed headers and the dropped addresses are printed once each and in order.
+- That `--no-forward` drops no delete needlessly, leaves out no rule that converts without it, and
+  changes nothing if no rule forwards.
 - That the filter file is never left half written, and never replaces the old rules.
 
 That no untranslatable test is written into a filter is checked on every run. So is that no filter
@@ -176,3 +199,6 @@ becomes 64 filters in under two seconds.
 
 In any case, 1,000 flags that are each late for 1,000 rules take about 25 seconds. And 1,000 deletes
 take about 15 seconds if 1,000 rules may stop their mail before a forward that's left out.
+
+With `--no-forward`, 5,000 redirects take about a second. But without `--one-sender`, each `discard`
+with no `stop` takes about 6 seconds if 200 forwards and 200 other stopping rules alternate after it.
