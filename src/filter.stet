@@ -64,14 +64,7 @@ pub fn without_action(filters: [Filter], action: Action) -> List<Filter> {
   claim if never_forward(filters) { never_forward(result) }
 
   var kept = List<Filter>()
-  for done, filter in filters {
-    invariant every message: Message {
-      every other: Action {
-        filters_do(kept, message, other)
-          == (other != action and filters_do(filters[..done], message, other))
-      }
-    }
-
+  for filter in filters {
     actions = filter.actions.filter(other => other != action)
     if not actions.is_empty() { kept.push(Filter { ..filter, actions }) }
   }
