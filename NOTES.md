@@ -47,7 +47,8 @@ These cover lists and every header, however many recipients or repeated headers 
   as a rule of its own.
 - A rule that's too long counts as untranslatable, and a held-back rule holds back others in turn.
 - A rule is converted whole or not at all, unless its only trouble is a late flag or `--no-forward`.
-  Then it's converted in part: it isn't left out and holds back no other rule, but the exit code is 1.
+  Then it's converted in part: it isn't left out and holds back no other rule, but the exit code
+  is 1.
 - A deleting rule with no `stop` is untranslatable if it takes an untranslatable test or an
   unfamiliar command to tell whether a later rule saves the message.
 - A flagging rule with no `stop` is untranslatable if a later rule may take the flag off, by a
@@ -80,8 +81,8 @@ These cover lists and every header, however many recipients or repeated headers 
 - A flag is late even if a third rule added the same one in time. That rule's filters add it, unless
   it's left out.
 - A sample that's flagged too late is unknown.
-- With `--no-forward`, a rule's addresses are listed even if no message can reach it. Two that differ
-  in case are both listed. The reasons go in this order: late flag, delete, forwards.
+- With `--no-forward`, a rule's addresses are listed even if no message can reach it. Two that
+  differ in case are both listed. The reasons go in this order: late flag, delete, forwards.
 - With `--no-forward`, a rule that forwards loses its own delete too. It then deletes nothing, so no
   later rule can hold it back for that delete, or make it untranslatable by maybe saving its mail.
 - Any other delete that isn't left out skips the mail that a dropped forward sent, in filters of its

@@ -201,4 +201,5 @@ In any case, 1,000 flags that are each late for 1,000 rules take about 25 second
 take about 15 seconds if 1,000 rules may stop their mail before a forward that's left out.
 
 With `--no-forward`, 5,000 redirects take about a second. But without `--one-sender`, each `discard`
-with no `stop` takes about 6 seconds if 200 forwards and 200 other stopping rules alternate after it.
+with no `stop` takes about 6 seconds if 200 forwards and 200 other stopping rules alternate after
+it.
