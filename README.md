@@ -115,31 +115,32 @@ out may forward what it deletes.
 
 ## What's proved
 
-These hold for every set of rules and every message, whatever the untranslatable tests would
-answer, and whether or not the untranslatable commands do what they may: save the message, stop,
-take a flag off, or cancel a forward. A message may have any number of recipients and repeated
-headers, but with `--one-sender` they only cover those with at most one sender and one subject. The
-claims are on `convert` in src/convert.stet.
+These hold for every set of rules and every message, however many recipients or repeated headers it
+has. With `--one-sender`, they only cover messages with at most one sender and one subject. They
+hold whatever an untranslatable test would answer, and whether or not an untranslatable command
+saves the message, stops, takes a flag off or cancels a forward. The claims are on `convert` in
+src/convert.stet.
 
 - No new filter deletes, forwards or does anything else to a message unless the old rules did.
 - No new filter deletes a message that the old rules would have kept or filed.
 - No new filter deletes a message unless it's still forwarded everywhere that the old rules sent it.
-- If every rule is converted in full, every message gets exactly the same actions. If some are
-  converted in part and none is left out, all that's missing is any flag that a stored copy lacked,
-  and the forwards and deletes that are recorded as dropped. Without `--no-forward`, none are.
-- With `--no-forward`, no filter has a forward. The addresses that are recorded for a rule's line
-  are exactly those that it forwards to, unless it's left out.
-- A converted rule's filters do all that it did and no more, even if other rules are left out. So do
-  those of a rule converted in part, except that its flag skips any message that it, or an earlier
-  rule, stored without first adding that flag itself, and except for what's recorded as dropped. A
-  delete that skips forwarded mail skips nothing else. A rule that's left out does nothing.
-- A rule with an untranslatable test or command is always left out.
 - No new filter flags a message that the old rules would have stored without that flag. Telling
   which comes first within one rule is only tested.
-- Every rule gets a verdict. It's left out if any earlier rule that can intercept it is. If it's
-  refused because a rule may undo it, that's a later rule with an untranslatable command.
-- Following the reasons from a held-back rule leads to an untranslatable one. A rule is only held
-  back for a later one if it deletes with no `stop`, and that one forwards.
+- If every rule is converted in full, every message gets exactly the same actions.
+- If no rule is left out, a message gets the same actions, except for a flag that a stored copy
+  lacked and for the forwards and deletes that `--no-forward` drops.
+- A converted rule's filters do all that it did and no more, even if other rules are left out. A
+  rule that's left out does nothing.
+- A rule that's converted in part loses only a late flag, or what `--no-forward` drops. A delete
+  that skips forwarded mail skips nothing else.
+- With `--no-forward`, no filter has a forward. Unless a rule is left out, the addresses that are
+  gathered for its line in the report are exactly those that it forwards to.
+- Every rule gets a verdict. It's left out if it needs an untranslatable test or command, or if an
+  earlier rule that can intercept it is left out.
+- Following the reasons from a held-back rule leads to an untranslatable one.
+- A rule is only held back for a later one if it deletes with no `stop`, and that one forwards. It's
+  only refused for what may undo it if the rule that's named is later and has an untranslatable
+  command.
 - No condition is longer than `--max-length`, as the tool counts it.
 
 Joining tests into lists never changes which messages a condition matches (`join_lists` in
@@ -147,9 +148,14 @@ src/lists.stet). The headers that are gathered for the report are exactly those 
 test, apart from From and Subject (`needed_headers` in src/report.stet).
 
 For `compare`, the claims are on `Comparison.add` in src/compare.stet and `first_doubt` in
-src/old_rules.stet. Each message is counted once. It's only counted as the same, or as different, if
-that's so whatever the untranslatable tests would answer, no untranslatable command runs on it, and
-no flag is added too late for a stored copy.
+src/old_rules.stet:
+
+- Each message is counted once.
+- A message is only counted as the same, or as different, if that's so whatever the untranslatable
+  tests would answer.
+- A message is unknown if an untranslatable command runs on it, or a flag comes too late for a
+  stored copy. It's proved that every such message is found, but only tested that it's then counted
+  as unknown.
 
 ### Where the proofs stop
 
@@ -163,8 +169,8 @@ differs from a real service in these ways:
   or the service limits redirects.
 - Only a translatable `redirect` forwards. Any other `redirect`, or an `include`, is taken to be able
   to save the message, so no filter deletes the mail that reaches one.
-- A message stays as it arrived. It's proved that the rules after a command such as `deleteheader`
-  or `include` are held back, but only tested that this is enough.
+- A message stays as it arrived. It's proved that the rules that may run after a command such as
+  `deleteheader` or `include` are left out, but only tested that this is enough.
 
 ## What's only tested
 
