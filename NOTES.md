@@ -1,10 +1,7 @@
 # Notes
 
 ## Open questions about the spec
-- Should `--no-forward` still delete mail that it no longer forwards? The ticket converts a rule's
-  other actions as usual, but a plain `redirect` is a forward and a delete, and a `discard` may meet
-  mail that another rule forwards. Those deletes would destroy the only copy, against rule 9 below.
-  So rule 9 is kept: that mail stays in the inbox, and the deleting rule is converted in part.
+None.
 
 ## Rules that must always hold
 These cover lists and every header, however many recipients or repeated headers a message has.
