@@ -311,6 +311,76 @@ test "with no forwarding, the filters do all but what's reported as dropped" (
   expect_converted_rules_kept(script, rules, limits, scope, all_mail(scope))
 }
 
+// Draws one or two `if`s with several branches each, and sometimes with more inside a branch.
+fn Writer.chains(edit self, depth: Int) -> List<Statement> {
+  List.filled_by(1 + @rng.below(2), _ => {
+    branches = List.filled_by(1 + @rng.below(5), at => {
+      test = overlapping_tests[@rng.below(overlapping_tests.size - 1)]
+      @lines.push("{if at == 0 { "if" } else { "elsif" }} {test.source()} \{")
+      var block = if depth > 0 and @rng.below(4) == 0 { @chains(depth - 1) } else { [] }
+      block += List.filled_by(@rng.below(3), _ => @statement(0))
+      @lines.push("}")
+      Branch { test, block }
+    })
+
+    :choice(branches, [])
+  })
+}
+
+test "the filters do all that long chains of branches did" (seed: u64, scope: Scope) {
+  var writer = Writer { rng: random.new(seed) }
+  script = [writer.statement(0)] + writer.chains(1) + [writer.statement(0)]
+  rules = parse_rules(writer.lines.join("\n"))
+  limits = Limits { max_length: 200, max_parts: 30, can_forward: each(false, true) }
+  mails = all_mail(scope).filter(mail => mail.list_ids.is_empty())
+  expect_converted_rules_kept(script, rules, limits, scope, mails)
+}
+
+const short_blocks: List<Text> = [
+  "discard;",
+  `fileinto "A";`,
+  `addflag "f";`,
+  `redirect :copy "c@z.example";`,
+  "",
+]
+
+// Draws an `if` with a branch for each of up to 20 topics, and a rule on either side of it.
+fn topic_script(seed: u64, keyword: Str, all_stop: Bool) -> List<Rule> {
+  var rng = random.new(seed)
+  var text = "if size :over 9 \{ {short_blocks[rng.below(short_blocks.size)]} }\n"
+  for topic in 0..=rng.below(20) {
+    block = short_blocks[rng.below(short_blocks.size)]
+    ending = if all_stop or rng.below(3) > 0 { "stop;" } else { "" }
+    text.add(if topic == 0 { "if" } else { keyword })
+    text.add(" header :contains \"subject\" \"topic{topic}x\" \{ {block} {ending} }\n")
+  }
+
+  parse_rules("{text}if exists \"cc\" \{ {short_blocks[rng.below(short_blocks.size)]} }")
+}
+
+const unlimited = Limits { max_length: 1_000_000, max_parts: 1 }
+
+test "branches that all stop give the same filters as separate ifs" (seed: u64, can_forward: Bool) {
+  limits = Limits { ..unlimited, can_forward }
+  (chain, separate) =
+    (topic_script(seed, "elsif", all_stop: true), topic_script(seed, "if", all_stop: true))
+  expect filter_file(chain, convert(chain, limits, :any_message), :any_message)
+    == filter_file(separate, convert(separate, limits, :any_message), :any_message)
+}
+
+// A filter may ask whether a chain stops the mail and whether it saves it. A delete that skips
+// forwarded mail may ask two such questions more.
+test "a filter grows no faster than the chain that it excludes" (seed: u64, can_forward: Bool) {
+  rules = topic_script(seed, "elsif", all_stop: false)
+  outcomes = convert(rules, Limits { ..unlimited, can_forward }, :any_message)
+  expect not outcomes.any(outcome => outcome.is_left_out())
+  for line in filter_file(rules, outcomes, :any_message).lines() {
+    for topic in 0..20 {
+      expect line.count("topic{topic}x") <= if can_forward { 2 } else { 4 }
+    }
+  }
+}
+
 // A drawn script seldom puts two rare steps side by side, with nothing else in the way.
 test "each step is converted rightly, or left out, before each other step" {
   (first, second) = (each(Step.all), each(Step.all))
