@@ -1,4 +1,5 @@
 // Works out which earlier rules can intercept each rule, and turns the order into conditions.
+import ./branches { Role, avoids_unwanted, meets_wanted }
 import ./condition { Condition, all_hold, all_of, any_of, everything, nothing }
 import ./filter { Action, Filter, filters_do }
 import ./message { Message, Scope }
@@ -258,20 +259,14 @@ fn Analysis.may_reach(self, condition: Condition, at: Size, later: Size) -> Bool
     }
   }
 
-  var parts: List<Condition> = [condition, @applying[later]]
-  for between in at + 1..later {
-    invariant every message: Message {
-      if @scope.covers(message) and condition.holds(message) and runs(@rules, later, message) {
-        all_hold(parts, message)
-      }
-    }
+  stoppers = List.filled_by(later, between => {
+    between > at
+      and @rules[between].stops
+      and @may_overlap(at, between)
+      and @may_overlap(between, later)
+  })
 
-    if @rules[between].stops and @may_overlap(at, between) and @may_overlap(between, later) {
-      parts.push(@applying[between].negated())
-    }
-  }
-
-  simplify(all_of(parts), @scope) != nothing
+  @without(all_of([condition, @applying[later]]), stoppers) != nothing
 }
 
 // Returns the position of the first later rule that may undo this one.
@@ -332,6 +327,12 @@ fn Analysis.may_overlap(self, a: Size, b: Size) -> Bool {
   not @applying[a].excludes(@applying[b], @scope)
 }
 
+// Narrows a condition to the messages that none of the marked rules applies to.
+fn Analysis.without(self, condition: Condition, marks: [Bool]) -> Condition {
+  roles = marks.map(is_marked => if is_marked { Role.unwanted } else { Role.ignored })
+  simplify(all_of([condition, avoids_unwanted(@rules, roles, @scope)]), @scope)
+}
+
 // Returns a condition for exactly the messages that this rule runs on.
 pub fn Analysis.running_condition(self, at: Size) -> Condition {
   require at < @rules.size
@@ -341,23 +342,14 @@ pub fn Analysis.running_condition(self, at: Size) -> Condition {
     }
   }
 
-  var parts: List<Condition> = [@applying[at]]
-  for earlier in 0..at {
-    invariant every message: Message {
-      if @scope.covers(message) and not follows_unfamiliar(@rules, at, message) {
-        all_hold(parts, message)
-          == (applies(@rules, at, message) and reaches(@rules, earlier, message))
-      }
-    }
+  // An earlier branch has been excluded already.
+  stoppers = List.filled_by(at, earlier => {
+    @rules[earlier].stops
+      and not @rules[at].earlier_branches.has(earlier)
+      and @may_overlap(earlier, at)
+  })
 
-    // An earlier branch has been excluded already.
-    if @rules[at].earlier_branches.has(earlier) { continue }
-    if @rules[earlier].stops and @may_overlap(earlier, at) {
-      parts.push(@applying[earlier].negated())
-    }
-  }
-
-  simplify(all_of(parts), @scope)
+  @without(@applying[at], stoppers)
 }
 
 // Returns a condition for exactly the messages that this rule runs on, and adds this flag to in
@@ -374,22 +366,11 @@ pub fn Analysis.flagging_condition(self, at: Size, flag: Action) -> Condition {
   if @may_store_first(at, at, flag) { return nothing }
 
   running = @running_condition(at)
-  var parts: List<Condition> = [running]
-  for saver in 0..at {
-    invariant every message: Message {
-      if @scope.covers(message) and is_undisturbed(@rules, at, message) {
-        all_hold(parts, message)
-          == (runs(@rules, at, message)
-            and every done in 0..saver { not stores_first(@rules, done, message, flag) })
-      }
-    }
+  savers = List.filled_by(at, saver => {
+    @may_store_first(saver, at, flag) and not running.excludes(@applying[saver], @scope)
+  })
 
-    if @may_store_first(saver, at, flag) and not running.excludes(@applying[saver], @scope) {
-      parts.push(@applying[saver].negated())
-    }
-  }
-
-  simplify(all_of(parts), @scope)
+  @without(running, savers)
 }
 
 // Whether this rule may delete any message. Its `discard` does nothing to those that are saved.
@@ -420,8 +401,7 @@ pub fn Analysis.deleting_condition(self, at: Size) -> Condition {
   simplify(all_of([@running_condition(at), @saving_condition(at).negated()]), @scope)
 }
 
-// Returns a condition that says which of the messages that this rule runs on are saved. It's built
-// from the last rule to the first, so that each rule appears in it at most once.
+// Returns a condition that says which of the messages that this rule runs on are saved.
 fn Analysis.saving_condition(self, at: Size) -> Condition {
   require at < @rules.size and @rules[at].actions.has(:delete)
   claim every message: Message {
@@ -433,34 +413,21 @@ fn Analysis.saving_condition(self, at: Size) -> Condition {
   }
 
   if @rules[at].saves() { return everything }
+  meets_wanted(@rules, List.filled_by(@rules.size, other => @saving_role(other, at)), @scope)
+}
 
-  var saving = copy nothing
-  for other in reverse 0..@rules.size {
-    invariant every message: Message {
-      if @scope.covers(message)
-          and runs(@rules, at, message)
-          and is_undisturbed(@rules, at, message)
-          and reaches(@rules, other, message) {
-        saving.holds(message) == any later in other..@rules.size {
-          does_save(@rules, later, message) and runs(@rules, later, message)
-        }
-      }
-    }
+fn Analysis.saving_role(self, other: Size, at: Size) -> Role {
+  if not @may_accompany(other, at) { return :ignored }
+  if @rules[other].saves() { :wanted } else if @rules[other].stops { :unwanted } else { :ignored }
+}
 
-    is_cut_off = other != at and @rules[min(other, at)].stops
-    if is_cut_off or not @may_overlap(other, at) { continue }
-    if @rules[other].saves() {
-      saving = any_of([@applying[other], saving])
-    } else if @rules[other].stops {
-      saving = all_of([@applying[other].negated(), saving])
-    }
-  }
-
-  saving
+// Whether both rules may apply to a message, and the earlier of them has no `stop`.
+fn Analysis.may_accompany(self, other: Size, at: Size) -> Bool {
+  (other == at or not @rules[min(other, at)].stops) and @may_overlap(other, at)
 }
 
 // Returns a condition that says which of the messages that this rule deletes are forwarded by any
-// of these others. It's built in the same way.
+// of these others.
 pub fn Analysis.forwarding_condition(self, at: Size, forwarders: Set<Int>) -> Condition {
   require at < @rules.size and @rules[at].actions.has(:delete)
   claim every message: Message {
@@ -472,27 +439,12 @@ pub fn Analysis.forwarding_condition(self, at: Size, forwarders: Set<Int>) -> Co
     }
   }
 
-  var forwarded = copy nothing
-  for other in reverse 0..@rules.size {
-    invariant every message: Message {
-      if @scope.covers(message)
-          and rule_does(@rules, at, message, :delete)
-          and is_undisturbed(@rules, at, message)
-          and reaches(@rules, other, message) {
-        forwarded.holds(message) == any later in other..@rules.size {
-          forwarders.has(later) and runs(@rules, later, message)
-        }
-      }
-    }
+  roles = List.filled_by(@rules.size, other => @forwarding_role(other, at, forwarders))
+  meets_wanted(@rules, roles, @scope)
+}
 
-    is_cut_off = other != at and @rules[min(other, at)].stops
-    if is_cut_off or @rules[other].saves() or not @may_overlap(other, at) { continue }
-    if forwarders.has(other) {
-      forwarded = any_of([@applying[other], forwarded])
-    } else if @rules[other].stops and not @applying[other].excludes(forwarded, @scope) {
-      forwarded = all_of([@applying[other].negated(), forwarded])
-    }
-  }
-
-  forwarded
+fn Analysis.forwarding_role(self, other: Size, at: Size, forwarders: Set<Int>) -> Role {
+  if not @may_accompany(other, at) { return :ignored }
+  if @rules[other].saves() { return :ruled_out }
+  if forwarders.has(other) { :wanted } else if @rules[other].stops { :unwanted } else { :ignored }
 }
