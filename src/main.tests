@@ -239,6 +239,46 @@ test "an error that can't reach a rule's mail doesn't stop it converting" with s
   })
 }
 
+test "commands that are switched off hold nothing back" with scenarios {
+  script = [
+    `require ["fileinto", "vacation", "include"];`,
+    `if false { vacation "Away in May"; }`,
+    `if false { include "old"; }`,
+    `if true { vacation "Away in June"; }`,
+    `if header :contains "subject" "invoice" { fileinto "Money"; }`,
+  ].join("\n")
+  with_rules("", () => {
+    expect report_on(script) == [
+      "rule 1 (line 2): UNTRANSLATABLE: it needs the command `vacation`",
+      "rule 2 (line 3): UNTRANSLATABLE: it needs the command `include`",
+      "rule 3 (line 4): UNTRANSLATABLE: it needs the command `vacation`",
+      "rule 4 (line 5): 1 filter",
+      "Converted 1 of 4 rules into 1 filter.",
+    ]
+  })
+}
+
+test "a forward that always reaches a stop isn't undone by a later reject" with scenarios {
+  script = [
+    `require ["fileinto", "reject"];`,
+    `if address "from" "a@x.example" {`,
+    `  redirect "b@x.example";`,
+    `  if size :over 1M { fileinto "Big"; }`,
+    `  stop;`,
+    `}`,
+    `reject "no";`,
+  ].join("\n")
+  with_rules("", () => {
+    expect report_on(script) == [
+      "rule 1 (line 2): 2 filters",
+      "rule 2 (line 4): 1 filter",
+      "rule 3 (line 5): needs no filter, since it has no actions of its own",
+      "rule 4 (line 7): UNTRANSLATABLE: it needs the command `reject`",
+      "Converted 3 of 4 rules into 3 filters.",
+    ]
+  })
+}
+
 test "a delete is held back if an earlier forward of its mail is left out" with scenarios {
   with_rules("", () => {
     forwarding = `if envelope "to" "me@old.example" { redirect :copy "me@new.example"; }`
