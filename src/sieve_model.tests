@@ -178,6 +178,7 @@ pub type Test =
   | exists(headers: List<Text>)
   | large
   | small
+  | off
   | negation(Test)
   | both(Test, Test)
   | either(Test, Test)
@@ -191,6 +192,7 @@ pub fn Test.source(self) -> Text {
     :exists(headers) => "exists [{headers.map(name => "\"{name}\"").join(", ")}]"
     :large => "size :over 100"
     :small => "size :under 100"
+    :off => "false"
     :negation(inner) => "not {inner.source()}"
     :both(a, b) => "allof ({a.source()}, {b.source()})"
     :either(a, b) => "anyof ({a.source()}, {b.source()})"
@@ -204,6 +206,7 @@ pub fn Test.passes(self, mail: Mail) -> Bool {
     :exists(headers) => headers.all(name => mail.has_header(name))
     :large => mail.size > 100
     :small => mail.size < 100
+    :off => false
     :negation(inner) => not inner.passes(mail)
     :both(a, b) => a.passes(mail) and b.passes(mail)
     :either(a, b) => a.passes(mail) or b.passes(mail)
@@ -214,7 +217,7 @@ pub fn Test.passes(self, mail: Mail) -> Bool {
 fn Test.known_answer(self, mail: Mail) -> Bool? {
   match self {
     :text(_, form, _) if not form.is_translatable => none
-    :text(_, _, _) | :exists(_) | :large | :small => @passes(mail)
+    :text(_, _, _) | :exists(_) | :large | :small | :off => @passes(mail)
     :negation(inner) => not (try inner.known_answer(mail))
     :both(a, b) | :either(a, b) => match (self, a.known_answer(mail), b.known_answer(mail)) {
       (:both(_, _), some(false), _) | (:both(_, _), _, some(false)) => false

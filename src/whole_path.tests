@@ -37,15 +37,16 @@ fn random_test(edit rng: Rng, depth: Int) -> Test {
   }
 }
 
-// Most steps are translatable, so that many scripts convert in full.
-fn random_step(edit rng: Rng) -> Step {
-  is_translatable = rng.below(8) > 0
+// One step in `rarity` can't be translated.
+fn random_step(edit rng: Rng, rarity: Int) -> Step {
+  is_translatable = rng.below(rarity) > 0
   steps = Step.all.filter(step => step.is_translatable() == is_translatable)
   steps[rng.below(steps.size)]
 }
 
-// Draws statements, and writes each on a line of its own.
-type Writer { rng: Rng, lines: List<Text> = [] }
+// Draws statements, and writes each on a line of its own. Most steps are translatable, so that many
+// scripts convert in full.
+type Writer { rng: Rng, lines: List<Text> = [], rarity: Int = 8 }
 
 fn Writer.statement(edit self, depth: Int) -> Statement {
   match @rng.below(6) {
@@ -55,7 +56,7 @@ fn Writer.statement(edit self, depth: Int) -> Statement {
     }
     1 if depth > 0 => @choice(depth - 1)
     else => {
-      step = random_step(edit @rng)
+      step = random_step(edit @rng, @rarity)
       @lines.push("{step.source};")
       :step(step, @lines.size)
     }
@@ -417,6 +418,86 @@ test "each step is converted rightly, or left out, before each other step" {
       }
     }
   }
+}
+
+const big_test = Test.text(:subject, :substring, ["big"])
+
+// There are so few of these that a rule often can't run, unless the subject has been changed.
+const repeated_tests: List<Test> = [big_test, :negation(big_test), :large, :off]
+
+fn Writer.tangle(edit self, depth: Int) -> List<Statement> {
+  List.filled_by(1 + @rng.below(3), _ => {
+    if depth == 0 or @rng.below(3) == 0 { return @statement(0) }
+    branches = List.filled_by(1 + @rng.below(2), at => {
+      test = repeated_tests[@rng.below(repeated_tests.size)]
+      @lines.push("{if at == 0 { "if" } else { "elsif" }} {test.source()} \{")
+      block = @tangle(depth - 1)
+      @lines.push("}")
+      Branch { test, block }
+    })
+
+    :choice(branches, if @rng.below(4) == 0 { @block("else", 0) } else { [] })
+  })
+}
+
+test "a rule is only converted if no command that really runs has a say" (seed: u64) {
+  var writer = Writer { rng: random.new(seed), rarity: 3 }
+  mails = all_mail(:one_sender).filter(mail => mail.authors.is_empty() and mail.list_ids.is_empty())
+  for _ in 0..10 {
+    writer.lines.clear()
+    script = writer.tangle(2)
+    rules = parse_rules(writer.lines.join("\n"))
+    expect_converted_rules_kept(script, rules, unlimited, :any_message, mails)
+  }
+}
+
+// In each of these, ODD can't run on any mail that MINE does.
+const kept_apart: List<Text> = [
+  "if false \{ ODD } if A \{ MINE }",
+  "if A \{ MINE } if false \{ ODD }",
+  "ODD if false \{ MINE }",
+  "if B \{ if not B \{ ODD } } if A \{ MINE }",
+  "if B \{ stop; ODD } if A \{ MINE }",
+  "if B \{ stop; } if B \{ ODD } if A \{ MINE }",
+  "if B \{ stop; } if A \{ MINE } if B \{ ODD }",
+  "if B \{ stop; } if B \{ ODD } elsif A \{ MINE }",
+  "if B \{ } elsif B \{ ODD } elsif A \{ MINE }",
+  "if B \{ if A \{ ODD } } else \{ MINE }",
+  "if B \{ ODD if A \{ } stop; } if not B \{ MINE }",
+  "if A \{ MINE if B \{ } stop; } ODD",
+  "if A \{ MINE } if B \{ stop; } if not B \{ stop; } ODD",
+]
+
+fn laid_out(layout: Str, mine: Str, odd: Str) -> Text {
+  layout
+    .replace(" A ", ` header :contains "subject" "a" `)
+    .replace(" B ", ` exists "b" `)
+    .replace("MINE", mine)
+    .replace("ODD", odd)
+}
+
+test "no rule is left out for anything that can't run on its mail" {
+  layout = each(kept_apart)
+  commands = Step.all.filter(step => not step.is_translatable()).map(step => "{step.source};") + [
+    `vacation "A"; vacation "B";`,
+    `if body "x" { stop; }`,
+    `if body "x" { keep; }`,
+    `redirect :copy "a@x.example"; set "a" "b";`,
+  ]
+  for odd in commands {
+    for step in Step.all.filter(step => step.is_translatable()) {
+      rules = parse_rules(laid_out(layout, "{step.source}; addflag \"mine\";", odd))
+      at = rules.find_where(rule => rule.actions.has(:flag("mine"))) else panic("expected a rule")
+      expect not convert(rules, unlimited, :any_message)[at].is_left_out()
+    }
+  }
+}
+
+test "a vacation is only an error for mail that may have had another" {
+  layout = each(kept_apart)
+  away = `vacation "Away";`
+  rules = parse_rules(laid_out(layout, away, away))
+  expect not rules.any(rule => rule.is_unfamiliar())
 }
 
 fn listed(actions: Set<Text>) -> Text {
