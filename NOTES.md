@@ -35,6 +35,8 @@ These cover lists and every header, however many recipients or repeated headers 
 - A rule depends on an earlier one if both may match a message, and the earlier one stops, is an
   earlier branch of the same `if`, or saves or forwards what the later one deletes. When in doubt,
   it depends.
+- A rule that's left out has no say in mail that it can't run on, because of its tests or a `stop`.
+  It isn't then listed as able to intercept that mail. When in doubt, it may run.
 - A rule is held back if a later rule that's left out may forward a message that it deletes, as a
   plain `redirect` does too. It can't if the message is saved, or a `stop` comes between them.
 - A rule that's left out keeps the first reason found, even if a rule before it is then held back.

@@ -341,7 +341,7 @@ fn convert_next(analysis: Analysis, outcomes: [Outcome], limits: Limits) -> Outc
   }
 
   needed = interceptors + analysis.forwarders(at)
-  if needed.first_where(earlier => outcomes[earlier].is_left_out()) is some(blocker) {
+  if first_blocker(needed, outcomes, analysis) is some(blocker) {
     return Outcome { verdict: :held_back(blocker), interceptors }
   }
 
@@ -350,7 +350,7 @@ fn convert_next(analysis: Analysis, outcomes: [Outcome], limits: Limits) -> Outc
   }
 
   savers = analysis.early_savers(at)
-  if savers.first_where(saver => saver < at and outcomes[saver].is_left_out()) is some(blocker) {
+  if first_blocker(savers, outcomes, analysis) is some(blocker) {
     return Outcome { verdict: :held_back(blocker), interceptors }
   }
 
@@ -358,7 +358,11 @@ fn convert_next(analysis: Analysis, outcomes: [Outcome], limits: Limits) -> Outc
     return Outcome { verdict: :untranslatable(problem), interceptors }
   }
 
-  var gaps = Gaps { saver: savers.first() }
+  // A saver that's left out has been found not to run on this rule's mail.
+  var gaps = Gaps {
+    saver: savers.first_where(saver => saver == at or not outcomes[saver].is_left_out()),
+  }
+
   if not limits.can_forward and analysis.rules[at].forwards() {
     gaps.addresses = analysis.rules[at].forward_addresses()
     if analysis.may_delete(at) { gaps.spared = :with_own_forward }
@@ -366,6 +370,14 @@ fn convert_next(analysis: Analysis, outcomes: [Outcome], limits: Limits) -> Outc
 
   verdict: Verdict = if gaps == Gaps {} { :converted } else { :in_part(gaps) }
   Outcome { verdict, interceptors, filters }
+}
+
+// Returns the first of these rules that's left out, and may run on the next rule's mail.
+fn first_blocker(needed: [Size], outcomes: [Outcome], analysis: Analysis) -> Size? {
+  at = outcomes.size
+  needed.first_where(other => {
+    other < at and outcomes[other].is_left_out() and analysis.may_run_on_mail_of(other, at)
+  })
 }
 
 fn own_problem(rule: Rule) -> Problem? {

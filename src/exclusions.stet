@@ -4,7 +4,7 @@ import ./condition { Condition, all_hold, all_of, any_of, everything, nothing }
 import ./filter { Action, Filter, filters_do }
 import ./message { Message, Scope }
 import ./old_rules {
-  Rule, applies, does_save, is_late, is_saved, reaches, rule_does, runs, stores_first,
+  Rule, applies, does_save, is_late, is_saved, may_run, reaches, rule_does, runs, stores_first,
 }
 import ./simplify { simplify }
 
@@ -15,15 +15,20 @@ pub spec fn intercepts(rules: [Rule], earlier: Int, at: Int, message: Message) -
   if not (0 <= earlier < at < rules.size) { return false }
   (first, second) = (rules[earlier], rules[at])
   if second.earlier_branches.has(earlier) {
-    return first.condition.holds(message) and second.condition.holds(message)
+    return may_run(rules, earlier, message) and second.condition.holds(message)
   }
 
   // A changed message may meet a condition that it didn't meet when it arrived.
-  if first.may_edit() { return applies(rules, earlier, message) }
+  if first.may_edit() { return may_run(rules, earlier, message) }
 
-  applies(rules, earlier, message)
-    and applies(rules, at, message)
-    and (first.may_stop() or (first.saves() and second.actions.has(:delete)))
+  if first.may_stop() {
+    return may_run(rules, earlier, message) and applies(rules, at, message)
+  }
+
+  first.saves()
+    and second.actions.has(:delete)
+    and applies(rules, earlier, message)
+    and may_run(rules, at, message)
 }
 
 // Whether this rule deletes a message that the other forwards, so that the forwarded copy is the
@@ -67,7 +72,7 @@ pub spec fn relies_on(rules: [Rule], at: Int, other: Int, message: Message) -> B
 // Whether it takes an unfamiliar command to tell if this rule runs on this message.
 pub spec fn follows_unfamiliar(rules: [Rule], at: Int, message: Message) -> Bool {
   applies(rules, at, message) and any earlier in 0..at {
-    rules[earlier].is_unfamiliar() and applies(rules, earlier, message)
+    rules[earlier].is_unfamiliar() and may_run(rules, earlier, message)
   }
 }
 
@@ -194,7 +199,36 @@ pub fn Analysis.depends_on(self, at: Size, earlier: Size) -> Bool {
     if @scope.covers(message) and relies_on(@rules, at, earlier, message) { result }
   }
 
-  @may_intercept(earlier, at) or @may_share_forward(earlier, at) or @is_early_saver(earlier, at)
+  (@may_intercept(earlier, at) or @may_share_forward(earlier, at) or @is_early_saver(earlier, at))
+    and @may_run_on_mail_of(earlier, at)
+}
+
+// Whether the earlier rule may run on a message that this one would otherwise get. Unlike the
+// searches for interceptors, forwarders and savers, this allows for each `stop`, so it's slower.
+pub fn Analysis.may_run_on_mail_of(self, earlier: Size, at: Size) -> Bool {
+  require earlier < at < @rules.size
+  claim every message: Message {
+    if @scope.covers(message) and relies_on(@rules, at, earlier, message) { result }
+  }
+
+  if @rules[at].earlier_branches.has(earlier) { return @may_reach(@rules[at].condition, earlier) }
+  if @rules[earlier].may_edit() { return @may_reach(everything, earlier) }
+  if @rules[earlier].may_stop() { return @may_reach(@applying[at], earlier) }
+  @may_both_run(earlier, at)
+}
+
+// Whether some message may get to the commands of both rules.
+pub fn Analysis.may_both_run(self, earlier: Size, later: Size) -> Bool {
+  require earlier < later < @rules.size
+  claim every message: Message {
+    if @scope.covers(message)
+        and applies(@rules, earlier, message)
+        and may_run(@rules, later, message) {
+      result
+    }
+  }
+
+  @may_accompany(earlier, later) and @may_reach(@applying[earlier], later)
 }
 
 // Whether the other rule comes after this one, and may forward what this one's filters delete.
@@ -212,7 +246,7 @@ pub fn Analysis.may_forward_deleted(self, other: Size, at: Size, filters: [Filte
 
   is_cut_off = other <= at or @rules[at].stops or @rules[other].earlier_branches.has(at)
   if is_cut_off or not @may_share_forward(other, at) or @rules[other].saves() { return false }
-  filters.any(filter => filter.actions.has(:delete) and @may_reach(filter.condition, at, other))
+  filters.any(filter => filter.actions.has(:delete) and @may_reach(filter.condition, other))
 }
 
 // Returns the position of the first other rule that may forward what this one's filters delete.
@@ -250,23 +284,21 @@ pub fn Analysis.first_forwarder(self, at: Size, filters: [Filter]) -> Size? {
   none
 }
 
-// Whether a message that meets the condition may get from this rule to a later one, and match it.
-fn Analysis.may_reach(self, condition: Condition, at: Size, later: Size) -> Bool {
-  require at < later < @rules.size
+// Whether a message that meets the condition may get past each `stop` before this rule, and match
+// it.
+fn Analysis.may_reach(self, condition: Condition, at: Size) -> Bool {
+  require at < @rules.size
   claim every message: Message {
-    if @scope.covers(message) and condition.holds(message) and runs(@rules, later, message) {
+    if @scope.covers(message) and condition.holds(message) and may_run(@rules, at, message) {
       result
     }
   }
 
-  stoppers = List.filled_by(later, between => {
-    between > at
-      and @rules[between].stops
-      and @may_overlap(at, between)
-      and @may_overlap(between, later)
+  stoppers = List.filled_by(at, earlier => {
+    @may_stop_first(earlier, at) and not condition.excludes(@applying[earlier], @scope)
   })
 
-  @without(all_of([condition, @applying[later]]), stoppers) != nothing
+  @without(all_of([condition, @applying[at]]), stoppers) != nothing
 }
 
 // Returns the position of the first later rule that may undo this one.
@@ -282,7 +314,7 @@ pub fn Analysis.undoer(self, at: Size) -> Size? {
 
   if @rules[at].stops { return none }
   for later in at + 1..@rules.size {
-    if @rules[later].may_undo(@rules[at]) and @may_overlap(at, later) { return later }
+    if @rules[later].may_undo(@rules[at]) and @may_both_run(at, later) { return later }
   }
 
   none
@@ -342,14 +374,14 @@ pub fn Analysis.running_condition(self, at: Size) -> Condition {
     }
   }
 
-  // An earlier branch has been excluded already.
-  stoppers = List.filled_by(at, earlier => {
-    @rules[earlier].stops
-      and not @rules[at].earlier_branches.has(earlier)
-      and @may_overlap(earlier, at)
-  })
+  @without(@applying[at], List.filled_by(at, earlier => @may_stop_first(earlier, at)))
+}
 
-  @without(@applying[at], stoppers)
+// Whether the earlier rule may stop a message that this one applies to.
+fn Analysis.may_stop_first(self, earlier: Size, at: Size) -> Bool {
+  @rules[earlier].stops
+    and not @rules[at].earlier_branches.has(earlier)
+    and @may_overlap(earlier, at)
 }
 
 // Returns a condition for exactly the messages that this rule runs on, and adds this flag to in

@@ -279,6 +279,15 @@ test "a forward that always reaches a stop isn't undone by a later reject" with 
   })
 }
 
+test "a command that no mail gets to isn't said to intercept a rule or make its flag late"
+    with scenarios {
+  with_rules("", () => {
+    command = each(`reject "No";`, `fileinto :copy "A";`)
+    script = "if exists \"a\" \{ stop; } if exists \"a\" \{ {command} } addflag \"f\";"
+    expect report_on(script)[2] == "rule 3 (line 1): 1 filter; rule 1 can intercept it"
+  })
+}
+
 test "a delete is held back if an earlier forward of its mail is left out" with scenarios {
   with_rules("", () => {
     forwarding = `if envelope "to" "me@old.example" { redirect :copy "me@new.example"; }`

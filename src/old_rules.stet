@@ -119,6 +119,13 @@ pub spec fn runs(rules: [Rule], at: Int, message: Message) -> Bool {
   applies(rules, at, message) and reaches(rules, at, message)
 }
 
+// Whether the rule runs, unless an unfamiliar command ends the run first.
+pub spec fn may_run(rules: [Rule], at: Int, message: Message) -> Bool {
+  applies(rules, at, message) and every earlier in 0..at {
+    not (rules[earlier].stops and applies(rules, earlier, message))
+  }
+}
+
 pub spec fn is_saved(rules: [Rule], message: Message) -> Bool {
   any at in 0..rules.size { does_save(rules, at, message) and runs(rules, at, message) }
 }
