@@ -40,10 +40,11 @@ These cover lists and every header, however many recipients or repeated headers 
 - A rule is held back if a later rule that's left out may forward a message that it deletes, as a
   plain `redirect` does too. It can't if the message is saved, or a `stop` comes between them.
 - A rule that's left out keeps the first reason found, even if a rule before it is then held back.
-- A rule that may change the message and has no `stop` holds back all later rules but the other
-  branches of its `if`. Any unfamiliar command may change it, but for `reject`, `ereject`, `error`,
-  `return`, `redirect` and `vacation`. So may the tests `convert` and `filter`, each of which counts
-  as a rule of its own.
+- A rule that may change the message holds back all later rules, whatever they test. It spares just
+  the other branches of an `if` that it's in, the rules after a `stop` in a block that it's in, and
+  those under `if false`. Any unfamiliar command may change the message, but for `reject`,
+  `ereject`, `error`, `return`, `redirect` and `vacation`. So may the tests `convert` and `filter`,
+  each of which counts as a rule of its own.
 - A rule that's too long counts as untranslatable, and a held-back rule holds back others in turn.
 - A rule is converted whole or not at all, unless its only trouble is a late flag or `--no-forward`.
   Then it's converted in part: it isn't left out and holds back no other rule, but the exit code

@@ -19,7 +19,7 @@ pub spec fn intercepts(rules: [Rule], earlier: Int, at: Int, message: Message) -
   }
 
   // A changed message may meet a condition that it didn't meet when it arrived.
-  if first.may_edit() { return may_run(rules, earlier, message) }
+  if second.editors.has(earlier) { return may_run(rules, earlier, message) }
 
   if first.may_stop() {
     return may_run(rules, earlier, message) and applies(rules, at, message)
@@ -158,7 +158,7 @@ fn Analysis.may_intercept(self, earlier: Size, at: Size) -> Bool {
   (other, rule) = (@rules[earlier], @rules[at])
   if rule.earlier_branches.has(earlier) {
     not other.condition.excludes(rule.condition, @scope)
-  } else if other.may_edit() {
+  } else if rule.editors.has(earlier) {
     true
   } else {
     (other.may_stop() or (other.saves() and rule.actions.has(:delete)))
@@ -212,7 +212,7 @@ pub fn Analysis.may_run_on_mail_of(self, earlier: Size, at: Size) -> Bool {
   }
 
   if @rules[at].earlier_branches.has(earlier) { return @may_reach(@rules[at].condition, earlier) }
-  if @rules[earlier].may_edit() { return @may_reach(everything, earlier) }
+  if @rules[at].editors.has(earlier) { return @may_reach(everything, earlier) }
   if @rules[earlier].may_stop() { return @may_reach(@applying[at], earlier) }
   @may_both_run(earlier, at)
 }

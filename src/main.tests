@@ -616,6 +616,22 @@ test "so does anything else that isn't known to leave the message as it is" with
   })
 }
 
+test "a stop only ends a change's reach if no later test decides it" with scenarios {
+  with_rules("", () => {
+    (spam, other) = (`if header "subject" "spam"`, `if not header "subject" "spam" { keep; }`)
+    change = `deleteheader "subject";`
+    _ = report_on("{spam} \{ {change} if size :over 9 \{} stop; } {other}")
+    expect written() == [`when not subject is "spam"`, "then keep"]
+
+    _ = report_on("{spam} \{ {change} } {spam} \{ stop; } {other}")
+    expect written().is_empty()
+
+    // The change lets the mail past the second `stop`, and on to the `reject`.
+    _ = report_on("{spam} \{ {to_books} } {change} {spam} \{ stop; } reject \"No\";")
+    expect written().is_empty()
+  })
+}
+
 fn mbox_of(messages: [Str]) -> Text {
   messages.map(message => "From x@x.example Mon Jan  4 09:00:00 2027\n{message}\n\n").join("")
 }

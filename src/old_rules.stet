@@ -13,7 +13,6 @@ pub data Unsupported {
   removes: Flags = :named([]),  // The flags that it may take off the message.
   replies: Bool = false,        // It's a `vacation`, which may only run once.
   is_unfamiliar: Bool = false,  // Like `include`, it may or may not save, stop or end in an error.
-  may_edit: Bool = false,       // It may change the message that later rules test.
 }
 
 fn Unsupported.may_remove(self, flag: Str) -> Bool {
@@ -28,6 +27,8 @@ pub data Rule {
   condition: Condition,
   // For an `elsif` or an `else`, the positions of the rules whose conditions have to be false.
   earlier_branches: Set<Int> = Set(),
+  // The positions of the rules that may have changed a message by the time that it gets here.
+  editors: Set<Int> = Set(),
   actions: List<Action> = [],  // In the script's order.
   unsupported: List<Unsupported> = [],
   stops: Bool = false,
@@ -63,9 +64,6 @@ pub fn Rule.forward_addresses(self) -> List<Text> {
 }
 
 pub fn Rule.may_stop(self) -> Bool { @stops or @is_unfamiliar() }
-
-// Whether the rules after this one may be given a changed message.
-pub fn Rule.may_edit(self) -> Bool { not @stops and @unsupported.any(command => command.may_edit) }
 
 pub fn Rule.may_remove(self, action: Action) -> Bool {
   action is :flag(name) and @unsupported.any(command => command.may_remove(name))

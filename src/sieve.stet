@@ -3,7 +3,7 @@
 import json
 import scan
 import smtp
-import ./condition { Condition, all_of, everything }
+import ./condition { Condition, all_of, everything, nothing }
 import ./filter { Action }
 import ./old_rules { Flags, Rule, Unsupported }
 import ./sieve_conditions { condition_of }
@@ -16,7 +16,7 @@ pub fn parse_rules(script: Str, lacking: Set<Text> = Set()) -> List<Rule> {
   var rules = List<Rule>()
   commands = parse_script(script)
   top = Rule { condition: everything }
-  add_commands(edit rules, commands, top, lacking, has_open_rule: false) catch e {
+  _ = add_commands(edit rules, commands, top, lacking, has_open_rule: false) catch e {
     fail scan.new(script).error_at(e.offset, e.message)
   }
 
@@ -24,38 +24,47 @@ pub fn parse_rules(script: Str, lacking: Set<Text> = Set()) -> List<Rule> {
 }
 
 // `enclosing` is an empty rule that applies wherever these commands are reached. If a rule is open,
-// it's the last in the list, and the first commands are added to it.
+// it's the last in the list, and the first commands are added to it. Returns the rules that may
+// have changed a message that gets to the end of these commands.
 fn add_commands(
   edit rules: List<Rule>,
   commands: [Command],
   enclosing: Rule,
   lacking: Set<Text>,
   has_open_rule: Bool,
-) {
-  var is_open = has_open_rule
-  var chain = List<Int>()  // The branches so far of an `if` that may go on.
+) -> Set<Int> {
+  var is_open = has_open_rule, editors = copy enclosing.editors
+  var chain = List<Int>()         // The branches so far of an `if` that may go on.
+  var chain_editors = Set<Int>()  // The editors of a message that has taken none of them.
   for Command { call, block } in commands {
     if call.name is "if" | "elsif" | "else" {
       if call.name == "if" {
         chain.clear()
+        chain_editors = editors
       } else if chain.is_empty() {
         fail misplaced(call, "has no `if` before it")
       }
 
-      branch = Rule {
+      var branch = Rule {
         line: call.line,
         condition: all_of([copy enclosing.condition, branch_condition(call, lacking)]),
         earlier_branches: Set.of(chain).union(enclosing.earlier_branches),
       }
 
       if editing_test(call.tests) is some(name) {
+        chain_editors.add(rules.size)
+        editors.add(rules.size)
         rules.push(editing_rule(name, branch, enclosing.condition))
       }
 
+      // No change to a message can take it into a branch that's switched off.
+      is_off = branch.condition == nothing
+      if not is_off { branch.editors = chain_editors }
       if call.name == "else" { chain.clear() } else { chain.push(rules.size) }
       rules.push(branch)
       inner = block else fail misplaced(call, "needs a block")
-      add_commands(edit rules, inner, branch, lacking, has_open_rule: true)
+      branch_editors = add_commands(edit rules, inner, branch, lacking, has_open_rule: true)
+      if not is_off { editors.add_all(branch_editors) }
       is_open = false
       continue
     }
@@ -65,11 +74,15 @@ fn add_commands(
     if block is not none and is_self_contained(call.name) { fail misplaced(call, "takes no block") }
     chain.clear()
     if call.name == "require" { continue }
-    if not is_open { rules.push(Rule { ..enclosing, line: call.line }) }
+    if not is_open { rules.push(Rule { ..enclosing, line: call.line, editors }) }
     may_fail = may_be_error(call, rules)
     add_command(edit rules[rules.size - 1], call, may_fail)
+    if not is_self_contained(call.name) and not is_ending(call.name) { editors.add(rules.size - 1) }
+    if rules[rules.size - 1].stops { editors.clear() }
     is_open = call.name != "stop"
   }
+
+  editors
 }
 
 // Returns the name of the first test, at any depth, that changes the message as it runs.
@@ -88,7 +101,6 @@ fn editing_rule(name: Str, branch: Rule, reached: Condition) -> Rule {
     description: "the test `{name}`, which may change the message",
     removes: :any_flag,
     is_unfamiliar: true,
-    may_edit: true,
   }
 
   Rule { ..branch, condition: reached, unsupported: [test] }
@@ -134,7 +146,6 @@ fn add_command(edit rule: Rule, call: Call, may_fail: Bool) {
       removes: if is_unfamiliar { :any_flag } else { removed_flags(call) },
       replies: call.name == "vacation",
       is_unfamiliar,
-      may_edit: not is_self_contained(call.name) and not is_ending(call.name),
     })
   }
 }
