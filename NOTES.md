@@ -58,8 +58,8 @@ These cover lists and every header, however many recipients or repeated headers 
   message, since an error there may cancel the forward.
 - An unfamiliar command, such as `include` or `reject`, may or may not save the message, stop, or
   end in an error. `vacation`, `notify`, `set`, `setflag` and `removeflag` are untranslatable, but
-  do none of those. An untranslatable `redirect`, and a `vacation` that may follow another, count as
-  unfamiliar, since they may fail.
+  do none of those. An untranslatable `redirect` counts as unfamiliar, since it may fail. So does a
+  `vacation`, for all its mail, if any message may get to it after another.
 - A string with `${` is taken to use a variable. A redirect to an invalid address is untranslatable.
 - Text is matched without regard to the case of ASCII letters, and is written in lower case.
 - A header's name is one or more printable ASCII characters, with no space or colon.

@@ -47,7 +47,8 @@ type Failure = bad_input(Text) | write_failed(Text)
 fn run_convert(rules_file: cli.File, options: ConvertOptions) -> Bool {
   lacking =
     Set.of(options.no_header.flat_map(names => names.split(',').map(name => name.lower_ascii())))
-  rules = parse_file(rules_file, script => parse_rules(script, lacking))
+  scope: Scope = if options.one_sender { :one_sender } else { :any_message }
+  rules = parse_file(rules_file, script => parse_rules(script, lacking, scope))
   is_overwriting = io.is_same_file(rules_file.path(), options.out.path()) catch e {
     fail Failure.write_failed("{e}")
   }
@@ -62,7 +63,6 @@ fn run_convert(rules_file: cli.File, options: ConvertOptions) -> Bool {
     can_forward: not options.no_forward,
   }
 
-  scope: Scope = if options.one_sender { :one_sender } else { :any_message }
   outcomes = convert(rules, limits, scope)
   if needed_headers(outcomes).any(header => lacking.has(header)) {
     panic("a test of a header in --no-header is read as untranslatable, so no filter has one")

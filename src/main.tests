@@ -233,6 +233,7 @@ test "an error that can't reach a rule's mail doesn't stop it converting" with s
       `vacation "Away"; if size :over 9 { discard; }`,
       `if size :over 5 { vacation "A"; } else { vacation "B"; } if size :over 9 { discard; }`,
       `if size :under 5 { vacation "A"; stop; } vacation "B"; if size :over 9 { discard; }`,
+      `if exists "a" { vacation "A"; } if not exists "a" { vacation "B"; } if size :over 9 { discard; }`,
     )
     _ = report_on(script)
     expect written() == ["when size over 9", "then delete"]
@@ -285,6 +286,19 @@ test "a command that no mail gets to isn't said to intercept a rule or make its 
     command = each(`reject "No";`, `fileinto :copy "A";`)
     script = "if exists \"a\" \{ stop; } if exists \"a\" \{ {command} } addflag \"f\";"
     expect report_on(script)[2] == "rule 3 (line 1): 1 filter; rule 1 can intercept it"
+  })
+}
+
+test "a vacation may follow another unless that's known to be impossible" with scenarios {
+  with_rules("", () => {
+    two_replies =
+      `if address "from" "a@x" { vacation "A"; } if address "from" "b@x" { vacation "B"; } keep;`
+    held_back = "rule 3 (line 1): HELD BACK: it depends on rule 2 (line 1)"
+    expect report_on(two_replies)[2] == held_back
+    expect report_on(two_replies, "--one-sender")[2] == "rule 3 (line 1): 1 filter"
+
+    by_body = `if body "x" { vacation "A"; } if not body "x" { vacation "B"; } keep;`
+    expect report_on(by_body)[2] == held_back
   })
 }
 

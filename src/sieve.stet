@@ -4,7 +4,9 @@ import json
 import scan
 import smtp
 import ./condition { Condition, all_of, everything, nothing }
+import ./exclusions { Analysis }
 import ./filter { Action }
+import ./message { Scope }
 import ./old_rules { Flags, Rule, Unsupported }
 import ./sieve_conditions { condition_of }
 import ./sieve_syntax { Call, Command, parse_script }
@@ -12,7 +14,11 @@ import ./sieve_syntax { Call, Command, parse_script }
 type Misplaced { offset: Size, message: Text }
 
 // `lacking` names the headers that the new service won't have, in lower case.
-pub fn parse_rules(script: Str, lacking: Set<Text> = Set()) -> List<Rule> {
+pub fn parse_rules(
+  script: Str,
+  lacking: Set<Text> = Set(),
+  scope: Scope = :any_message,
+) -> List<Rule> {
   var rules = List<Rule>()
   commands = parse_script(script)
   top = Rule { condition: everything }
@@ -20,7 +26,29 @@ pub fn parse_rules(script: Str, lacking: Set<Text> = Set()) -> List<Rule> {
     fail scan.new(script).error_at(e.offset, e.message)
   }
 
+  mark_second_replies(edit rules, scope)
   rules
+}
+
+// A `vacation` ends the script in an error if it isn't the message's first.
+fn mark_second_replies(edit rules: List<Rule>, scope: Scope) {
+  if rules.sum(rule => rule.unsupported.count(command => command.replies)) < 2 { return }
+  analysis = Analysis(rules, scope)
+  var repliers = List<Size>()
+  for at in 0..rules.size {
+    if not rules[at].unsupported.any(command => command.replies) { continue }
+    var has_replied = repliers.any(earlier => analysis.may_both_run(earlier, at))
+    for edit command in rules[at].unsupported {
+      if not command.replies { continue }
+      if has_replied {
+        command = Unsupported { ..command, removes: :any_flag, is_unfamiliar: true }
+      }
+
+      has_replied = true
+    }
+
+    repliers.push(at)
+  }
 }
 
 // `enclosing` is an empty rule that applies wherever these commands are reached. If a rule is open,
@@ -75,8 +103,7 @@ fn add_commands(
     chain.clear()
     if call.name == "require" { continue }
     if not is_open { rules.push(Rule { ..enclosing, line: call.line, editors }) }
-    may_fail = may_be_error(call, rules)
-    add_command(edit rules[rules.size - 1], call, may_fail)
+    add_command(edit rules[rules.size - 1], call)
     if not is_self_contained(call.name) and not is_ending(call.name) { editors.add(rules.size - 1) }
     if rules[rules.size - 1].stops { editors.clear() }
     is_open = call.name != "stop"
@@ -119,27 +146,14 @@ fn branch_condition(call: Call, lacking: Set<Text>) -> Condition {
   }
 }
 
-// Whether a familiar command in the last of these rules may end the script in an error. That's a
-// `redirect` that isn't known to be good, or a `vacation` that may not be the message's first.
-fn may_be_error(call: Call, rules: [Rule]) -> Bool {
-  match call.name {
-    "redirect" => actions_of(call) is none
-    "vacation" => any at in 0..rules.size {
-      rules[at].unsupported.any(command => command.replies)
-        and not rules[at].stops
-        and not rules[rules.size - 1].earlier_branches.has(at)
-    }
-    else => false
-  }
-}
-
-fn add_command(edit rule: Rule, call: Call, may_fail: Bool) {
+fn add_command(edit rule: Rule, call: Call) {
   if call.name == "stop" and call.arguments.is_empty() {
     rule.stops = true
   } else if actions_of(call) is some(actions) {
     for action in actions { _ = rule.actions.push_unique(action) }
   } else {
-    is_unfamiliar = may_fail or not is_self_contained(call.name)
+    // A `redirect` that isn't known to be good may end the script in an error.
+    is_unfamiliar = call.name == "redirect" or not is_self_contained(call.name)
     rule.unsupported.push(Unsupported {
       description: "the command `{spelled(call)}`",
       saves: call.name is "keep" | "fileinto",
@@ -150,7 +164,7 @@ fn add_command(edit rule: Rule, call: Call, may_fail: Bool) {
   }
 }
 
-// Whether a command leaves the message as it is, and only ends the run if `may_be_error` says so.
+// Whether a command leaves the message as it is, and only ends the run if it's an error.
 fn is_self_contained(name: Str) -> Bool {
   name is "keep" | "fileinto" | "redirect" | "discard" | "vacation" | "notify"
     or name is "addflag" | "setflag" | "removeflag" | "set" | "require"
