@@ -6,7 +6,7 @@ import ./message { Message, Scope }
 import ./old_rules {
   Rule, applies, does_save, is_late, is_saved, may_run, reaches, rule_does, runs, stores_first,
 }
-import ./simplify { simplify }
+import ./simplify { is_impossible, simplify }
 
 // Whether one rule gets in the way of a later one for this message: by being an earlier branch of
 // the same `if`, by changing the message, by stopping, or by saving what the later rule would
@@ -298,7 +298,7 @@ fn Analysis.may_reach(self, condition: Condition, at: Size) -> Bool {
     @may_stop_first(earlier, at) and not condition.excludes(@applying[earlier], @scope)
   })
 
-  @without(all_of([condition, @applying[at]]), stoppers) != nothing
+  not is_impossible(all_of([condition, @applying[at], @avoiding(stoppers)]), @scope)
 }
 
 // Returns the position of the first later rule that may undo this one.
@@ -359,10 +359,10 @@ fn Analysis.may_overlap(self, a: Size, b: Size) -> Bool {
   not @applying[a].excludes(@applying[b], @scope)
 }
 
-// Narrows a condition to the messages that none of the marked rules applies to.
-fn Analysis.without(self, condition: Condition, marks: [Bool]) -> Condition {
+// Returns a condition for exactly the messages that none of the marked rules applies to.
+fn Analysis.avoiding(self, marks: [Bool]) -> Condition {
   roles = marks.map(is_marked => if is_marked { Role.unwanted } else { Role.ignored })
-  simplify(all_of([condition, avoids_unwanted(@rules, roles, @scope)]), @scope)
+  avoids_unwanted(@rules, roles, @scope)
 }
 
 // Returns a condition for exactly the messages that this rule runs on.
@@ -374,7 +374,8 @@ pub fn Analysis.running_condition(self, at: Size) -> Condition {
     }
   }
 
-  @without(@applying[at], List.filled_by(at, earlier => @may_stop_first(earlier, at)))
+  stoppers = List.filled_by(at, earlier => @may_stop_first(earlier, at))
+  simplify(all_of([@applying[at], @avoiding(stoppers)]), @scope)
 }
 
 // Whether the earlier rule may stop a message that this one applies to.
@@ -402,7 +403,7 @@ pub fn Analysis.flagging_condition(self, at: Size, flag: Action) -> Condition {
     @may_store_first(saver, at, flag) and not running.excludes(@applying[saver], @scope)
   })
 
-  @without(running, savers)
+  simplify(all_of([running, @avoiding(savers)]), @scope)
 }
 
 // Whether this rule may delete any message. Its `discard` does nothing to those that are saved.

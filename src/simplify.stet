@@ -1,4 +1,5 @@
 // Makes conditions shorter without changing which messages they match.
+import ./check { Check }
 import ./condition { Condition, all_hold, all_of, nothing }
 import ./message { Message, Scope }
 
@@ -77,4 +78,33 @@ fn rule_out(facts: [Condition], condition: Condition, scope: Scope) -> Bool {
   }
 
   facts.any(fact => fact.excludes(condition, scope))
+}
+
+// Returns true only if no message in the scope meets the condition.
+pub fn is_impossible(condition: Condition, scope: Scope) -> Bool {
+  claim every message: Message {
+    if result and scope.covers(message) { not condition.holds(message) }
+  }
+
+  var guess = Guess {}
+  not guess.meet(condition, scope) and simplify(condition, scope) == nothing
+}
+
+// Checks that don't conflict with one another. Most conditions can be met at the first try, which
+// is far quicker than simplifying them, since negated checks needn't be compared with each other.
+type Guess { wanted: List<Check> = [], negated: List<Check> = [] }
+
+// Adds checks that meet the condition, and returns whether it found them.
+fn Guess.meet(edit self, condition: Condition, scope: Scope) -> Bool {
+  match condition {
+    :all(parts) => parts.all(part => @meet(part, scope))
+    :either(parts) => parts.any(part => @meet(part, scope))
+    :check(check) => {
+      has_conflict = @wanted.any(other => other.excludes(check, scope))
+        or (check.wanted and @negated.any(other => other.excludes(check, scope)))
+      if has_conflict { return false }
+      if check.wanted { @wanted.push(check) } else { @negated.push(check) }
+      true
+    }
+  }
 }

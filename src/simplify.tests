@@ -40,3 +40,9 @@ test "simplifying changes no message's answer" (seed: u64, scope: Scope) {
   shorter = simplify(original, scope)
   for sample in messages_in(scope) { expect shorter.matches(sample) == original.matches(sample) }
 }
+
+test "a guess hides no conflict that simplifying finds" (seed: u64, scope: Scope) {
+  var rng = random.new(seed)
+  condition = all_of(List.filled_by(4, _ => random_condition(edit rng, 2)))
+  expect is_impossible(condition, scope) == (simplify(condition, scope) == nothing)
+}

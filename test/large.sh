@@ -45,6 +45,18 @@ test "$code" = 1
 grep -q '^rule 2500 (line 2500): UNTRANSLATABLE: .* rule 2501 (line 2501) may undo it' report
 grep -q '^Converted 2,499 of 5,000 rules' report
 
+# Any of 1,000 rules may stop the mail of each of 1,000 forwards, but some gets to the reject.
+awk 'BEGIN {
+  for (i = 0; i < 1000; i++)
+    printf "if address \"from\" \"u%d@x\" { redirect :copy \"me@x.example\"; }\n", i
+  for (i = 0; i < 1000; i++) printf "if header :contains \"subject\" \"t%dx\" { stop; }\n", i
+  print "reject \"No\";"
+}' > undone.sieve
+code=0
+timeout 10 "$PROGRAM" convert undone.sieve --out new.txt > report || code=$?
+test "$code" = 1
+test "$(grep -c 'rule 2001 (line 2001) may undo it$' report)" = 1000
+
 # Each of 3,000 redirects shares a sender with the next, so they're held back one at a time.
 awk 'BEGIN {
   for (i = 0; i < 3000; i++)
