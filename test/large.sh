@@ -34,6 +34,18 @@ test "$code" = 1
 grep -q 'UNTRANSLATABLE: splitting its condition went past --max-parts 100' report
 grep -q '^rule 1000 (line 1000): HELD BACK' report
 
+# Each of 30 deletes has to skip every other one of 300 rules, which takes too many filters.
+awk 'BEGIN {
+  test = "if header :contains \"subject\""
+  for (i = 0; i < 30; i++) printf "%s \"spam%dx\" { discard; }\n", test, i
+  for (i = 0; i < 300; i++)
+    printf "%s \"topic%dx\" { %s; stop; }\n", test, i, i % 2 ? "fileinto \"f" i "\"" : "discard"
+}' > topics.sieve
+code=0
+timeout 10 "$PROGRAM" convert topics.sieve --out new.txt --one-sender > report || code=$?
+test "$code" = 1
+grep -q '^Converted 120 of 330 rules into 120 filters' report
+
 # Each of 2,500 flags has to be checked against 2,500 later commands. Only the last can be undone.
 awk 'BEGIN {
   for (i = 0; i < 2500; i++) printf "if address \"from\" \"u%d@x\" { addflag \"f\"; }\n", i
