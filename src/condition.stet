@@ -73,7 +73,7 @@ pub fn all_of(parts: [Condition]) -> Condition {
     }
   }
 
-  if joined is [only] { only } else { :all(joined) }
+  if joined.size == 1 { joined.remove(0) } else { :all(joined) }
 }
 
 // Joins conditions with "or", in the same way.
@@ -82,7 +82,16 @@ pub fn any_of(parts: [Condition]) -> Condition {
     result.holds(message) == any part in parts { part.holds(message) }
   }
 
-  all_of(parts.map(part => part.negated())).negated()
+  var joined = List<Condition>()
+  for part in parts {
+    match part {
+      :either(inner) => joined.extend(inner)
+      :all([]) => return everything
+      else => joined.push(part)
+    }
+  }
+
+  if joined.size == 1 { joined.remove(0) } else { :either(joined) }
 }
 
 // Returns true only if no message in the scope meets both conditions. It may miss a conflict that

@@ -36,8 +36,9 @@ pub fn join_lists(condition: Condition) -> Joined {
     :all(parts) | :either(parts) => {
       is_either = condition is :either(_)
       by_text = join_by(:text, parts.map(join_lists), wanted: is_either)
-      joined = join_by(:header, by_text, wanted: is_either)
-      if joined is [only] { only } else if is_either { :either(joined) } else { :all(joined) }
+      var joined = join_by(:header, by_text, wanted: is_either)
+      if joined.size == 1 { return joined.remove(0) }
+      if is_either { :either(joined) } else { :all(joined) }
     }
   }
 }
@@ -46,13 +47,13 @@ type Difference = text | header
 
 // Joins the lists that want this answer and have only this difference. Each takes the place of its
 // first member.
-fn join_by(difference: Difference, parts: [Joined], wanted: Bool) -> List<Joined> {
+fn join_by(difference: Difference, take parts: List<Joined>, wanted: Bool) -> List<Joined> {
   claim every message: Message {
-    any_answers(result, wanted, message) == any_answers(parts, wanted, message)
+    any_answers(result, wanted, message) == any_answers(old parts, wanted, message)
   }
 
   var joined = List<Joined>()
-  for part in parts {
+  for part in take parts {
     if part is :list(list) and list.wanted == wanted {
       add_list(edit joined, list, difference)
     } else {

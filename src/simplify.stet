@@ -17,6 +17,40 @@ pub fn simplify(condition: Condition, scope: Scope) -> Condition {
   }
 }
 
+// Joins the parts of an "and" that was simplified, with one of them replaced by some of that part's
+// options. The others have had their say in those options, which may be nested deeply. So there's
+// no more to do, unless the options settle something in the others.
+pub fn simplify_narrowed(
+  parts: [Condition],
+  at: Size,
+  options: Condition,
+  scope: Scope,
+) -> Condition {
+  require at < parts.size
+  claim every message: Message {
+    if scope.covers(message) {
+      result.holds(message)
+        == (all_hold(parts[..at], message)
+          and options.holds(message)
+          and all_hold(parts[at + 1..], message))
+    }
+  }
+
+  narrowed = all_of([all_of(parts[..at]), options, all_of(parts[at + 1..])])
+  settles_more = any other in 0..parts.size {
+    other != at and settles(options, parts[other], scope)
+  }
+
+  if settles_more { simplify(narrowed, scope) } else { narrowed }
+}
+
+// Whether the fact is known to decide the condition, or any part of it.
+fn settles(fact: Condition, condition: Condition, scope: Scope) -> Bool {
+  fact.excludes(condition, scope)
+    or fact.excludes(condition.negated(), scope)
+    or (condition is :all(parts) | :either(parts) and parts.any(part => settles(fact, part, scope)))
+}
+
 // Simplifies a condition for just the messages that meet all of `facts`.
 fn simplify_given(facts: [Condition], condition: Condition, scope: Scope) -> Condition {
   claim every message: Message {

@@ -1,9 +1,9 @@
 // Splits a long condition into shorter ones, which together match the same messages.
 import ./check { Check }
-import ./condition { Condition, all_of, any_of, nothing }
+import ./condition { Condition, any_of, nothing }
 import ./message { Message, Scope }
 import ./notation { length_of }
-import ./simplify { simplify }
+import ./simplify { simplify_narrowed }
 
 pub type Positive = Int where it >= 1
 
@@ -44,21 +44,24 @@ pub fn split(condition: Condition, limits: Limits, scope: Scope) -> List<Conditi
       continue
     }
 
-    (first, second) = halve(next) else fail SplitError.indivisible(length)
+    (first, second) = halve(next, scope) else fail SplitError.indivisible(length)
     if count == limits.max_parts { fail SplitError.too_many_parts }
     count += 1
-    pending.push(simplify(second, scope))
-    pending.push(simplify(first, scope))
+    pending.push(second)
+    pending.push(first)
   }
 
   parts
 }
 
-// Cuts the condition's longest "or" in two, and keeps the rest of the condition in both halves.
-fn halve(condition: Condition) -> (Condition, Condition)? {
+// Cuts the condition's longest "or" in two, and keeps the rest of the condition in both halves. If
+// the condition was simplified, so are they.
+fn halve(condition: Condition, scope: Scope) -> (Condition, Condition)? {
   claim if result is some((first, second)) {
     every message: Message {
-      condition.holds(message) == (first.holds(message) or second.holds(message))
+      if scope.covers(message) {
+        condition.holds(message) == (first.holds(message) or second.holds(message))
+      }
     }
   }
 
@@ -68,13 +71,13 @@ fn halve(condition: Condition) -> (Condition, Condition)? {
       middle = options.size.ceil_div(2)
       in_order = (any_of(options[..middle]), any_of(options[middle..]))
       by_text = halve_by_text(options)
-      if longer_half(by_text) < longer_half(in_order) { by_text } else { in_order }
+      is_shorter = by_text != in_order and longer_half(by_text) < longer_half(in_order)
+      if is_shorter { by_text } else { in_order }
     }
     :all(parts) => {
       at = try parts.find_max_by(part => if part is :check(_) { 0 } else { length_of(part) })
-      (first, second) = try halve(parts[at])
-      (earlier, later) = (all_of(parts[..at]), all_of(parts[at + 1..]))
-      (all_of([earlier, first, later]), all_of([earlier, second, later]))
+      (first, second) = try halve(parts[at], scope)
+      (simplify_narrowed(parts, at, first, scope), simplify_narrowed(parts, at, second, scope))
     }
   }
 }

@@ -1,5 +1,8 @@
-import ./examples { about, over, sent_to }
+import random
+import ./condition { all_of }
+import ./examples { about, over, random_condition, sent_to }
 import ./notation { condition_text }
+import ./simplify { simplify }
 
 fn parts_of(condition: Condition, max_length: Positive, max_parts: Positive = 100) -> List<Text> {
   split(condition, Limits { max_length, max_parts }, :any_message).map(condition_text)
@@ -43,3 +46,14 @@ test "the number of parts is limited" {
 }
 
 test "a condition that nothing meets needs no filter" { expect parts_of(nothing, 1).is_empty() }
+
+test "each half of a simplified condition is as simple as it can be made" (
+  seed: u64,
+  scope: Scope,
+) {
+  var rng = random.new(seed)
+  whole = simplify(all_of(List.filled_by(3, _ => random_condition(edit rng, 2))), scope)
+  if whole == nothing or whole.first_unknown() is not none { return }
+  (first, second) = halve(whole, scope) else return
+  expect simplify(first, scope) == first and simplify(second, scope) == second
+}
