@@ -983,6 +983,21 @@ test "a delete that can't skip just that mail is dropped, and holds nothing back
   })
 }
 
+test "a delete isn't refused for the length of a filter that isn't written" with scenarios {
+  script = [
+    `require "copy";`,
+    `redirect :copy "me@x.example";`,
+    `if header :contains "subject" "a very long subject" { discard; }`,
+  ].join("\n")
+  with_rules("", () => {
+    expect report_on(script, "--no-forward --max-length {each(37, 38)}") == [
+      `rule 1 (line 2): 0 filters; IN PART: it forwards to "me@x.example"`,
+      "rule 2 (line 3): 0 filters; IN PART: its delete skips mail that rule 1 (line 2) may forward",
+      "Converted 0 of 2 rules, and 2 in part, into 0 filters.",
+    ]
+  })
+}
+
 test "a delete is held back as ever for a forward that's left out" with scenarios {
   with_rules("", () => {
     script = each(
