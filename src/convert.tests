@@ -2,6 +2,7 @@ import random
 import ./condition { all_of, any_of, everything }
 import ./examples { about, body_test, in_body, messages_in, over, random_condition }
 import ./filter { run_filters }
+import ./notation { length_of }
 import ./old_rules { run_rules }
 
 const roomy = Limits { max_length: 100_000, max_parts: 100 }
@@ -112,4 +113,19 @@ test "dropping forwards leaves out no more rules, and changes only those that fo
 test "a delete that has room skips just the forwarded mail" (seed: u64, scope: Scope) {
   outcomes = convert(random_rules(seed), Limits { ..roomy, can_forward: false }, scope)
   expect not outcomes.any(outcome => outcome.gaps().spared is some(:all_mail(_)))
+}
+
+test "a limit that every written filter fits changes nothing" (
+  seed: u64,
+  scope: Scope,
+  can_forward: Bool,
+) {
+  // The forward meets most of the mail that the other rules delete.
+  forwarding = Rule { condition: each(copy everything, over(10)), actions: [:forward("me@x")] }
+  rules = random_rules(seed) + [forwarding]
+  if rules.any(rule => rule.condition.first_unknown() is not none) { return }
+  outcomes = convert(rules, Limits { ..roomy, can_forward }, scope)
+  lengths = outcomes.flat_map(outcome => outcome.filters.map(filter => length_of(filter.condition)))
+  tight = Limits { max_length: lengths.max() else 1, max_parts: 1, can_forward }
+  expect convert(rules, tight, scope) == outcomes
 }
