@@ -87,7 +87,8 @@ These cover lists and every header, however many recipients or repeated headers 
   later rule can hold it back for that delete, or make it untranslatable by maybe saving its mail.
 - Any other delete that isn't left out skips the mail that a dropped forward sent, in filters of its
   own. Its line names the first rule that may forward that mail. If no filter within the limits can
-  skip just that mail, the whole delete is dropped, and the rule still isn't left out.
+  skip just that mail, the whole delete is dropped, and the rule still isn't left out. It doesn't
+  matter how long the delete would have been if it had skipped nothing.
 - A sample's size counts each line ending as two bytes. Its result is unknown if an untranslatable
   test or command may affect it.
 - The filters that could be converted are written even if other rules are left out. `--out` replaces

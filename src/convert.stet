@@ -1,8 +1,10 @@
 // Converts ordered rules to independent filters, and says what became of each rule.
 import ./check { Unknown }
-import ./condition { Condition }
+import ./condition { Condition, nothing }
 import ./exclusions { Analysis, intercepts, is_never_late, is_undisturbed }
-import ./filter { Action, Filter, add_action, filters_do, has_no_forward, never_forward }
+import ./filter {
+  Action, Filter, add_action, filters_do, has_no_forward, never_forward, without_action,
+}
 import ./holding { blames_earlier, hold_back_deletes, is_explained, names_forwarder, needs }
 import ./message { Message, Scope }
 import ./notation { length_of }
@@ -425,6 +427,7 @@ fn rule_filters(analysis: Analysis, at: Size, limits: Limits, has_late_flag: Boo
   if actions.is_empty() { return [] }  // Working out the exclusions can take long.
 
   running = analysis.running_condition(at)
+  deleting = if actions.has(:delete) { analysis.deleting_condition(at) } else { nothing }
   var unsplit: List<Filter> = [Filter { condition: running, actions: [] }]
   for done, action in actions {
     invariant every message: Message {
@@ -439,14 +442,21 @@ fn rule_filters(analysis: Analysis, at: Size, limits: Limits, has_late_flag: Boo
     invariant limits.can_forward or never_forward(unsplit)
 
     match action {
-      :delete => add_action(edit unsplit, analysis.deleting_condition(at), action)
+      :delete => add_action(edit unsplit, deleting, action)
       :flag(_) if has_late_flag =>
         add_action(edit unsplit, analysis.flagging_condition(at, action), action)
       else => add_action(edit unsplit, running, action)
     }
   }
 
-  split_filters(unsplit, limits, analysis.scope)
+  split_filters(unsplit, limits, analysis.scope) catch problem {
+    if limits.can_forward or problem is not :too_long(_) { fail problem }
+
+    // A delete that may meet forwarded mail is later replaced or held back, so it needn't fit.
+    deletes: List<Filter> = [Filter { condition: deleting, actions: [:delete] }]
+    if analysis.first_forwarder(at, deletes) is none { fail problem }
+    split_filters(without_action(unsplit, :delete), limits, analysis.scope) + deletes
+  }
 }
 
 fn split_filters(unsplit: [Filter], limits: Limits, scope: Scope) -> List<Filter> {

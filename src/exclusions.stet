@@ -431,7 +431,8 @@ pub fn Analysis.deleting_condition(self, at: Size) -> Condition {
     }
   }
 
-  simplify(all_of([@running_condition(at), @saving_condition(at).negated()]), @scope)
+  (running, saving) = (@running_condition(at), @saving_condition(at))
+  if saving == nothing { running } else { simplify(all_of([running, saving.negated()]), @scope) }
 }
 
 // Returns a condition that says which of the messages that this rule runs on are saved.

@@ -998,6 +998,30 @@ test "a delete isn't refused for the length of a filter that isn't written" with
   })
 }
 
+test "a delete's length counts as it would be written, if at all" with scenarios {
+  with_rules("", () => {
+    long = `header :contains "subject" "a very long subject"`
+    (forwarding, options) = ("if size :over 9 \{ {to_books} }", "--no-forward --max-length 37")
+    _ = report_on(
+      "{forwarding} if anyof (allof (size :over 9, {long}), size :under 5) \{ discard; }",
+      options,
+    )
+    expect written() == ["when size under 5", "then delete"]
+
+    expect report_on("{forwarding} if {long} \{ discard; }", options)[1]
+      .starts_with("rule 2 (line 1): 0 filters; IN PART: its delete is dropped, since no filter")
+    expect report_on("if {long} \{ discard; } {forwarding_totals}", options)[0]
+      == "rule 1 (line 1): HELD BACK: rule 2 (line 1) may forward what it deletes"
+
+    // The flag's filter would be written, and so would a delete that meets no forward.
+    too_long = each(
+      "{to_books} if {long} \{ discard; addflag \"f\"; }",
+      "if false \{ {to_books} } if {long} \{ discard; }",
+    )
+    expect report_on(too_long, options)[1].contains("UNTRANSLATABLE: a condition of 38 characters")
+  })
+}
+
 test "a delete is held back as ever for a forward that's left out" with scenarios {
   with_rules("", () => {
     script = each(

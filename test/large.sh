@@ -144,3 +144,14 @@ code=0
 test "$code" = 1
 grep -q '^Converted 0 of 5,000 rules, and 5,000 in part, into 2,500 filters' report
 test "$(grep -c '^when sender is "v[0-9]*@x"$' new.txt)" = 2500
+
+# All mail was forwarded, so none of 300 deletes needs a filter, though most would be too long.
+awk 'BEGIN {
+  print "redirect :copy \"me@x.example\";"
+  for (i = 0; i < 300; i++)
+    printf "if address [\"to\", \"cc\"] \"u%d@x.example\" { discard; stop; }\n", i
+}' > unwritten.sieve
+code=0
+"$PROGRAM" convert unwritten.sieve --out new.txt --no-forward > report || code=$?
+test "$code" = 1
+grep -q '^Converted 0 of 301 rules, and 301 in part, into 0 filters' report
