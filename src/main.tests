@@ -527,6 +527,23 @@ test "a flag that's always late gets no filter" with scenarios {
   })
 }
 
+test "a flag that's dropped isn't said to have had no effect" with scenarios {
+  script = [
+    `require ["fileinto", "imap4flags"];`,
+    `fileinto "A";`,
+    `if size :over 1 { addflag "x"; }`,
+    `fileinto "B";`,
+  ].join("\n")
+  with_rules("", () => {
+    expect report_on(script) == [
+      "rule 1 (line 2): 1 filter",
+      "rule 2 (line 3): 0 filters; IN PART: it adds a flag after rule 1 (line 2) may store the message",
+      "rule 3 (line 4): 1 filter",
+      "Converted 2 of 3 rules, and 1 in part, into 2 filters.",
+    ]
+  })
+}
+
 test "each of a rule's flags goes on the messages that it was in time for" with scenarios {
   with_rules("", () => {
     _ = report_on(
