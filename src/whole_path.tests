@@ -139,6 +139,7 @@ data Reported {
   line: Int,
   is_left_out: Bool,
   is_in_part: Bool,
+  needs_no_filter: Bool,
   drops_delete: Bool,
   skips_deletes: Bool,
   forwards: List<Text>,
@@ -151,6 +152,7 @@ fn reported_rules(report: Str) -> List<Reported> {
       line: name.words().last()?.to_int() else panic("expected a line number"),
       is_left_out: status.starts_with("UNTRANSLATABLE") or status.starts_with("HELD BACK"),
       is_in_part: status.contains("; IN PART: "),
+      needs_no_filter: status.starts_with("needs no filter"),
       drops_delete: status.contains("its delete is dropped"),
       skips_deletes: status.contains("its delete skips"),
       forwards: if status.cut_text("it forwards to ").1 is some(addresses) {
@@ -191,6 +193,7 @@ fn expect_converted_rules_kept(
   reported = reported_rules(report)
   written = filter_file(rules, outcomes, scope)
   expect written.count("# Left out") == reported.count(rule => rule.is_left_out)
+  expect not reported.any(rule => rule.needs_no_filter and rule.is_in_part)
 
   if limits.can_forward {
     expect reported.all(
@@ -214,6 +217,9 @@ fn expect_converted_rules_kept(
       is_spared = step is :discard and (rule.drops_delete or (rule.skips_deletes and is_forwarded))
       not rule.is_left_out and not is_late and not is_spared and not rule.forwards.has(step.effect)
     })
+
+    // Nothing is lost with a rule that's said to need no filter.
+    expect run.actions_from((_, line) => rule_on(line, reported).needs_no_filter).is_empty()
 
     // Whatever is left out, mail that's deleted still goes everywhere that it used to.
     if actual.has("delete") {
