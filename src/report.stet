@@ -90,8 +90,7 @@ spec fn is_tested(outcomes: [Outcome], header: Text) -> Bool {
 
 fn converted_status(rule: Rule, outcome: Outcome, outcomes: [Outcome]) -> Text {
   if rule.actions.is_empty() { return "needs no filter, since it has no actions of its own" }
-  has_dropped = not outcome.gaps().addresses.is_empty() or outcome.spares()
-  status = if outcome.filters.is_empty() and not has_dropped {
+  status = if outcome.filters.is_empty() and outcome.is_converted() {
     "needs no filter, since it never has any effect"
   } else {
     outcome.filters.size.with_noun("filter", "filters")
