@@ -71,6 +71,40 @@ test "--one-sender drops exclusions, and the limits decide what's split" with sc
   })
 }
 
+test "--one-sender isn't advised if it would change nothing" with scenarios {
+  script = [
+    `require "fileinto";`,
+    `if exists "List-Id" { fileinto "Lists"; stop; }`,
+    `if address "to" "family@me.example" { fileinto "Family"; }`,
+  ].join("\n")
+  with_rules("", () => {
+    expect report_on(script, "--max-length 40") == [
+      "rule 1 (line 2): 1 filter",
+      "rule 2 (line 3): UNTRANSLATABLE: a condition of 60 characters can't be split to fit"
+        + " --max-length 40",
+      "Converted 1 of 2 rules into 1 filter.",
+      "The filters need these headers: list-id.",
+    ]
+  })
+}
+
+test "--one-sender is advised if it would make a late flag fit" with scenarios {
+  script = [
+    `require ["fileinto", "imap4flags"];`,
+    `if address "from" "ann@x.example" { fileinto "Ann"; }`,
+    `if address "from" "bob@x.example" { addflag "x"; }`,
+  ].join("\n")
+  with_rules("", () => {
+    expect report_on(script, "--max-length 40") == [
+      "rule 1 (line 2): 1 filter",
+      "rule 2 (line 3): UNTRANSLATABLE: a condition of 59 characters can't be split to fit"
+        + " --max-length 40",
+      "Converted 1 of 2 rules into 1 filter.",
+      "If the new service refuses mail with two senders or subjects, try --one-sender.",
+    ]
+  })
+}
+
 test "exclusions from different rules are joined, and counted as they're written" with scenarios {
   script = [
     `require ["fileinto"];`,
