@@ -506,6 +506,32 @@ test "a vacation is only an error for mail that may have had another" {
   expect not rules.any(rule => rule.is_unfamiliar())
 }
 
+const single_valued_tests: List<Test> = [
+  :text(:address, :exact, ["ann@x"]),
+  :text(:address, :exact, ["bob@y", "cy@x"]),
+  :text(:subject, :exact, ["big"]),
+  :text(:subject, :exact, ["sale"]),
+  :text(:to, :exact, ["ann@x"]),
+  :text(:subject, :inner_star, [""]),
+]
+
+test "--one-sender is advised just if a rule that's too long fits with it" (
+  seed: u64,
+  scope: Scope,
+  can_forward: Bool,
+) {
+  (_, rules) = overlapping_script(seed, single_valued_tests)
+  limits = Limits { max_length: each(20, 30, 50), max_parts: each(1, 9), can_forward }
+  (outcomes, with_option) = (convert(rules, limits, scope), convert(rules, limits, :one_sender))
+  would_help = any at in 0..rules.size {
+    outcomes[at].verdict is :untranslatable(:too_long(_))
+      and with_option[at].verdict is not :untranslatable(_)
+  }
+
+  report = conversion_report(rules, outcomes, limits, scope)
+  expect report.ends_with("try --one-sender.\n") == would_help
+}
+
 fn listed(actions: Set<Text>) -> Text {
   if actions.is_empty() { "left alone" } else { actions.keys().sorted().join(", ") }
 }
