@@ -44,6 +44,7 @@ pub data Outcome { verdict: Verdict, interceptors: List<Size>, filters: List<Fil
 
 pub fn Outcome.is_converted(self) -> Bool { @verdict is :converted }
 pub fn Outcome.is_left_out(self) -> Bool { @verdict is :untranslatable(_) | :held_back(_) }
+fn Outcome.is_too_long(self) -> Bool { @verdict is :untranslatable(:too_long(_)) }
 
 pub fn Outcome.gaps(self) -> Gaps {
   if @verdict is :in_part(gaps) { gaps } else { Gaps {} }
@@ -372,6 +373,22 @@ fn convert_next(analysis: Analysis, outcomes: [Outcome], limits: Limits) -> Outc
 
   verdict: Verdict = if gaps == Gaps {} { :converted } else { :in_part(gaps) }
   Outcome { verdict, interceptors, filters }
+}
+
+// Whether any rule that was too long would fit if each message had one sender and one subject.
+pub fn one_sender_would_help(rules: [Rule], outcomes: [Outcome], limits: Limits) -> Bool {
+  require outcomes.size == rules.size
+
+  if not outcomes.any(outcome => outcome.is_too_long()) { return false }
+  analysis = Analysis(rules, :one_sender)
+  for at, outcome in outcomes {
+    if not outcome.is_too_long() { continue }
+    has_late_flag = not analysis.early_savers(at).is_empty()
+    _ = rule_filters(analysis, at, limits, has_late_flag) catch _ { continue }
+    return true
+  }
+
+  false
 }
 
 // Returns the first of these rules that's left out, and may run on the next rule's mail.

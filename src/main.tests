@@ -778,8 +778,9 @@ test "the report names just the headers that the written filters test" with scen
     expect report_on(unwritten).last()?.starts_with("Converted ") == true
 
     // An exclusion counts, and the line comes before any advice.
-    write_file("old", `if exists "B" { stop; } keep; if header "a" "long" { keep; }`)
-    expect run_command("convert old -o new --max-length 20").stdout.lines()[3..] == [
+    one_sender = `allof (address "from" "a@x", not address "from" "b@x")`
+    write_file("old", "if exists \"B\" \{ stop; } keep; if {one_sender} \{ keep; }")
+    expect run_command("convert old -o new --max-length 40").stdout.lines()[3..] == [
       "Converted 2 of 3 rules into 1 filter.",
       "The filters need these headers: b.",
       "If the new service refuses mail with two senders or subjects, try --one-sender.",

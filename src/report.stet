@@ -1,6 +1,6 @@
 // The two results of a conversion: the file of new filters, and a report on every rule.
 import json
-import ./convert { Gaps, Outcome, Problem, Spared }
+import ./convert { Gaps, Outcome, Problem, Spared, one_sender_would_help }
 import ./filter { add_filter_headers, filters_test }
 import ./message { Scope }
 import ./notation { filter_text }
@@ -49,11 +49,7 @@ pub fn conversion_report(rules: [Rule], outcomes: [Outcome], limits: Limits, sco
     text.add("The filters need these headers: {headers.join(", ")}.\n")
   }
 
-  has_long_exclusions = outcomes.any(outcome => {
-    outcome.verdict is :untranslatable(:too_long(_)) and not outcome.interceptors.is_empty()
-  })
-
-  if has_long_exclusions and scope is :any_message {
+  if scope is :any_message and one_sender_would_help(rules, outcomes, limits) {
     text.add("If the new service refuses mail with two senders or subjects, try --one-sender.\n")
   }
 
