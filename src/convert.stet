@@ -3,7 +3,8 @@ import ./check { Unknown }
 import ./condition { Condition, nothing }
 import ./exclusions { Analysis, intercepts, is_never_late, is_undisturbed }
 import ./filter {
-  Action, Filter, add_action, filters_do, has_no_forward, never_forward, without_action,
+  Action, Filter, add_action, deletes_among, filters_do, has_no_forward, never_forward,
+  without_action,
 }
 import ./holding { blames_earlier, hold_back_deletes, is_explained, names_forwarder, needs }
 import ./message { Message, Scope }
@@ -305,6 +306,19 @@ pub spec fn all_fit(filters: [Filter], limits: Limits) -> Bool {
   every filter in filters { length_of(filter.condition) <= limits.max_length }
 }
 
+// Whether the filters fit, apart from a delete that `spare_forwarded` is sure to replace.
+pub spec fn will_fit(filters: [Filter], analysis: Analysis, at: Size, limits: Limits) -> Bool {
+  require at < analysis.rules.size
+
+  all_fit(filters, limits)
+    or (not limits.can_forward
+      and not analysis.rules[at].forwards()
+      and analysis.first_forwarder(at, deletes_among(filters)) is not none
+      and every filter in filters {
+        length_of(filter.condition) <= limits.max_length or filter.actions == [:delete]
+      })
+}
+
 // A rule's filters do just what it did, apart from its gaps, or nothing if it's left out.
 pub spec fn is_faithful(outcome: Outcome, rules: [Rule], at: Int, scope: Scope) -> Bool {
   every message: Message {
@@ -350,6 +364,10 @@ fn convert_next(analysis: Analysis, outcomes: [Outcome], limits: Limits) -> Outc
 
   if analysis.undoer(at) is some(later) {
     return Outcome { verdict: :untranslatable(:undone(later)), interceptors }
+  }
+
+  prove every message: Message {
+    if analysis.scope.covers(message) { is_undisturbed(analysis.rules, at, message) }
   }
 
   savers = analysis.early_savers(at)
@@ -437,7 +455,7 @@ fn rule_filters(analysis: Analysis, at: Size, limits: Limits, has_late_flag: Boo
     }
   }
 
-  claim if succeeds { all_fit(result, limits) }
+  claim if succeeds { will_fit(result, analysis, at, limits) }
   claim if succeeds and not limits.can_forward { never_forward(result) }
 
   actions = kept_actions(analysis.rules[at], limits)
@@ -467,7 +485,9 @@ fn rule_filters(analysis: Analysis, at: Size, limits: Limits, has_late_flag: Boo
   }
 
   split_filters(unsplit, limits, analysis.scope) catch problem {
-    if limits.can_forward or problem is not :too_long(_) { fail problem }
+    if limits.can_forward or not actions.has(:delete) or problem is not :too_long(_) {
+      fail problem
+    }
 
     // A delete that may meet forwarded mail is later replaced or held back, so it needn't fit.
     deletes: List<Filter> = [Filter { condition: deleting, actions: [:delete] }]
@@ -481,17 +501,23 @@ fn split_filters(unsplit: [Filter], limits: Limits, scope: Scope) -> List<Filter
     act_alike(result, unsplit, scope) and all_fit(result, limits)
   }
 
-  claim if succeeds and never_forward(unsplit) { never_forward(result) }
+  claim if succeeds { has_actions_of(result, unsplit) }
 
   var filters = List<Filter>()
   for done, filter in unsplit {
     invariant act_alike(filters, unsplit[..done], scope) and all_fit(filters, limits)
-    invariant if never_forward(unsplit) { never_forward(filters) }
+    invariant has_actions_of(filters, unsplit)
 
     filters += filters_for(filter.condition, filter.actions, limits, scope)
   }
 
   filters
+}
+
+spec fn has_actions_of(parts: [Filter], filters: [Filter]) -> Bool {
+  every part in parts {
+    any filter in filters { part.actions == filter.actions }
+  }
 }
 
 spec fn act_alike(first: [Filter], second: [Filter], scope: Scope) -> Bool {
@@ -521,7 +547,9 @@ pub fn filters_for(
   }
 
   claim if succeeds { all_fit(result, limits) }
-  claim if succeeds and has_no_forward(actions) { never_forward(result) }
+  claim if succeeds {
+    every filter in result { filter.actions == actions }
+  }
 
   if actions.is_empty() { return [] }
   if condition.first_unknown() is some(unknown) { fail Problem.unknown_test(unknown) }

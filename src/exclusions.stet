@@ -1,10 +1,11 @@
 // Works out which earlier rules can intercept each rule, and turns the order into conditions.
-import ./branches { Role, avoids_unwanted, meets_wanted }
+import ./branches { Role, avoids_marked, ignores_all, meets_wanted }
 import ./condition { Condition, all_hold, all_of, any_of, everything, nothing }
 import ./filter { Action, Filter, filters_do }
 import ./message { Message, Scope }
 import ./old_rules {
-  Rule, applies, does_save, is_late, is_saved, may_run, reaches, rule_does, runs, stores_first,
+  Rule, applies, does_save, first_stop_runs, is_late, is_saved, may_run, reaches, rule_does, runs,
+  stores_first,
 }
 import ./simplify { is_impossible, simplify }
 
@@ -249,8 +250,9 @@ pub fn Analysis.may_forward_deleted(self, other: Size, at: Size, filters: [Filte
   filters.any(filter => filter.actions.has(:delete) and @may_reach(filter.condition, other))
 }
 
-// Returns the position of the first other rule that may forward what this one's filters delete.
-pub fn Analysis.first_forwarder(self, at: Size, filters: [Filter]) -> Size? {
+// Returns the position of the first other rule that may forward what these filters of this one
+// delete.
+pub fn Analysis.first_forwarder(self, at: Size, deletes: [Filter]) -> Size? {
   require at < @rules.size
   claim if result is some(other) {
     other < @rules.size and @rules[other].forwards() and @rules[at].actions.has(:delete)
@@ -261,13 +263,12 @@ pub fn Analysis.first_forwarder(self, at: Size, filters: [Filter]) -> Size? {
       if result is none
           and other != at
           and @scope.covers(message)
-          and filters_do(filters, message, :delete) {
+          and filters_do(deletes, message, :delete) {
         not relies_on_forward(@rules, other, at, message)
       }
     }
   }
 
-  deletes = filters.filter(filter => filter.actions.has(:delete))
   if deletes.is_empty() { return none }
   for earlier in 0..at {
     is_cut_off = @rules[earlier].stops or @rules[at].earlier_branches.has(earlier)
@@ -298,7 +299,10 @@ fn Analysis.may_reach(self, condition: Condition, at: Size) -> Bool {
     @may_stop_first(earlier, at) and not condition.excludes(@applying[earlier], @scope)
   })
 
-  not is_impossible(all_of([condition, @applying[at], @avoiding(stoppers)]), @scope)
+  not is_impossible(
+    all_of([condition, @applying[at], avoids_marked(@rules, stoppers, @scope)]),
+    @scope,
+  )
 }
 
 // Returns the position of the first later rule that may undo this one.
@@ -359,12 +363,6 @@ fn Analysis.may_overlap(self, a: Size, b: Size) -> Bool {
   not @applying[a].excludes(@applying[b], @scope)
 }
 
-// Returns a condition for exactly the messages that none of the marked rules applies to.
-fn Analysis.avoiding(self, marks: [Bool]) -> Condition {
-  roles = marks.map(is_marked => if is_marked { Role.unwanted } else { Role.ignored })
-  avoids_unwanted(@rules, roles, @scope)
-}
-
 // Returns a condition for exactly the messages that this rule runs on.
 pub fn Analysis.running_condition(self, at: Size) -> Condition {
   require at < @rules.size
@@ -375,7 +373,7 @@ pub fn Analysis.running_condition(self, at: Size) -> Condition {
   }
 
   stoppers = List.filled_by(at, earlier => @may_stop_first(earlier, at))
-  simplify(all_of([@applying[at], @avoiding(stoppers)]), @scope)
+  simplify(all_of([@applying[at], avoids_marked(@rules, stoppers, @scope)]), @scope)
 }
 
 // Whether the earlier rule may stop a message that this one applies to.
@@ -403,7 +401,7 @@ pub fn Analysis.flagging_condition(self, at: Size, flag: Action) -> Condition {
     @may_store_first(saver, at, flag) and not running.excludes(@applying[saver], @scope)
   })
 
-  simplify(all_of([running, @avoiding(savers)]), @scope)
+  simplify(all_of([running, avoids_marked(@rules, savers, @scope)]), @scope)
 }
 
 // Whether this rule may delete any message. Its `discard` does nothing to those that are saved.
@@ -447,7 +445,23 @@ fn Analysis.saving_condition(self, at: Size) -> Condition {
   }
 
   if @rules[at].saves() { return everything }
-  meets_wanted(@rules, List.filled_by(@rules.size, other => @saving_role(other, at)), @scope)
+  roles = List.filled_by(@rules.size, other => @saving_role(other, at))
+  prove every message: Message {
+    every other in 0..@rules.size {
+      if @scope.covers(message)
+          and runs(@rules, at, message)
+          and is_undisturbed(@rules, at, message)
+          and roles[other] is :wanted
+          and applies(@rules, other, message)
+          and ignores_all(@rules, roles, 0, other, message) {
+        runs(@rules, other, message)
+      }
+    }
+  } by {
+    first_stop_runs(@rules, other, message)
+  }
+
+  meets_wanted(@rules, roles, @scope)
 }
 
 fn Analysis.saving_role(self, other: Size, at: Size) -> Role {
@@ -474,6 +488,21 @@ pub fn Analysis.forwarding_condition(self, at: Size, forwarders: Set<Int>) -> Co
   }
 
   roles = List.filled_by(@rules.size, other => @forwarding_role(other, at, forwarders))
+  prove every message: Message {
+    every other in 0..@rules.size {
+      if @scope.covers(message)
+          and rule_does(@rules, at, message, :delete)
+          and is_undisturbed(@rules, at, message)
+          and roles[other] is not :ignored
+          and applies(@rules, other, message)
+          and ignores_all(@rules, roles, 0, other, message) {
+        runs(@rules, other, message)
+      }
+    }
+  } by {
+    first_stop_runs(@rules, other, message)
+  }
+
   meets_wanted(@rules, roles, @scope)
 }
 

@@ -48,6 +48,10 @@ pub fn add_action(edit filters: List<Filter>, condition: Condition, action: Acti
   }
 }
 
+pub fn deletes_among(filters: [Filter]) -> List<Filter> {
+  filters.filter(filter => filter.actions.has(:delete))
+}
+
 // Leaves out any filter that has no other action.
 pub fn without_action(filters: [Filter], action: Action) -> List<Filter> {
   claim every message: Message {
@@ -58,7 +62,9 @@ pub fn without_action(filters: [Filter], action: Action) -> List<Filter> {
   }
 
   claim every left in result {
-    any filter in filters { identical(filter.condition, left.condition) }
+    not left.actions.has(action) and any filter in filters {
+      identical(filter.condition, left.condition) and filter.actions != [action]
+    }
   }
 
   claim if never_forward(filters) { never_forward(result) }

@@ -35,10 +35,14 @@ pub fn join_lists(condition: Condition) -> Joined {
     :check(check) => :check(check)
     :all(parts) | :either(parts) => {
       is_either = condition is :either(_)
-      by_text = join_by(:text, parts.map(join_lists), wanted: is_either)
-      var joined = join_by(:header, by_text, wanted: is_either)
-      if joined.size == 1 { return joined.remove(0) }
-      if is_either { :either(joined) } else { :all(joined) }
+      inner = parts.map(join_lists)
+      prove every message: Message {
+        any_answers(inner, is_either, message) == (condition.holds(message) == is_either)
+      }
+
+      by_text = join_by(:text, inner, wanted: is_either)
+      joined = join_by(:header, by_text, wanted: is_either)
+      if joined is [only] { only } else if is_either { :either(joined) } else { :all(joined) }
     }
   }
 }

@@ -117,6 +117,15 @@ pub spec fn runs(rules: [Rule], at: Int, message: Message) -> Bool {
   applies(rules, at, message) and reaches(rules, at, message)
 }
 
+// If any rule before this position would stop, then the first of them runs.
+pub proof fn first_stop_runs(rules: [Rule], at: Int, message: Message) {
+  claim reaches(rules, at, message) or any earlier in 0..at {
+    runs(rules, earlier, message) and does_stop(rules, earlier, message)
+  }
+
+  if at > 0 { first_stop_runs(rules, at - 1, message) }
+}
+
 // Whether the rule runs, unless an unfamiliar command ends the run first.
 pub spec fn may_run(rules: [Rule], at: Int, message: Message) -> Bool {
   applies(rules, at, message) and every earlier in 0..at {

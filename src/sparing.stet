@@ -1,8 +1,10 @@
 // Keeps each delete away from the mail whose forward is dropped, since that's now the only copy.
 import ./condition { all_of }
-import ./convert { Gaps, Outcome, Spared, all_fit, filters_for, is_faithful, reports_drops }
+import ./convert {
+  Gaps, Outcome, Spared, all_fit, filters_for, is_faithful, reports_drops, will_fit,
+}
 import ./exclusions { Analysis, is_undisturbed, relies_on_forward }
-import ./filter { Action, filters_do, never_forward, without_action }
+import ./filter { Action, deletes_among, filters_do, never_forward, without_action }
 import ./holding { has_needs, is_explained, is_sound, still_explained }
 import ./message { Message }
 import ./old_rules { is_forwarded }
@@ -12,7 +14,6 @@ import ./split { Limits }
 // What holds of a rule's outcome both before and after its delete is narrowed.
 spec fn suits_service(outcome: Outcome, analysis: Analysis, at: Int, limits: Limits) -> Bool {
   0 <= at < analysis.rules.size
-    and all_fit(outcome.filters, limits)
     and (limits.can_forward or never_forward(outcome.filters))
     and reports_drops(outcome, analysis.rules, at, limits)
 }
@@ -25,6 +26,8 @@ pub spec fn is_ready_to_spare(
   limits: Limits,
 ) -> Bool {
   suits_service(outcome, analysis, at, limits)
+    and will_fit(outcome.filters, analysis, at, limits)
+    and (not (outcome.is_left_out() or outcome.spares()) or all_fit(outcome.filters, limits))
     and (not outcome.spares() or outcome.gaps().spared is some(:with_own_forward))
     and every message: Message {
       if analysis.scope.covers(message) and not outcome.is_left_out() {
@@ -65,6 +68,7 @@ spec fn is_spared(
 ) -> Bool {
   only_spares(before, after)
     and suits_service(after, analysis, at, limits)
+    and all_fit(after.filters, limits)
     and is_faithful(after, analysis.rules, at, analysis.scope)
     and deletes_no_forwarded(after, analysis)
 }
@@ -139,7 +143,7 @@ fn narrow_delete(
   claim is_spared(old outcome, outcome, analysis, at, limits)
 
   if outcome.is_left_out() or outcome.spares() { return }
-  forwarder = analysis.first_forwarder(at, outcome.filters) else return
+  forwarder = analysis.first_forwarder(at, deletes_among(outcome.filters)) else return
   forwarded = analysis.forwarding_condition(at, dropped)
   condition =
     simplify(all_of([analysis.deleting_condition(at), forwarded.negated()]), analysis.scope)
