@@ -119,7 +119,6 @@ fn exits_between(
     }
 
     if roles[at] is :ignored {
-      proof ranges_join(rules, roles, from, at, at + 1)
       at += 1
       continue
     }
@@ -147,7 +146,6 @@ fn exits_between(
       }
     }
 
-    proof ranges_join(rules, roles, from, at, end)
     proof exits_join(exits, more)
     exits += more
     at = end
@@ -158,17 +156,6 @@ fn exits_between(
 
 spec fn first_of(first: Role, second: Role) -> Role {
   if first is :ignored { second } else { first }
-}
-
-proof fn ranges_join(rules: [Rule], roles: [Role], from: Int, at: Int, to: Int) {
-  require 0 <= from <= at <= to <= roles.size
-  claim every message: Message {
-    before = first_role(rules, roles, from, at, message)
-    first_role(rules, roles, from, to, message)
-      == first_of(before, first_role(rules, roles, at, to, message))
-  }
-
-  if from < at { ranges_join(rules, roles, from + 1, at, to) }
 }
 
 proof fn exits_join(first: [Exit], second: [Exit]) {
@@ -238,13 +225,7 @@ fn takes_wanted(exits: [Exit], scope: Scope) -> Condition {
   }
 
   var taking = copy nothing
-  for at, exit in reverse exits {
-    invariant every message: Message {
-      if scope.covers(message) {
-        taking.holds(message) == (exit_role(exits[at..], message) is :wanted)
-      }
-    }
-
+  for exit in reverse exits {
     if exit.is_wanted {
       taking = any_of([exit.condition, taking])
     } else if not exit.condition.excludes(taking, scope) {

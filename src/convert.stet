@@ -384,6 +384,7 @@ fn convert_next(analysis: Analysis, outcomes: [Outcome], limits: Limits) -> Outc
     saver: savers.first_where(saver => saver == at or not outcomes[saver].is_left_out()),
   }
 
+  prove gaps.saver is not none or is_never_late(analysis.rules, at, analysis.scope)
   if not limits.can_forward and analysis.rules[at].forwards() {
     gaps.addresses = analysis.rules[at].forward_addresses()
     if analysis.may_delete(at) { gaps.spared = :with_own_forward }
@@ -411,6 +412,14 @@ pub fn one_sender_would_help(rules: [Rule], outcomes: [Outcome], limits: Limits)
 
 // Returns the first of these rules that's left out, and may run on the next rule's mail.
 fn first_blocker(needed: [Size], outcomes: [Outcome], analysis: Analysis) -> Size? {
+  require outcomes.size < analysis.rules.size
+  claim if result is some(blocker) { blocker < outcomes.size and outcomes[blocker].is_left_out() }
+  claim every other in needed {
+    if result is none and other < outcomes.size and outcomes[other].is_left_out() {
+      not needs(analysis, outcomes.size, other)
+    }
+  }
+
   at = outcomes.size
   needed.first_where(other => {
     other < at and outcomes[other].is_left_out() and analysis.may_run_on_mail_of(other, at)
@@ -455,6 +464,7 @@ fn rule_filters(analysis: Analysis, at: Size, limits: Limits, has_late_flag: Boo
     }
   }
 
+  claim never fails Problem.undone(_)
   claim if succeeds { will_fit(result, analysis, at, limits) }
   claim if succeeds and not limits.can_forward { never_forward(result) }
 
@@ -492,7 +502,10 @@ fn rule_filters(analysis: Analysis, at: Size, limits: Limits, has_late_flag: Boo
     // A delete that may meet forwarded mail is later replaced or held back, so it needn't fit.
     deletes: List<Filter> = [Filter { condition: deleting, actions: [:delete] }]
     if analysis.first_forwarder(at, deletes) is none { fail problem }
-    split_filters(without_action(unsplit, :delete), limits, analysis.scope) + deletes
+    spec asked = deletes
+    filters = split_filters(without_action(unsplit, :delete), limits, analysis.scope) + deletes
+    prove identical(deletes_among(filters), asked)
+    filters
   }
 }
 

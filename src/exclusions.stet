@@ -1,11 +1,10 @@
 // Works out which earlier rules can intercept each rule, and turns the order into conditions.
 import ./branches { Role, avoids_marked, ignores_all, meets_wanted }
-import ./condition { Condition, all_hold, all_of, any_of, everything, nothing }
+import ./condition { Condition, all_hold, all_of, everything, nothing }
 import ./filter { Action, Filter, filters_do }
 import ./message { Message, Scope }
 import ./old_rules {
-  Rule, applies, does_save, first_stop_runs, is_late, is_saved, may_run, reaches, rule_does, runs,
-  stores_first,
+  Rule, applies, first_stop_runs, is_late, is_saved, may_run, rule_does, runs, stores_first,
 }
 import ./simplify { is_impossible, simplify }
 
@@ -293,6 +292,11 @@ fn Analysis.may_reach(self, condition: Condition, at: Size) -> Bool {
     if @scope.covers(message) and condition.holds(message) and may_run(@rules, at, message) {
       result
     }
+  }
+
+  // A bare `stop` may switch off hundreds of rules, and each is asked about for every later one.
+  if any earlier in 0..at { @rules[earlier].stops and @applying[earlier] is :all([]) } {
+    return false
   }
 
   stoppers = List.filled_by(at, earlier => {

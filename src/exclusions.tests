@@ -1,4 +1,4 @@
-import ./condition { everything }
+import ./condition { any_of, everything }
 import ./examples { about, over, sent_by }
 
 test "only a rule that stops and overlaps is excluded" {

@@ -69,6 +69,18 @@ timeout 10 "$PROGRAM" convert undone.sieve --out new.txt > report || code=$?
 test "$code" = 1
 test "$(grep -c 'rule 2001 (line 2001) may undo it$' report)" = 1000
 
+# A bare stop switches off 500 rejects, so they hold back none of the 500 rules among them.
+awk 'BEGIN {
+  for (i = 0; i < 1000; i++) printf "if address \"from\" \"u%d@x\" { keep; stop; }\n", i
+  print "stop;"
+  for (i = 0; i < 1000; i++)
+    printf "if header :contains \"subject\" \"t%dx\" { %s; }\n", i, i % 2 ? "reject \"No\"" : "keep"
+}' > off.sieve
+code=0
+timeout 10 "$PROGRAM" convert off.sieve --out new.txt --one-sender > report || code=$?
+test "$code" = 1
+grep -q '^Converted 1,501 of 2,001 rules into 1,000 filters' report
+
 # Each of 3,000 redirects shares a sender with the next, so they're held back one at a time.
 awk 'BEGIN {
   for (i = 0; i < 3000; i++)
