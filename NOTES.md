@@ -23,6 +23,8 @@ These cover lists and every header, however many recipients or repeated headers 
 13. I'm told of every header that the filters test, apart from From and Subject.
 14. With `--no-forward`, no filter forwards anything.
 15. I'm told of every forward that's dropped from a rule that isn't left out.
+16. With `--no-forward`, mail that loses its forward is never deleted.
+17. A rule that an untranslatable command really can affect is left out.
 
 ## Other rules
 - The old rules are Sieve (RFC 5228), and the script is taken to be one that ran at the old service.
@@ -50,7 +52,7 @@ These cover lists and every header, however many recipients or repeated headers 
   be held back for a later forward.
 - A rule is converted whole or not at all, unless its only trouble is a late flag or `--no-forward`.
   Then it's converted in part: it isn't left out and holds back no other rule, but the exit code
-  is 1.
+  is 1. If it has no filters, its line says `0 filters`.
 - A deleting rule with no `stop` is untranslatable if it takes an untranslatable test or an
   unfamiliar command to tell whether a later rule saves the message.
 - A flagging rule with no `stop` is untranslatable if a later rule may take the flag off, by a

@@ -49,6 +49,8 @@ Compare both sets on your own mail, in .eml or mbox files:
 | `--no-header NAMES` | Headers that the new service lacks, with commas between them. A test that names one is untranslatable. From and Subject can't be named. |
 | `--no-forward` | Drop every `forward to`, for a service that refuses them. Mail that was forwarded is then never deleted. |
 
+The report suggests `--one-sender` just if a rule that's too long would fit with it.
+
 The exit code is 0 if every rule was converted in full or every message compared the same, and 1 if
 not. It's 2 for a wrong option or input, and 3 if the output couldn't be written.
 
@@ -82,6 +84,7 @@ only copy. So a plain `redirect` loses its delete too, and another rule's `disca
 
 The line names the first such rule, but the delete skips the mail of them all. If no filter within
 `--max-length` and `--max-parts` can do that, the whole delete is dropped, and the line says so.
+Only the filters that are written have to fit those limits.
 
 ## What's translated
 
@@ -113,6 +116,10 @@ other actions are converted as usual.
 A rule is held back if it depends on an earlier one that's left out, or if a later one that's left
 out may forward what it deletes.
 
+A command only counts against a rule if it may run on that rule's mail. One that's under `if false`,
+or behind a `stop` that the mail always reaches, is still reported as untranslatable, but leaves no
+other rule out. Where it can't be told whether a command runs, it's assumed that it may.
+
 ## What's proved
 
 These hold for every set of rules and every message, however many recipients or repeated headers it
@@ -136,7 +143,8 @@ src/convert.stet.
 - With `--no-forward`, no filter has a forward. Unless a rule is left out, the addresses that are
   gathered for its line in the report are exactly those that it forwards to.
 - Every rule gets a verdict. It's left out if it needs an untranslatable test or command, or if an
-  earlier rule that can intercept it is left out.
+  earlier rule that can intercept it is left out. A rule intercepts no mail that a `stop` keeps from
+  it.
 - Following the reasons from a held-back rule leads to an untranslatable one.
 - A rule is only held back for a later one if it deletes with no `stop`, and that one forwards. It's
   only refused for what may undo it if the rule that's named is later and has an untranslatable
@@ -169,8 +177,11 @@ differs from a real service in these ways:
   or the service limits redirects.
 - Only a translatable `redirect` forwards. Any other `redirect`, or an `include`, is taken to be able
   to save the message, so no filter deletes the mail that reaches one.
-- A message stays as it arrived. It's proved that the rules that may run after a command such as
-  `deleteheader` or `include` are left out, but only tested that this is enough.
+- A message stays as it arrived. It's proved that a rule is left out if a command such as
+  `deleteheader` or `include` was found on the way to it, and can run. It's only tested that every
+  such command is found, and that leaving those rules out is enough.
+- Which `vacation`s may follow another, and so fail, is decided as the rules are read. That's only
+  tested.
 
 ## What's only tested
 
@@ -181,9 +192,12 @@ differs from a real service in these ways:
 - That every list which could be joined is, and that `compare` reads each header that either set
   tests.
 - That rules aren't left out or converted in part needlessly, that `compare` doesn't say UNKNOWN
-  needlessly, and that conditions come out short.
+  needlessly, and that conditions come out short. That includes that a command which can't run on a
+  rule's mail doesn't leave it out, and that an `elsif` chain whose branches all stop gives the same
+  filters as separate `if`s.
 - The reports and exit codes, including that the user is told of each rule that's left out, and
-  that the needed headers and the dropped addresses are printed once each and in order.
+  that the needed headers and the dropped addresses are printed once each and in order. The advice
+  to try `--one-sender` is compared with a run that has it.
 - That `--no-forward` drops no delete needlessly, leaves out no rule that converts without it, and
   changes nothing if no rule forwards.
 - That the filter file is never left half written, and never replaces the old rules.
@@ -196,16 +210,25 @@ Nothing has been tried against a real mail service. NOTES.md says what's assumed
 ## Large sets
 
 With `--one-sender`, thousands of rules for different senders convert in about a second. Without it,
-each has to exclude all those that stop before it, so only about 85 fit the default length, and
-`discard` rules with no `stop` get slow: 200 before an `if` with 200 branches take over a minute.
+each has to exclude all those that stop before it, so only about 85 fit the default length. An
+`elsif` chain of them is slow then: 1,000 branches take about 4 seconds, and 2,000 about 30.
+
+A `discard` with no `stop` has to allow for each later rule that may stop or save its mail. 30 of
+them take about 3 seconds before 300 subject rules that stop and delete or file by turns, and about
+25 before 1,000. They're refused, as they'd need too many filters. Before an `elsif` chain of 300 in
+which some branches neither stop nor save, and then a rule that saves, they take about 17 seconds.
 
 Rules for different recipients always have to exclude each other, so about 85 of those that stop fit
 the default length, with or without `--one-sender`. One rule that lists 3,000 aliases for To and Cc
 becomes 64 filters in under two seconds.
 
-In any case, 1,000 flags that are each late for 1,000 rules take about 25 seconds. And 1,000 deletes
-take about 15 seconds if 1,000 rules may stop their mail before a forward that's left out.
+In any case, 1,000 flags that are each late for 1,000 rules take about 20 seconds. And 1,000 deletes
+take under a second if 1,000 rules may stop their mail before a forward that's left out.
 
-With `--no-forward`, 5,000 redirects take about a second. But without `--one-sender`, each `discard`
-with no `stop` takes about 6 seconds if 200 forwards and 200 other stopping rules alternate after
-it.
+Those times for discards and flags are with `--one-sender`. Without it they can double, since each
+rule that's too long is tried again with that option, until one fits.
+
+With `--no-forward`, 5,000 redirects take about a second. Each `discard` with no `stop` takes about
+0.2 seconds if 200 forwards and 200 other stopping rules alternate after it. After a `redirect` of
+all mail, 500 rules that each delete an alias's mail and stop take about 7 seconds, and 1,000 about
+50.
