@@ -48,8 +48,8 @@ These cover lists and every header, however many recipients or repeated headers 
   `ereject`, `error`, `return`, `redirect` and `vacation`. So may the tests `convert` and `filter`,
   each of which counts as a rule of its own.
 - A rule that's too long counts as untranslatable, and a held-back rule holds back others in turn.
-- `--one-sender` is advised if a rule that's too long would fit with it, even if that rule would then
-  be held back for a later forward.
+- `--one-sender` is advised if a rule that's too long would fit with it, even if that rule would
+  then be held back for a later forward.
 - A rule is converted whole or not at all, unless its only trouble is a late flag or `--no-forward`.
   Then it's converted in part: it isn't left out and holds back no other rule, but the exit code
   is 1. If it has no filters, its line says `0 filters`.

@@ -225,8 +225,8 @@ becomes 64 filters in under two seconds.
 In any case, 1,000 flags that are each late for 1,000 rules take about 20 seconds. And 1,000 deletes
 take under a second if 1,000 rules may stop their mail before a forward that's left out.
 
-Those times for discards and flags are with `--one-sender`. Without it they can double, since each
-rule that's too long is tried again with that option, until one fits.
+Without `--one-sender`, the times for discards and flags can double, since each rule that's too long
+is tried again with that option, until one fits.
 
 With `--no-forward`, 5,000 redirects take about a second. Each `discard` with no `stop` takes about
 0.2 seconds if 200 forwards and 200 other stopping rules alternate after it. After a `redirect` of
