@@ -1,14 +1,47 @@
 // These tests run the real main on a simulated machine.
 import server/scenarios { CommandResult, check_all_or_nothing, read_file, run_command, write_file }
 
+with scenarios
+
 const example: Str = embed "../example/old.sieve"
 const example_mail: Str = embed "../example/samples.mbox"
 
-fn with_rules(script: Str, scene: fn()) {
-  scenarios.run(main, autostart: false, files: [("old", script)], scene)
+// Pieces of script that tests of several features use.
+const two_senders: Str =
+  `if address "from" "a@x" { keep; stop; } if address "from" ["b@x", "c@x"] { discard; }`
+
+const invoice: Str = `if header :contains "subject" "invoice"`
+const to_books: Str = `redirect :copy "books@home.example";`
+const forwarding_totals: Text = `if body :contains "total" { ` + to_books + " }"
+
+// Runs the scene on a machine that has the tool, and no files.
+fn with_tool(scene: fn()) { scenarios.run(main, autostart: false, scene) }
+
+// Saves a script as "old" and converts it to "new". Returns the report, and checks that the exit
+// code agrees with it.
+fn report_on(script: Str, options: Str = "") -> List<Text> {
+  write_file("old", script)
+  result = run_command("convert old -o new {options}".trim())
+  is_incomplete =
+    [": UNTRANSLATABLE", ": HELD BACK", "; IN PART"].any(mark => result.stdout.contains(mark))
+  lines_of(result, is_exact: not is_incomplete)
 }
 
-// The conditions and actions that were written, without the comments.
+// Compares the file "old" with "new" on these sample files. Returns the report, and checks that the
+// exit code agrees with it.
+fn comparison_on(samples: Str) -> List<Text> {
+  result = run_command("compare old new {samples}")
+  lines_of(result, is_exact: result.stdout.ends_with(" 0 different, 0 unknown.\n"))
+}
+
+fn lines_of(result: CommandResult, is_exact: Bool) -> List<Text> {
+  expect (result.exit_code, result.stderr) == (if is_exact { 0 } else { 1 }, "")
+  lines = result.stdout.lines().map(line => copy line)
+  expect result.stdout == "{lines.join("\n")}\n"
+  lines
+}
+
+// The conditions and actions that were written to "new", without the comments.
 fn written() -> List<Text> {
   text = read_file("new") else panic("no filters were written")
   text.lines()
@@ -16,11 +49,15 @@ fn written() -> List<Text> {
     .map(line => copy line)
 }
 
-test "the example is converted as far as is safe" with scenarios {
-  with_rules(example, () => {
-    result = run_command("convert old -o new")
-    expect (result.exit_code, result.stderr) == (1, "")
-    expect result.stdout.lines() == [
+fn mail(sender: Str, subject: Str) -> Text { "From: {sender}\nSubject: {subject}\n\nHello" }
+
+fn mbox_of(messages: [Text]) -> Text {
+  messages.map(message => "From x@x.example Mon Jan  4 09:00:00 2027\n{message}\n\n").join("")
+}
+
+test "the example is converted as far as is safe" {
+  with_tool(() => {
+    expect report_on(example) == [
       "rule 1 (line 3): 1 filter",
       "rule 2 (line 4): 1 filter; rule 1 can intercept it",
       "rule 3 (line 5): UNTRANSLATABLE: it needs the test `body` on line 5",
@@ -31,8 +68,7 @@ test "the example is converted as far as is safe" with scenarios {
     expect written().size == 4
 
     // Rule 5 only depends on rule 4 for its forward.
-    write_file("old", example.replace(`redirect :copy "books@home.example"`, `addflag "Bill"`))
-    expect run_command("convert old -o new").stdout.lines()[4..] == [
+    expect report_on(example.replace(to_books, `addflag "Bill";`))[4..] == [
       "rule 5 (line 7): 1 filter; rules 1, 2 can intercept it",
       "Converted 3 of 5 rules into 3 filters.",
     ]
@@ -48,36 +84,32 @@ test "the example is converted as far as is safe" with scenarios {
   })
 }
 
-const two_senders: Str =
-  `if address "from" "a@x" { keep; stop; } if address "from" ["b@x", "c@x"] { discard; }`
-
-test "--one-sender drops exclusions, and the limits decide what's split" with scenarios {
-  with_rules(two_senders, () => {
-    expect run_command("convert old -o new --max-length 20").stdout.lines()[1..] == [
+test "--one-sender drops exclusions, and the limits decide what's split" {
+  with_tool(() => {
+    expect report_on(two_senders, "--max-length 20")[1..] == [
       "rule 2 (line 1): UNTRANSLATABLE: a condition of 39 characters can't be split to fit"
         + " --max-length 20",
       "Converted 1 of 2 rules into 1 filter.",
       "If the new service refuses mail with two senders or subjects, try --one-sender.",
     ]
 
-    expect run_command("convert old -o new --max-length 20 --one-sender").exit_code == 0
+    expect report_on(two_senders, "--max-length 20 --one-sender").last()
+      == "Converted 2 of 2 rules into 3 filters."
     expect written()[2..]
       == [`when sender is "b@x"`, "then delete", `when sender is "c@x"`, "then delete"]
 
-    limited = run_command("convert old -o new --max-length 20 --one-sender --max-parts 1")
-    expect limited.stdout.contains(
-      "UNTRANSLATABLE: splitting its condition went past --max-parts 1"
-    )
+    expect report_on(two_senders, "--max-length 20 --one-sender --max-parts 1")[1]
+      == "rule 2 (line 1): UNTRANSLATABLE: splitting its condition went past --max-parts 1"
   })
 }
 
-test "--one-sender isn't advised if it would change nothing" with scenarios {
+test "--one-sender isn't advised if it would change nothing" {
   script = [
     `require "fileinto";`,
     `if exists "List-Id" { fileinto "Lists"; stop; }`,
     `if address "to" "family@me.example" { fileinto "Family"; }`,
   ].join("\n")
-  with_rules("", () => {
+  with_tool(() => {
     expect report_on(script, "--max-length 40") == [
       "rule 1 (line 2): 1 filter",
       "rule 2 (line 3): UNTRANSLATABLE: a condition of 60 characters can't be split to fit"
@@ -88,13 +120,13 @@ test "--one-sender isn't advised if it would change nothing" with scenarios {
   })
 }
 
-test "--one-sender is advised if it would make a late flag fit" with scenarios {
+test "--one-sender is advised if it would make a late flag fit" {
   script = [
     `require ["fileinto", "imap4flags"];`,
     `if address "from" "ann@x.example" { fileinto "Ann"; }`,
     `if address "from" "bob@x.example" { addflag "x"; }`,
   ].join("\n")
-  with_rules("", () => {
+  with_tool(() => {
     expect report_on(script, "--max-length 40") == [
       "rule 1 (line 2): 1 filter",
       "rule 2 (line 3): UNTRANSLATABLE: a condition of 59 characters can't be split to fit"
@@ -105,7 +137,7 @@ test "--one-sender is advised if it would make a late flag fit" with scenarios {
   })
 }
 
-test "exclusions from different rules are joined, and counted as they're written" with scenarios {
+test "exclusions from different rules are joined, and counted as they're written" {
   script = [
     `require ["fileinto"];`,
     `if address ["to", "cc"] "a@me.example" { fileinto "A"; stop; }`,
@@ -113,10 +145,8 @@ test "exclusions from different rules are joined, and counted as they're written
     `if anyof (address "cc" "b@me.example", address "to" "b@me.example") { fileinto "B"; stop; }`,
     `if address ["to", "cc"] "c@me.example" { fileinto "C"; stop; }`,
   ].join("\n")
-  with_rules(script, () => {
-    result = run_command("convert old -o new --max-length 142")
-    expect result.exit_code == 0
-    expect result.stdout.lines() == [
+  with_tool(() => {
+    expect report_on(script, "--max-length 142") == [
       "rule 1 (line 2): 1 filter",
       "rule 2 (line 3): 1 filter; rule 1 can intercept it",
       "rule 3 (line 4): 1 filter; rules 1, 2 can intercept it",
@@ -131,17 +161,15 @@ test "exclusions from different rules are joined, and counted as they're written
   })
 }
 
-test "a list is split unless it's negated" with scenarios {
+test "a list is split unless it's negated" {
   script = [
     `require ["fileinto"];`,
     `if address "from" ["a@x.example", "b@x.example", "c@x.example", "d@x.example"]`
       + " \{ discard; stop; }",
     `if exists "List-Id" { fileinto "Lists"; }`,
   ].join("\n")
-  with_rules(script, () => {
-    result = run_command("convert old -o new --one-sender --max-length 40")
-    expect result.exit_code == 1
-    expect result.stdout.lines() == [
+  with_tool(() => {
+    expect report_on(script, "--one-sender --max-length 40") == [
       "rule 1 (line 2): 2 filters",
       "rule 2 (line 3): UNTRANSLATABLE: a condition of 92 characters can't be split to fit"
         + " --max-length 40",
@@ -150,25 +178,15 @@ test "a list is split unless it's negated" with scenarios {
   })
 }
 
-test "rules that need no filter are reported too" with scenarios {
-  with_rules("\u{feff}stop;\ndiscard;", () => {
-    expect run_command("convert old -o new").stdout.lines() == [
+test "rules that need no filter are reported" {
+  with_tool(() => {
+    expect report_on("\u{feff}stop;\ndiscard;") == [
       "rule 1 (line 1): needs no filter, since it has no actions of its own",
       "rule 2 (line 2): needs no filter, since it never has any effect; rule 1 can intercept it",
       "Converted 2 of 2 rules into 0 filters.",
     ]
     expect written().is_empty()
   })
-}
-
-// Converts a script, and checks that the exit code agrees with the report that it returns.
-fn report_on(script: Str, options: Str = "") -> List<Text> {
-  write_file("old", script)
-  result = run_command("convert old -o new {options}".trim())
-  is_incomplete =
-    [": UNTRANSLATABLE", ": HELD BACK", "; IN PART"].any(mark => result.stdout.contains(mark))
-  expect result.exit_code == if is_incomplete { 1 } else { 0 }
-  result.stdout.lines().map(line => copy line)
 }
 
 // An `if` that has a branch for each of so many topics.
@@ -191,11 +209,11 @@ fn one_filter(rule: Int, interceptors: [Int]) -> Text {
 
 fn numbers(from: Int, to: Int) -> List<Int> { List.filled_by(max(to - from, 0), at => from + at) }
 
-test "a delete before a long elsif chain is one filter" with scenarios {
+test "a delete before a long elsif chain is one filter" {
   spam = "require \"fileinto\";\n" + `if header "x-spam-flag" "yes" { discard; }`
   chain =
     topic_chain(18, at => if at % 5 == 0 { "discard; stop;" } else { "fileinto \"f{at}\"; stop;" })
-  with_rules("", () => {
+  with_tool(() => {
     report = report_on("{spam}\n{chain}")
     expect report[..19] == numbers(1, 20).map(rule => one_filter(rule, numbers(2, rule)))
     expect report[19..] == [
@@ -205,13 +223,13 @@ test "a delete before a long elsif chain is one filter" with scenarios {
   })
 }
 
-test "so is each rule after a chain in which only some branches stop" with scenarios {
+test "each rule after a chain in which only some branches stop is one filter" {
   script = "require \"fileinto\";\n"
     + topic_chain(20, at => "fileinto \"f{at}\";{if at % 5 == 0 { "" } else { " stop;" }}")
     + "if size :over 1M \{ fileinto \"Big\"; stop; }\n"
     + `if address "from" "a@x.example" { fileinto "A"; }`
   stopping = numbers(1, 21).filter(rule => rule % 5 != 1)
-  with_rules("", () => {
+  with_tool(() => {
     report = report_on(script)
     expect report[..20] == numbers(1, 21).map(rule => one_filter(rule, numbers(1, rule)))
     expect report[20..] == [
@@ -222,8 +240,8 @@ test "so is each rule after a chain in which only some branches stop" with scena
   })
 }
 
-test "a delete isn't converted if a later include may or may not save the mail" with scenarios {
-  with_rules("", () => {
+test "a delete isn't converted if a later include may or may not save the mail" {
+  with_tool(() => {
     lottery = `if header :contains "subject" "lottery" `
     expect report_on(lottery + `{ discard; } include "more";`) == [
       "rule 1 (line 1): UNTRANSLATABLE: an untranslatable command in rule 2 (line 1) may undo it",
@@ -245,8 +263,8 @@ test "a delete isn't converted if a later include may or may not save the mail" 
 }
 
 // After an error, Sieve keeps the message, and a service may drop all that the script asked for.
-test "mail that an error may leave alone isn't forwarded or deleted" with scenarios {
-  with_rules("", () => {
+test "mail that an error may leave alone isn't forwarded or deleted" {
+  with_tool(() => {
     script = each(
       `redirect :copy "a@x.example"; if size :over 9 { reject "No"; }`,
       `redirect "a@x.example"; keep; if size :over 9 { error "Too big"; }`,
@@ -259,8 +277,8 @@ test "mail that an error may leave alone isn't forwarded or deleted" with scenar
   })
 }
 
-test "an error that can't reach a rule's mail doesn't stop it converting" with scenarios {
-  with_rules("", () => {
+test "an error that can't reach a rule's mail doesn't stop it converting" {
+  with_tool(() => {
     script = each(
       `if size :over 9 { discard; stop; } redirect "nobody";`,
       `if size :under 10 { redirect "nobody"; } if size :over 9 { discard; }`,
@@ -274,7 +292,7 @@ test "an error that can't reach a rule's mail doesn't stop it converting" with s
   })
 }
 
-test "commands that are switched off hold nothing back" with scenarios {
+test "commands that are switched off hold nothing back" {
   script = [
     `require ["fileinto", "vacation", "include"];`,
     `if false { vacation "Away in May"; }`,
@@ -282,7 +300,7 @@ test "commands that are switched off hold nothing back" with scenarios {
     `if true { vacation "Away in June"; }`,
     `if header :contains "subject" "invoice" { fileinto "Money"; }`,
   ].join("\n")
-  with_rules("", () => {
+  with_tool(() => {
     expect report_on(script) == [
       "rule 1 (line 2): UNTRANSLATABLE: it needs the command `vacation`",
       "rule 2 (line 3): UNTRANSLATABLE: it needs the command `include`",
@@ -293,7 +311,7 @@ test "commands that are switched off hold nothing back" with scenarios {
   })
 }
 
-test "a forward that always reaches a stop isn't undone by a later reject" with scenarios {
+test "a forward that always reaches a stop isn't undone by a later reject" {
   script = [
     `require ["fileinto", "reject"];`,
     `if address "from" "a@x.example" {`,
@@ -303,7 +321,7 @@ test "a forward that always reaches a stop isn't undone by a later reject" with 
     `}`,
     `reject "no";`,
   ].join("\n")
-  with_rules("", () => {
+  with_tool(() => {
     expect report_on(script) == [
       "rule 1 (line 2): 2 filters",
       "rule 2 (line 4): 1 filter",
@@ -314,17 +332,16 @@ test "a forward that always reaches a stop isn't undone by a later reject" with 
   })
 }
 
-test "a command that no mail gets to isn't said to intercept a rule or make its flag late"
-    with scenarios {
-  with_rules("", () => {
+test "a command that no mail gets to isn't said to intercept a rule or make its flag late" {
+  with_tool(() => {
     command = each(`reject "No";`, `fileinto :copy "A";`)
     script = "if exists \"a\" \{ stop; } if exists \"a\" \{ {command} } addflag \"f\";"
     expect report_on(script)[2] == "rule 3 (line 1): 1 filter; rule 1 can intercept it"
   })
 }
 
-test "a vacation may follow another unless that's known to be impossible" with scenarios {
-  with_rules("", () => {
+test "a vacation may follow another unless that's known to be impossible" {
+  with_tool(() => {
     two_replies =
       `if address "from" "a@x" { vacation "A"; } if address "from" "b@x" { vacation "B"; } keep;`
     held_back = "rule 3 (line 1): HELD BACK: it depends on rule 2 (line 1)"
@@ -336,8 +353,8 @@ test "a vacation may follow another unless that's known to be impossible" with s
   })
 }
 
-test "a delete is held back if an earlier forward of its mail is left out" with scenarios {
-  with_rules("", () => {
+test "a delete is held back if an earlier forward of its mail is left out" {
+  with_tool(() => {
     forwarding = `if envelope "to" "me@old.example" { redirect :copy "me@new.example"; }`
     expect report_on("{forwarding} discard;")[1]
       == "rule 2 (line 1): HELD BACK: it depends on rule 1 (line 1)"
@@ -348,12 +365,8 @@ test "a delete is held back if an earlier forward of its mail is left out" with 
   })
 }
 
-const invoice: Str = `if header :contains "subject" "invoice"`
-const to_books: Str = `redirect :copy "books@home.example";`
-const forwarding_totals: Text = `if body :contains "total" { ` + to_books + " }"
-
-test "a delete is held back if a later forward of its mail is left out" with scenarios {
-  with_rules("", () => {
+test "a delete is held back if a later forward of its mail is left out" {
+  with_tool(() => {
     script = "require [\"body\", \"copy\"];\n{invoice} \{ discard; }\n{forwarding_totals}"
     expect report_on(script) == [
       "rule 1 (line 2): HELD BACK: rule 2 (line 3) may forward what it deletes",
@@ -364,8 +377,8 @@ test "a delete is held back if a later forward of its mail is left out" with sce
   })
 }
 
-test "so is one whose forward is held back, or is too long" with scenarios {
-  with_rules("", () => {
+test "a delete is held back if a later forward of its mail is held back, or is too long" {
+  with_tool(() => {
     script = [
       `require ["body", "copy"];`,
       `if header :contains "subject" "lottery" { discard; stop; }`,
@@ -388,8 +401,8 @@ test "so is one whose forward is held back, or is too long" with scenarios {
   })
 }
 
-test "a plain redirect is held back too, with the rules that depend on it" with scenarios {
-  with_rules("", () => {
+test "a plain redirect is held back for a later forward, with the rules that depend on it" {
+  with_tool(() => {
     script = [
       `require ["body", "copy", "fileinto"];`,
       invoice + ` { redirect "me@home.example"; }`,
@@ -405,8 +418,8 @@ test "a plain redirect is held back too, with the rules that depend on it" with 
   })
 }
 
-test "holding back passes up a chain of forwards, and never in a circle" with scenarios {
-  with_rules("", () => {
+test "holding back passes up a chain of forwards, and never in a circle" {
+  with_tool(() => {
     script = [
       `if size :under 10 { discard; }`,
       `if size :under 30 { redirect "me@home.example"; }`,
@@ -429,8 +442,8 @@ test "holding back passes up a chain of forwards, and never in a circle" with sc
   })
 }
 
-test "a delete that can't meet the forward that's left out is converted" with scenarios {
-  with_rules("", () => {
+test "a delete that can't meet the forward that's left out is converted" {
+  with_tool(() => {
     rest = each(
       `{ discard; stop; } if body "x"`,
       `{ discard; } elsif body "x"`,
@@ -447,8 +460,8 @@ test "a delete that can't meet the forward that's left out is converted" with sc
 
 const flagging: Str = `if size :over 10 { addflag "\\Deleted"; } `
 
-test "a flag isn't converted if a later command may take it off" with scenarios {
-  with_rules("", () => {
+test "a flag isn't converted if a later command may take it off" {
+  with_tool(() => {
     command = each(
       `removeflag "\\Deleted"`,
       `removeflag ["a", "b \\DELETED"]`,
@@ -464,8 +477,8 @@ test "a flag isn't converted if a later command may take it off" with scenarios 
   })
 }
 
-test "a flag that nothing can take off is converted" with scenarios {
-  with_rules("", () => {
+test "a flag that nothing can take off is converted" {
+  with_tool(() => {
     script = each(
       flagging + `removeflag "\\Seen"; fileinto :copy "A"; vacation "Away";`,
       flagging + `if size :under 11 { setflag "a"; }`,
@@ -477,8 +490,8 @@ test "a flag that nothing can take off is converted" with scenarios {
 }
 
 // RFC 5232 stores a message with the flags that it has at that moment.
-test "a flag isn't put on a message that may be stored without it" with scenarios {
-  with_rules("", () => {
+test "a flag isn't put on a message that may be stored without it" {
+  with_tool(() => {
     expect report_on(`fileinto "A"; addflag "\\Deleted";`)[0]
       == "rule 1 (line 1): 1 filter; IN PART: it adds a flag after storing the message"
     expect written() == ["when always", `then move to "A"`]
@@ -495,7 +508,7 @@ test "a flag isn't put on a message that may be stored without it" with scenario
 
     write_file("new", `when always then keep, flag "\\Deleted"`)
     write_file("mail", "Subject: This is over 20 bytes\n\n")
-    expect run_command("compare old new mail").stdout.starts_with("mail: UNKNOWN")
+    expect comparison_on("mail")[0].starts_with("mail: UNKNOWN")
   })
 }
 
@@ -505,12 +518,8 @@ const from_shop: Str = `address "from" "news@shop.example"`
 const shop: Text = "if " + from_shop + ` { addflag "\\Seen"; fileinto "Shop"; stop; }`
 const parties: Str = `if header :contains "subject" "party" { fileinto "Fun"; stop; }`
 
-fn mbox_entry(sender: Str, subject: Str) -> Text {
-  "From {sender} Mon Jan  4 09:00:00 2027\nFrom: {sender}\nSubject: {subject}\n\nHello\n\n"
-}
-
-test "a rule with a late flag is converted in part, and holds nothing back" with scenarios {
-  with_rules("", () => {
+test "a rule with a late flag is converted in part, and holds nothing back" {
+  with_tool(() => {
     expect report_on("{requires}\n{receipts}\n{shop}\n{parties}") == [
       "rule 1 (line 2): 1 filter",
       "rule 2 (line 3): 2 filters; IN PART: it adds a flag after rule 1 (line 2) may store the"
@@ -519,36 +528,37 @@ test "a rule with a late flag is converted in part, and holds nothing back" with
       "Converted 2 of 3 rules, and 1 in part, into 4 filters.",
     ]
 
-    write_file(
-      "box",
-      mbox_entry("news@shop.example", "Your receipt")
-        + mbox_entry("news@shop.example", "Party offers")
-        + mbox_entry("ann@home.example", "Party receipt"),
-    )
-    in_time = `box #2: same: flag "\\Seen", move to "Shop"`
-      + "\n"
-      + `box #3: same: move to "Fun", move to "Receipts"`
+    write_file("box", mbox_of([
+      mail("news@shop.example", "Your receipt"),
+      mail("news@shop.example", "Party offers"),
+      mail("ann@home.example", "Party receipt"),
+    ]))
+    offers = `box #2: same: flag "\\Seen", move to "Shop"`
+    party = `box #3: same: move to "Fun", move to "Receipts"`
     both_moves = `move to "Receipts", move to "Shop"`
-    expect run_command("compare old new box") == CommandResult {
-      exit_code: 1,
-      stdout: "box #1: UNKNOWN: old: depends on rule 2 (line 3); new: {both_moves}\n{in_time}\n"
-        + "Messages: 2 the same, 0 different, 1 unknown.\n",
-    }
+    expect comparison_on("box") == [
+      "box #1: UNKNOWN: old: depends on rule 2 (line 3); new: {both_moves}",
+      offers,
+      party,
+      "Messages: 2 the same, 0 different, 1 unknown.",
+    ]
 
     // These rules say outright what the filters should do.
     meant = "if allof ({from_shop}, "
       + `not header :contains "subject" "receipt") { addflag "\\Seen"; }`
       + " {receipts} if {from_shop} \{ fileinto \"Shop\"; stop; } {parties}"
-    write_file("meant", meant)
-    expect run_command("compare meant new box") == CommandResult {
-      stdout: "box #1: same: {both_moves}\n{in_time}\n"
-        + "Messages: 3 the same, 0 different, 0 unknown.\n",
-    }
+    write_file("old", meant)
+    expect comparison_on("box") == [
+      "box #1: same: {both_moves}",
+      offers,
+      party,
+      "Messages: 3 the same, 0 different, 0 unknown.",
+    ]
   })
 }
 
-test "a flag that's always late gets no filter" with scenarios {
-  with_rules("", () => {
+test "a flag that's always late gets no filter" {
+  with_tool(() => {
     late = "if " + from_shop + ` { fileinto "Shop"; addflag "\\Seen"; stop; }`
     expect report_on("{requires}\n{late}\n{parties}") == [
       "rule 1 (line 2): 1 filter; IN PART: it adds a flag after storing the message",
@@ -561,14 +571,14 @@ test "a flag that's always late gets no filter" with scenarios {
   })
 }
 
-test "a flag that's dropped isn't said to have had no effect" with scenarios {
+test "a flag that's dropped isn't said to have had no effect" {
   script = [
     `require ["fileinto", "imap4flags"];`,
     `fileinto "A";`,
     `if size :over 1 { addflag "x"; }`,
     `fileinto "B";`,
   ].join("\n")
-  with_rules("", () => {
+  with_tool(() => {
     expect report_on(script) == [
       "rule 1 (line 2): 1 filter",
       "rule 2 (line 3): 0 filters; IN PART: it adds a flag after rule 1 (line 2) may store the message",
@@ -578,8 +588,8 @@ test "a flag that's dropped isn't said to have had no effect" with scenarios {
   })
 }
 
-test "each of a rule's flags goes on the messages that it was in time for" with scenarios {
-  with_rules("", () => {
+test "each of a rule's flags goes on the messages that it was in time for" {
+  with_tool(() => {
     _ = report_on(
       `if size :over 20 { addflag "a"; keep; } addflag "a b c"; fileinto "A"; addflag "d";`
     )
@@ -599,15 +609,15 @@ test "each of a rule's flags goes on the messages that it was in time for" with 
   })
 }
 
-test "a flag is late even if a third rule may have added it in time" with scenarios {
-  with_rules("", () => {
+test "a flag is late even if a third rule may have added it in time" {
+  with_tool(() => {
     _ = report_on(`if body "x" { addflag "a"; } if size :over 20 { keep; } addflag "a";`)
     expect written() == ["when size over 20", "then keep", "when size under 21", `then flag "a"`]
   })
 }
 
-test "a late flag is held back with any rule that may store the message first" with scenarios {
-  with_rules("", () => {
+test "a late flag is held back with any rule that may store the message first" {
+  with_tool(() => {
     by_body = `if body :contains "receipt" { fileinto "Receipts"; }`
     expect report_on("{requires}\n{by_body}\n{shop}") == [
       "rule 1 (line 2): UNTRANSLATABLE: it needs the test `body` on line 2",
@@ -623,23 +633,22 @@ test "a late flag is held back with any rule that may store the message first" w
   })
 }
 
-test "a rule with a late flag is still left out for any other reason" with scenarios {
-  with_rules("", () => {
+test "a rule with a late flag is still left out for any other reason" {
+  with_tool(() => {
     expect report_on(`keep; addflag "a"; if size :over 9 { removeflag "a"; }`)[0]
       == "rule 1 (line 1): UNTRANSLATABLE: an untranslatable command in rule 2 (line 1) may undo it"
     expect report_on(receipts + ` addflag "a"; discard; ` + forwarding_totals)[1]
       == "rule 2 (line 1): HELD BACK: rule 3 (line 1) may forward what it deletes"
 
     // Only the flag's condition is too long.
-    write_file("old", "{receipts} {shop}")
-    expect run_command("convert old -o new --max-length 40").stdout.lines()[1]
+    expect report_on("{receipts} {shop}", "--max-length 40")[1]
       == "rule 2 (line 1): UNTRANSLATABLE: a condition of 64 characters can't be split to fit"
         + " --max-length 40"
   })
 }
 
-test "a flag that every stored copy gets is converted" with scenarios {
-  with_rules("", () => {
+test "a flag that every stored copy gets is converted" {
+  with_tool(() => {
     before = each(
       `if size :over 20 { keep; stop; }`,
       `if size :under 11 { keep; }`,
@@ -650,8 +659,8 @@ test "a flag that every stored copy gets is converted" with scenarios {
   })
 }
 
-test "a command that changes the message holds back the rules after it" with scenarios {
-  with_rules("", () => {
+test "a command that changes the message holds back the rules after it" {
+  with_tool(() => {
     command = each(`deleteheader "subject"`, `replace :subject "Hi" "Gone"`, "foreverypart")
     (spam, other) = (`if header "subject" "spam"`, `if not header "subject" "spam" { keep; }`)
     expect report_on("{spam} \{ {command}; } {other}")[1]
@@ -661,8 +670,8 @@ test "a command that changes the message holds back the rules after it" with sce
   })
 }
 
-test "so does anything else that isn't known to leave the message as it is" with scenarios {
-  with_rules("", () => {
+test "a command or test that may change the message holds back the rules after it" {
+  with_tool(() => {
     (spam, other) = (`if header "subject" "spam"`, `if not header "subject" "spam" { keep; }`)
     for edit_step in [
       `include "more";`,
@@ -681,8 +690,8 @@ test "so does anything else that isn't known to leave the message as it is" with
   })
 }
 
-test "a stop only ends a change's reach if no later test decides it" with scenarios {
-  with_rules("", () => {
+test "a stop only ends a change's reach if no later test decides it" {
+  with_tool(() => {
     (spam, other) = (`if header "subject" "spam"`, `if not header "subject" "spam" { keep; }`)
     change = `deleteheader "subject";`
     _ = report_on("{spam} \{ {change} if size :over 9 \{} stop; } {other}")
@@ -697,12 +706,8 @@ test "a stop only ends a change's reach if no later test decides it" with scenar
   })
 }
 
-fn mbox_of(messages: [Str]) -> Text {
-  messages.map(message => "From x@x.example Mon Jan  4 09:00:00 2027\n{message}\n\n").join("")
-}
-
-test "rules for spam marks, lists and aliases are converted" with scenarios {
-  with_rules("", () => {
+test "rules for spam marks, lists and aliases are converted" {
+  with_tool(() => {
     script = [
       `require ["fileinto"];`,
       `if header :is "X-Spam-Flag" "YES" { fileinto "Junk"; stop; }`,
@@ -729,9 +734,7 @@ test "rules for spam marks, lists and aliases are converted" with scenarios {
       "{from}\nTo: b@x.example\n{off}\n\nPrecedence: bulk\nX-Spam-Flag: YES",
     ]
     write_file("box", mbox_of(messages))
-    result = run_command("compare old new box")
-    expect result.exit_code == 0
-    expect result.stdout.lines() == [
+    expect comparison_on("box") == [
       `box #1: same: move to "Junk"`,
       `box #2: same: move to "Dev"`,
       `box #3: same: move to "Shop"`,
@@ -742,7 +745,7 @@ test "rules for spam marks, lists and aliases are converted" with scenarios {
   })
 }
 
-test "--one-sender says nothing of recipients or repeated headers" with scenarios {
+test "--one-sender says nothing of recipients or repeated headers" {
   (ann, bob) = (`address "from" "ann@x.example"`, `address "from" "bob@x.example"`)
   script = [
     `require ["fileinto"];`,
@@ -752,10 +755,8 @@ test "--one-sender says nothing of recipients or repeated headers" with scenario
     "if allof ({bob}, " + `header :is "list-id" "dev") { fileinto "Dev"; stop; }`,
     "if allof ({bob}, " + `header :is "list-id" "ops") { fileinto "Ops"; stop; }`,
   ].join("\n")
-  with_rules(script, () => {
-    result = run_command("convert old -o new --one-sender")
-    expect result.exit_code == 0
-    expect result.stdout.lines() == [
+  with_tool(() => {
+    expect report_on(script, "--one-sender") == [
       "rule 1 (line 2): 1 filter",
       "rule 2 (line 3): 1 filter; rule 1 can intercept it",
       "rule 3 (line 4): 1 filter",
@@ -767,8 +768,8 @@ test "--one-sender says nothing of recipients or repeated headers" with scenario
   })
 }
 
-test "the report names just the headers that the written filters test" with scenarios {
-  with_rules("", () => {
+test "the report names just the headers that the written filters test" {
+  with_tool(() => {
     unwritten = each(
       `if exists ["From", "Subject"] { keep; }`,
       `if anyof (exists "a", not exists "a") { keep; }`,
@@ -779,8 +780,8 @@ test "the report names just the headers that the written filters test" with scen
 
     // An exclusion counts, and the line comes before any advice.
     one_sender = `allof (address "from" "a@x", not address "from" "b@x")`
-    write_file("old", "if exists \"B\" \{ stop; } keep; if {one_sender} \{ keep; }")
-    expect run_command("convert old -o new --max-length 40").stdout.lines()[3..] == [
+    script = "if exists \"B\" \{ stop; } keep; if {one_sender} \{ keep; }"
+    expect report_on(script, "--max-length 40")[3..] == [
       "Converted 2 of 3 rules into 1 filter.",
       "The filters need these headers: b.",
       "If the new service refuses mail with two senders or subjects, try --one-sender.",
@@ -788,7 +789,7 @@ test "the report names just the headers that the written filters test" with scen
   })
 }
 
-test "a rule that tests a header in --no-header is left out" with scenarios {
+test "a rule that tests a header in --no-header is left out" {
   script = [
     `require ["envelope", "fileinto"];`,
     `if address "To" "shop@me.example" { fileinto "Shop"; stop; }`,
@@ -798,11 +799,9 @@ test "a rule that tests a header in --no-header is left out" with scenarios {
     `if address "X-Owner" "me@me.example" { keep; stop; }`,
     `if envelope "to" "me@me.example" { keep; }`,
   ].join("\n")
-  with_rules(script, () => {
+  with_tool(() => {
     names = each("x-spam-flag,X-TRUSTED", "x-spam-flag --no-header X-TRUSTED")
-    result = run_command("convert old -o new --no-header {names}")
-    expect result.exit_code == 1
-    expect result.stdout.lines() == [
+    expect report_on(script, "--no-header {names}") == [
       "rule 1 (line 2): 1 filter",
       `rule 2 (line 3): UNTRANSLATABLE: it needs a test of the header "X-Trusted" on line 3`,
       "rule 3 (line 4): HELD BACK: it depends on rule 2 (line 3)",
@@ -816,8 +815,9 @@ test "a rule that tests a header in --no-header is left out" with scenarios {
   })
 }
 
-test "--no-header can't name From, Subject, or an empty or invalid header" with scenarios {
-  with_rules("keep;", () => {
+test "--no-header can't name From, Subject, or an empty or invalid header" {
+  with_tool(() => {
+    write_file("old", "keep;")
     names = each("x-spam-flag,Subject", "FROM", "", "a,", ",a", "a,,b", "a:", "é")
     result = run_command("convert old -o new --no-header={names}")
     expect (result.exit_code, result.stdout) == (2, "")
@@ -826,14 +826,14 @@ test "--no-header can't name From, Subject, or an empty or invalid header" with 
   })
 }
 
-test "--no-forward drops a forward, and compare shows the difference" with scenarios {
+test "--no-forward drops a forward, and compare shows the difference" {
   script = [
     `require ["fileinto", "copy"];`,
     `if address "from" "spam@x.example" { discard; stop; }`,
     "{invoice} \{ {to_books} fileinto \"Money\"; stop; }",
     `if address :domain "from" "shop.example" { fileinto "Shop"; }`,
   ].join("\n")
-  with_rules("", () => {
+  with_tool(() => {
     expect report_on(script, "--no-forward") == [
       "rule 1 (line 2): 1 filter",
       "rule 2 (line 3): 1 filter; rule 1 can intercept it;"
@@ -842,15 +842,12 @@ test "--no-forward drops a forward, and compare shows the difference" with scena
       "Converted 2 of 3 rules, and 1 in part, into 3 filters.",
     ]
 
-    write_file(
-      "box",
-      mbox_entry("spam@x.example", "invoice")
-        + mbox_entry("a@shop.example", "Your invoice")
-        + mbox_entry("a@shop.example", "Sale"),
-    )
-    result = run_command("compare old new box")
-    expect result.exit_code == 1
-    expect result.stdout.lines() == [
+    write_file("box", mbox_of([
+      mail("spam@x.example", "invoice"),
+      mail("a@shop.example", "Your invoice"),
+      mail("a@shop.example", "Sale"),
+    ]))
+    expect comparison_on("box") == [
       "box #1: same: delete",
       `box #2: DIFFERENT: old: forward to "books@home.example", move to "Money";`
         + ` new: move to "Money"`,
@@ -867,7 +864,7 @@ test "--no-forward drops a forward, and compare shows the difference" with scena
   })
 }
 
-test "a filter that only forwarded isn't written, but its rule still intercepts" with scenarios {
+test "a filter that only forwarded isn't written, but its rule still intercepts" {
   script = [
     `require ["fileinto", "copy"];`,
     `if exists "List-Id" { redirect :copy "b@x.example"; redirect :copy "a@x.example";`
@@ -876,7 +873,7 @@ test "a filter that only forwarded isn't written, but its rule still intercepts"
     `if address "to" "the-whole-family-and-all-their-friends@me.example"`
       + ` { redirect :copy "c@x.example"; }`,
   ].join("\n")
-  with_rules("", () => {
+  with_tool(() => {
     expect report_on(script, "--no-forward --max-length 60") == [
       `rule 1 (line 2): 0 filters; IN PART: it forwards to "b@x.example", "a@x.example"`,
       "rule 2 (line 3): 1 filter; rule 1 can intercept it",
@@ -889,9 +886,7 @@ test "a filter that only forwarded isn't written, but its rule still intercepts"
       "From: z@x.example\nList-Id: dev\nSubject: party\n\nHello",
       "From: z@x.example\nSubject: party\n\nHello",
     ]))
-    result = run_command("compare old new box")
-    expect result.exit_code == 1
-    expect result.stdout.lines() == [
+    expect comparison_on("box") == [
       `box #1: DIFFERENT: old: forward to "a@x.example", forward to "b@x.example"; new: left alone`,
       `box #2: same: move to "Fun"`,
       "Messages: 1 the same, 1 different, 0 unknown.",
@@ -899,7 +894,7 @@ test "a filter that only forwarded isn't written, but its rule still intercepts"
   })
 }
 
-test "forwards are listed after a late flag, and not for a rule that's left out" with scenarios {
+test "forwards are listed after a late flag, and not for a rule that's left out" {
   script = [
     `require ["fileinto", "copy", "imap4flags"];`,
     `if address "from" "boss@work.example"`
@@ -907,7 +902,7 @@ test "forwards are listed after a late flag, and not for a rule that's left out"
     `if header "X-Spam-Flag" "YES" { redirect :copy "abuse@x.example"; fileinto "Junk"; stop; }`,
     "{invoice} \{ {to_books} fileinto \"Money\"; }",
   ].join("\n")
-  with_rules("", () => {
+  with_tool(() => {
     expect report_on(script, "--no-forward --no-header x-spam-flag") == [
       "rule 1 (line 2): 1 filter; IN PART: it adds a flag after storing the message;"
         + ` it forwards to "a@x.example"`,
@@ -918,13 +913,13 @@ test "forwards are listed after a late flag, and not for a rule that's left out"
   })
 }
 
-test "--no-forward makes no difference to a script that doesn't forward" with scenarios {
+test "--no-forward makes no difference to a script that doesn't forward" {
   script = [
     `require ["fileinto"];`,
     `if address "from" "ann@x.example" { fileinto "Ann"; stop; }`,
     `if address "from" "bob@x.example" { discard; stop; }`,
   ].join("\n")
-  with_rules("", () => {
+  with_tool(() => {
     report = report_on(script, "--one-sender --no-forward")
     expect report == [
       "rule 1 (line 2): 1 filter",
@@ -940,8 +935,8 @@ test "--no-forward makes no difference to a script that doesn't forward" with sc
 const to_home: Str = `redirect "me@home.example";`
 const forwards_home: Str = `it forwards to "me@home.example"`
 
-test "a rule that loses its forward doesn't delete the only copy" with scenarios {
-  with_rules("", () => {
+test "a rule that loses its forward doesn't delete the only copy" {
+  with_tool(() => {
     commands = each(copy to_home, `discard; redirect :copy "me@home.example";`)
     expect report_on("{invoice} \{ {commands} stop; } discard;", "--no-forward") == [
       "rule 1 (line 1): 0 filters; IN PART: its delete is dropped with its forward; {forwards_home}",
@@ -952,8 +947,8 @@ test "a rule that loses its forward doesn't delete the only copy" with scenarios
   })
 }
 
-test "a redirect of mail that's saved anyway has no delete to lose" with scenarios {
-  with_rules("", () => {
+test "a redirect of mail that's saved anyway has no delete to lose" {
+  with_tool(() => {
     expect report_on("{to_home} keep;", "--no-forward")[0]
       == "rule 1 (line 1): 1 filter; IN PART: {forwards_home}"
     expect report_on("{invoice} \{ {to_home} } keep;", "--no-forward")[0]
@@ -961,8 +956,8 @@ test "a redirect of mail that's saved anyway has no delete to lose" with scenari
   })
 }
 
-test "a redirect isn't left out for the sake of a delete that's dropped" with scenarios {
-  with_rules("", () => {
+test "a redirect isn't left out for the sake of a delete that's dropped" {
+  with_tool(() => {
     later = each(copy forwarding_totals, `if body "x" { keep; }`)
     script = "{invoice} \{ {to_home} addflag \"f\"; } {later}"
     expect not report_on(script)[0].contains("filter")
@@ -975,8 +970,8 @@ test "a redirect isn't left out for the sake of a delete that's dropped" with sc
   })
 }
 
-test "another rule's delete skips the mail that's no longer forwarded" with scenarios {
-  with_rules("", () => {
+test "another rule's delete skips the mail that's no longer forwarded" {
+  with_tool(() => {
     (forwarding, deleting) =
       ("{invoice} \{ {to_books} }", `if size :over 9 { addflag "f"; discard; }`)
     filters: List<Text> = [
@@ -1004,8 +999,8 @@ test "another rule's delete skips the mail that's no longer forwarded" with scen
   })
 }
 
-test "a delete that can't meet a dropped forward is converted in full" with scenarios {
-  with_rules("", () => {
+test "a delete that can't meet a dropped forward is converted in full" {
+  with_tool(() => {
     script = each(
       "{invoice} \{ discard; stop; } {to_books}",
       "{invoice} \{ discard; } else \{ {to_books} }",
@@ -1022,8 +1017,8 @@ test "a delete that can't meet a dropped forward is converted in full" with scen
   })
 }
 
-test "a delete that can't skip just that mail is dropped, and holds nothing back" with scenarios {
-  with_rules("", () => {
+test "a delete that can't skip just the forwarded mail is dropped, and holds nothing back" {
+  with_tool(() => {
     script = "{invoice} \{ {to_books} } if size :over 9 \{ discard; stop; } keep;"
     expect report_on(script, "--no-forward --max-length 20")[1..] == [
       "rule 2 (line 1): 0 filters; IN PART: its delete is dropped, since no filter can skip just the"
@@ -1035,13 +1030,13 @@ test "a delete that can't skip just that mail is dropped, and holds nothing back
   })
 }
 
-test "a delete isn't refused for the length of a filter that isn't written" with scenarios {
+test "a delete isn't refused for the length of a filter that isn't written" {
   script = [
     `require "copy";`,
     `redirect :copy "me@x.example";`,
     `if header :contains "subject" "a very long subject" { discard; }`,
   ].join("\n")
-  with_rules("", () => {
+  with_tool(() => {
     expect report_on(script, "--no-forward --max-length {each(37, 38)}") == [
       `rule 1 (line 2): 0 filters; IN PART: it forwards to "me@x.example"`,
       "rule 2 (line 3): 0 filters; IN PART: its delete skips mail that rule 1 (line 2) may forward",
@@ -1050,8 +1045,8 @@ test "a delete isn't refused for the length of a filter that isn't written" with
   })
 }
 
-test "a delete's length counts as it would be written, if at all" with scenarios {
-  with_rules("", () => {
+test "with --no-forward, a delete's length counts as it would be written, if at all" {
+  with_tool(() => {
     long = `header :contains "subject" "a very long subject"`
     (forwarding, options) = ("if size :over 9 \{ {to_books} }", "--no-forward --max-length 37")
     _ = report_on(
@@ -1074,8 +1069,8 @@ test "a delete's length counts as it would be written, if at all" with scenarios
   })
 }
 
-test "a delete is held back as ever for a forward that's left out" with scenarios {
-  with_rules("", () => {
+test "--no-forward still holds a delete back for a forward that's left out" {
+  with_tool(() => {
     script = each(
       "{invoice} \{ discard; } {forwarding_totals}",
       "{forwarding_totals} {invoice} \{ discard; }",
@@ -1087,8 +1082,8 @@ test "a delete is held back as ever for a forward that's left out" with scenario
   })
 }
 
-test "a rule that's left out and can't meet the mail has no say in what's skipped" with scenarios {
-  with_rules("", () => {
+test "a left-out rule that can't meet forwarded mail has no say in what a delete skips" {
+  with_tool(() => {
     script = [
       "discard;",
       `if allof (size :over 9, body "x") { stop; }`,
@@ -1104,8 +1099,9 @@ fn refusal(message: Str) -> CommandResult {
   CommandResult { exit_code: 2, stderr: "mail-rules: {message}\n" }
 }
 
-test "nothing is written if the input is wrong" with scenarios {
-  with_rules(example, () => {
+test "nothing is written if the input is wrong" {
+  with_tool(() => {
+    write_file("old", example)
     write_file("broken", "keep;\nstop")
     expect run_command("convert broken -o new") == refusal("broken:2:5: expected `;` or a block")
     expect run_command("convert absent -o new") == refusal("\"absent\": no such file or folder")
@@ -1118,17 +1114,18 @@ test "nothing is written if the input is wrong" with scenarios {
 }
 
 // A condition that was cut short would have lost its exclusions.
-test "whatever fails, the filter file is never half written" with scenarios {
-  with_rules(two_senders, () => check_all_or_nothing("convert old -o new"))
+test "whatever fails, the filter file is never half written" {
+  with_tool(() => {
+    write_file("old", two_senders)
+    check_all_or_nothing("convert old -o new")
+  })
 }
 
-test "the example's samples show what the held-back rules would have done" with scenarios {
-  with_rules(example, () => {
+test "the example's samples show what the held-back rules would have done" {
+  with_tool(() => {
     write_file("box", example_mail)
-    _ = run_command("convert old -o new")
-    result = run_command("compare old new box")
-    expect (result.exit_code, result.stderr) == (1, "")
-    expect result.stdout.lines() == [
+    _ = report_on(example)
+    expect comparison_on("box") == [
       "box #1: same: keep",
       `box #2: same: move to "Work"`,
       "box #3: DIFFERENT: old: delete; new: left alone",
@@ -1138,27 +1135,24 @@ test "the example's samples show what the held-back rules would have done" with 
   })
 }
 
-test "the comparison uses the filters as they are in the file" with scenarios {
-  with_rules(two_senders, () => {
+test "the comparison uses the filters as they are in the file" {
+  with_tool(() => {
     write_file("joint", "From: a@x, b@x\n\n")
-    _ = run_command("convert old -o new")
-    expect run_command("compare old new joint") == CommandResult {
-      stdout: "joint: same: keep\nMessages: 1 the same, 0 different, 0 unknown.\n",
-    }
+    _ = report_on(two_senders)
+    expect comparison_on("joint")
+      == ["joint: same: keep", "Messages: 1 the same, 0 different, 0 unknown."]
 
     write_file("new", `when sender is "B@x" then delete`)
-    expect run_command("compare old new joint").stdout
-      .starts_with("joint: DIFFERENT: old: keep; new: delete\n")
+    expect comparison_on("joint")[0] == "joint: DIFFERENT: old: keep; new: delete"
 
     // The old rules never test this header.
     write_file("new", `when has "list-id" then delete`)
     write_file("list", "List-Id: dev\n\n")
-    expect run_command("compare old new list").stdout
-      .starts_with("list: DIFFERENT: old: left alone; new: delete\n")
+    expect comparison_on("list")[0] == "list: DIFFERENT: old: left alone; new: delete"
   })
 }
 
-test "the comparison reads lists and tests of other headers" with scenarios {
+test "the comparison reads lists and tests of other headers" {
   script = [
     `require ["imap4flags"];`,
     `if allof (address :localpart :matches "Delivered-To" "shop*",`
@@ -1185,12 +1179,11 @@ test "the comparison reads lists and tests of other headers" with scenarios {
       + "Reply-To: Help <help@store.example>\nList-Id: news\n\nHello",
     "From: a@x.example\nTo: e@me.example\n\nHello",
   ]
-  with_rules(script, () => {
+  with_tool(() => {
+    write_file("old", script)
     write_file("new", filters)
     write_file("box", mbox_of(messages))
-    result = run_command("compare old new box")
-    expect result.exit_code == 1
-    expect result.stdout.lines() == [
+    expect comparison_on("box") == [
       "box #1: same: delete",
       "box #2: same: left alone",
       `box #3: same: flag "other", flag "shop"`,
@@ -1203,17 +1196,15 @@ test "the comparison reads lists and tests of other headers" with scenarios {
   })
 }
 
-test "a result that hangs on an untranslatable rule is never called the same" with scenarios {
+test "a result that hangs on an untranslatable rule is never called the same" {
   script = [
     `if address "from" "a@x" { stop; } elsif address "from" "b@x" { vacation "Away"; }`,
     `elsif address "from" "c@x" { keep; } elsif body "secret" { discard; }`,
   ].join("\n")
-  with_rules(script, () => {
+  with_tool(() => {
     for name in ["a", "b", "c", "d"] { write_file(name, "From: {name}@x\n\n") }
-    _ = run_command("convert old -o new --one-sender")
-    result = run_command("compare old new a b c d")
-    expect result.exit_code == 1
-    expect result.stdout.lines() == [
+    _ = report_on(script, "--one-sender")
+    expect comparison_on("a b c d") == [
       "a: same: left alone",
       "b: UNKNOWN: old: depends on rule 2 (line 1); new: left alone",
       "c: same: keep",
@@ -1223,19 +1214,20 @@ test "a result that hangs on an untranslatable rule is never called the same" wi
   })
 }
 
-test "each message of an mbox is compared, however the file was saved" with scenarios {
+test "each message of an mbox is compared, however the file was saved" {
   (mark, ending, count) = (each("", "\u{feff}"), each("\n", "\r\n"), each(1..=3))
   message = "From a@x Mon Jan  4 09:00:00 2027\nFrom: a@x\n\nHello\n\n".replace("\n", ending)
-  with_rules(`if size :under 21 { keep; }`, () => {
+  with_tool(() => {
+    write_file("old", `if size :under 21 { keep; }`)
     write_file("new", "when always then keep")
     write_file("box", "{mark}{message.repeat(count)}")
-    expect run_command("compare old new box").stdout.lines().last()
-      == "Messages: {count} the same, 0 different, 0 unknown."
+    expect comparison_on("box").last() == "Messages: {count} the same, 0 different, 0 unknown."
   })
 }
 
-test "wrong samples and filters are refused" with scenarios {
-  with_rules(example, () => {
+test "wrong samples and filters are refused" {
+  with_tool(() => {
+    write_file("old", example)
     write_file("new", "")
     write_file("letter", "From me to you\n")
     expect run_command("compare old new old") == refusal("old isn't a mail message")
