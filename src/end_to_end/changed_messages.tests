@@ -50,3 +50,22 @@ test "a stop only ends a change's reach if no later test decides it" {
     expect written().is_empty()
   })
 }
+
+test "a change that stops holds back just the rules that its mail may meet" {
+  script = [
+    `require ["fileinto", "editheader"];`,
+    `if size :over 1M { deleteheader "subject"; stop; }`,
+    `if size :under 1K { fileinto "Small"; }`,
+    `if size :over 100K { addheader "X-Big" "yes"; }`,
+    `if size :under 2K { keep; }`,
+  ].join("\n")
+  with_tool(() => {
+    expect report_on(script) == [
+      "rule 1 (line 2): UNTRANSLATABLE: it needs the command `deleteheader`",
+      "rule 2 (line 3): 1 filter",
+      "rule 3 (line 4): UNTRANSLATABLE: it needs the command `addheader`",
+      "rule 4 (line 5): HELD BACK: it depends on rule 3 (line 4)",
+      "Converted 1 of 4 rules into 1 filter.",
+    ]
+  })
+}

@@ -65,3 +65,10 @@ test "whatever fails, the filter file is never half written" {
     check_all_or_nothing("convert old -o new")
   })
 }
+
+test "a misplaced command is refused with its line and column" {
+  with_tool(() => {
+    write_file("old", "if size :over 1M \{\n  discard stop;\n}\n")
+    expect run_command("convert old -o new") == refusal("old:2:3: `discard` needs a `;` after it")
+  })
+}

@@ -205,3 +205,22 @@ test "a flag that every stored copy gets is converted" {
     expect report_on("{before} {flagging} keep;").last() == "Converted 3 of 3 rules into 3 filters."
   })
 }
+
+test "a removeflag leaves out just the rules whose flag it names" {
+  script = [
+    `require "imap4flags";`,
+    `if header :contains "subject" "urgent" { addflag "\\Flagged"; }`,
+    `if header :contains "subject" "news" { addflag "\\Seen"; }`,
+    `if size :over 1M { removeflag "\\Flagged"; }`,
+    `if header :matches "subject" "re:*order" { addflag "order"; }`,
+  ].join("\n")
+  with_tool(() => {
+    expect report_on(script) == [
+      "rule 1 (line 2): UNTRANSLATABLE: an untranslatable command in rule 3 (line 4) may undo it",
+      "rule 2 (line 3): 1 filter",
+      "rule 3 (line 4): UNTRANSLATABLE: it needs the command `removeflag`",
+      `rule 4 (line 5): UNTRANSLATABLE: it needs the wildcards in "re:*order" on line 5`,
+      "Converted 1 of 4 rules into 1 filter.",
+    ]
+  })
+}

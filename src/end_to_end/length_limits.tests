@@ -44,3 +44,18 @@ test "a list is split unless it's negated" {
     ]
   })
 }
+
+test "a list that needs too many filters holds back the rules that it intercepts" {
+  script = [
+    `require "fileinto";`,
+    `if address "from" ["a@x.example", "b@x.example", "c@x.example"] { discard; stop; }`,
+    `if size :over 1M { fileinto "Big"; }`,
+  ].join("\n")
+  with_tool(() => {
+    expect report_on(script, "--max-length 30 --max-parts 2") == [
+      "rule 1 (line 2): UNTRANSLATABLE: splitting its condition went past --max-parts 2",
+      "rule 2 (line 3): HELD BACK: it depends on rule 1 (line 2)",
+      "Converted 0 of 2 rules into 0 filters.",
+    ]
+  })
+}

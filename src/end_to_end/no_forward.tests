@@ -274,3 +274,42 @@ test "a left-out rule that can't meet forwarded mail has no say in what a delete
     expect written() == ["when size over 4", "then delete"]
   })
 }
+
+test "a delete skips a redirect's mail if there's room, and is dropped if there isn't" {
+  script = [
+    `require ["fileinto", "copy"];`,
+    "{invoice} \{ {to_books} fileinto \"Money\"; }",
+    "if address \"from\" \"ann@x.example\" \{ {to_home} }",
+    `if header :contains "subject" "lottery" { discard; }`,
+  ].join("\n")
+  copied = `rule 1 (line 2): 1 filter; IN PART: it forwards to "books@home.example"`
+  redirected = "rule 2 (line 3): 0 filters; rule 1 can intercept it;"
+    + " IN PART: its delete is dropped with its forward; {forwards_home}"
+  with_tool(() => {
+    expect report_on(script, "--no-forward") == [
+      copied,
+      redirected,
+      "rule 3 (line 4): 1 filter; rule 1 can intercept it;"
+        + " IN PART: its delete skips mail that rule 2 (line 3) may forward",
+      "Converted 0 of 3 rules, and 3 in part, into 2 filters.",
+    ]
+
+    write_file("a", mail("ann@x.example", "Lottery"))
+    write_file("b", mail("bob@x.example", "Lottery"))
+    write_file("c", mail("bob@x.example", "Lottery invoice"))
+    expect comparison_on("a b c") == [
+      `a: DIFFERENT: old: delete, forward to "me@home.example"; new: left alone`,
+      "b: same: delete",
+      `c: DIFFERENT: old: forward to "books@home.example", move to "Money"; new: move to "Money"`,
+      "Messages: 1 the same, 2 different, 0 unknown.",
+    ]
+
+    expect report_on(script, "--no-forward --max-length 70") == [
+      copied,
+      redirected,
+      "rule 3 (line 4): 0 filters; rule 1 can intercept it; IN PART: its delete is dropped, since"
+        + " no filter can skip just the mail that rule 2 (line 3) may forward",
+      "Converted 0 of 3 rules, and 3 in part, into 1 filter.",
+    ]
+  })
+}

@@ -116,3 +116,22 @@ test "a vacation may follow another unless that's known to be impossible" {
     expect report_on(by_body)[2] == held_back
   })
 }
+
+test "a second vacation holds back just the rules that its mail may meet" {
+  script = [
+    `require ["fileinto", "vacation"];`,
+    `if size :over 10K { vacation "Away"; }`,
+    `if size :over 1M { vacation "Too big"; }`,
+    `if size :under 100K { fileinto "Small"; }`,
+    `if size :over 500K { fileinto "Big"; }`,
+  ].join("\n")
+  with_tool(() => {
+    expect report_on(script) == [
+      "rule 1 (line 2): UNTRANSLATABLE: it needs the command `vacation`",
+      "rule 2 (line 3): UNTRANSLATABLE: it needs the command `vacation`",
+      "rule 3 (line 4): 1 filter",
+      "rule 4 (line 5): HELD BACK: it depends on rule 2 (line 3)",
+      "Converted 1 of 4 rules into 1 filter.",
+    ]
+  })
+}
