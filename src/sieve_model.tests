@@ -271,7 +271,11 @@ pub fn Step.is_translatable(self) -> Bool {
 }
 
 pub data Branch { test: Test, block: List<Statement> }
-pub type Statement = step(Step, line: Int) | stop | choice(List<Branch>, List<Statement>)
+
+pub type Statement =
+  | step(Step, line: Int)
+  | stop
+  | choice(List<Branch>, otherwise: List<Statement>?)
 
 pub data Run {
   mail: Mail,
@@ -325,7 +329,7 @@ fn Run.interpret(edit self, block: [Statement]) -> Bool {
       :stop => return true
       :choice(branches, otherwise) => {
         at = @choose(branches)
-        if @interpret(branches.get(at)?.block else otherwise) { return true }
+        if @interpret(branches.get(at)?.block else otherwise else []) { return true }
       }
     }
   }
