@@ -1,7 +1,8 @@
 #!/bin/sh
-# A delete with no `stop` gets a condition that's nested a level deeper for each rule after it.
-# Whatever those rules test, and however they're written, it's converted or refused in seconds.
+# Times deletes with no `stop`, whose conditions are nested a level deeper for each rule after them.
+# Whatever those rules test, and however they're written, a delete is converted or refused in seconds.
 set -eu
+. "$(dirname "$0")/helpers.sh"
 
 subject='header :contains "subject" "topic#x"'
 sender='address "from" "u#@x.example"'
@@ -16,14 +17,10 @@ convert_in_time() {
       printf "%s %s { %s; stop; }\n", i ? keyword : "if", own, i % 2 ? command : "discard"
     }
   }' > old.sieve
-  shape="$*"
+  echo "shape: $*"
   shift 3
-  code=0
-  timeout 20 "$PROGRAM" convert old.sieve --out new.txt "$@" > report || code=$?
-  if [ "$code" != 1 ] || ! grep -q '^Converted .* of 310 rules' report; then
-    echo "$shape: exit code $code"
-    exit 1
-  fi
+  expect_exit 1 timeout 20 "$PROGRAM" convert old.sieve --out new.txt "$@"
+  expect_line out '^Converted .* of 310 rules'
 }
 
 for test in "$subject" "anyof ($subject, $sender)" "allof ($subject, $sender)"; do
