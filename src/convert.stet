@@ -1,12 +1,13 @@
 // Converts ordered rules to independent filters, and says what became of each rule.
+import ./analysis { Analysis }
 import ./check { Unknown }
 import ./condition { Condition, nothing }
-import ./exclusions { Analysis, intercepts, is_never_late, is_undisturbed }
 import ./filter {
   Action, Filter, add_action, deletes_among, filters_do, has_no_forward, never_forward,
   without_action,
 }
 import ./holding { blames_earlier, hold_back_deletes, is_explained, names_forwarder, needs }
+import ./interference { intercepts, is_never_late, is_undisturbed }
 import ./message { Message, Scope }
 import ./notation { length_of }
 import ./old_rules {

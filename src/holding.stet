@@ -1,6 +1,7 @@
 // Holds back each delete whose mail a later rule would have forwarded, if that rule is left out.
+import ./analysis { Analysis }
 import ./convert { Outcome, is_faithful }
-import ./exclusions { Analysis, deletes_before, relies_on }
+import ./interference { deletes_before, relies_on }
 import ./message { Message }
 import ./old_rules { Rule }
 

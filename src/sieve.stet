@@ -3,8 +3,8 @@
 import json
 import scan
 import smtp
+import ./analysis { Analysis }
 import ./condition { Condition, all_of, everything, nothing }
-import ./exclusions { Analysis }
 import ./filter { Action }
 import ./message { Scope }
 import ./old_rules { Flags, Rule, Unsupported }

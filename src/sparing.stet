@@ -1,11 +1,12 @@
 // Keeps each delete away from the mail whose forward is dropped, since that's now the only copy.
+import ./analysis { Analysis }
 import ./condition { all_of }
 import ./convert {
   Gaps, Outcome, Spared, all_fit, filters_for, is_faithful, reports_drops, will_fit,
 }
-import ./exclusions { Analysis, is_undisturbed, relies_on_forward }
 import ./filter { Action, deletes_among, filters_do, never_forward, without_action }
 import ./holding { has_needs, is_explained, is_sound, still_explained }
+import ./interference { is_undisturbed, relies_on_forward }
 import ./message { Message }
 import ./old_rules { is_forwarded }
 import ./simplify { simplify }
