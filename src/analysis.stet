@@ -1,6 +1,9 @@
 // Works out what the order of the old rules means for each of them. This file asks whether the same
 // message may get to two rules. searches.stet uses that to find the rules that a rule depends on,
 // and exclusions.stet to turn the order into conditions.
+//
+// A `may_…` method only says no if it's sure. The more `stop`s it allows for, the more often it
+// can, but to allow for them all is slow.
 part searches, exclusions
 
 import ./branches { Role, avoids_marked, ignores_all, meets_wanted }
@@ -60,17 +63,23 @@ fn applying_condition(rules: [Rule], at: Size, scope: Scope) -> Condition {
   simplify(all_of(parts), scope)
 }
 
-fn Analysis.may_overlap(self, a: Size, b: Size) -> Bool {
+// Whether a message that the earlier rule runs on can't get to the later one, whatever they test.
+fn Analysis.cuts_off(self, earlier: Size, later: Size) -> Bool {
+  @rules[earlier].stops or @rules[later].earlier_branches.has(earlier)
+}
+
+// Whether both rules may apply to a message, even if it would be stopped before it got to them.
+fn Analysis.may_overlap_ignoring_stops(self, a: Size, b: Size) -> Bool {
   not @applying[a].excludes(@applying[b], @scope)
 }
 
-// Whether both rules may apply to a message, and the earlier of them has no `stop`.
-fn Analysis.may_accompany(self, other: Size, at: Size) -> Bool {
-  (other == at or not @rules[min(other, at)].stops) and @may_overlap(other, at)
+// Whether both rules may apply to a message, and the earlier of them has no `stop` of its own.
+fn Analysis.may_overlap_past_own_stop(self, other: Size, at: Size) -> Bool {
+  (other == at or not @rules[min(other, at)].stops) and @may_overlap_ignoring_stops(other, at)
 }
 
-// Whether some message may get to the commands of both rules.
-pub fn Analysis.may_both_run(self, earlier: Size, later: Size) -> Bool {
+// Whether some message may get past each `stop` to the commands of both rules.
+pub fn Analysis.may_overlap_past_all_stops(self, earlier: Size, later: Size) -> Bool {
   require earlier < later < @rules.size
   claim every message: Message {
     if @scope.covers(message)
@@ -80,12 +89,13 @@ pub fn Analysis.may_both_run(self, earlier: Size, later: Size) -> Bool {
     }
   }
 
-  @may_accompany(earlier, later) and @may_reach(@applying[earlier], later)
+  @may_overlap_past_own_stop(earlier, later)
+    and @may_reach_past_all_stops(@applying[earlier], later)
 }
 
 // Whether a message that meets the condition may get past each `stop` before this rule, and match
 // it.
-fn Analysis.may_reach(self, condition: Condition, at: Size) -> Bool {
+fn Analysis.may_reach_past_all_stops(self, condition: Condition, at: Size) -> Bool {
   require at < @rules.size
   claim every message: Message {
     if @scope.covers(message) and condition.holds(message) and may_run(@rules, at, message) {
@@ -112,5 +122,5 @@ fn Analysis.may_reach(self, condition: Condition, at: Size) -> Bool {
 fn Analysis.may_stop_first(self, earlier: Size, at: Size) -> Bool {
   @rules[earlier].stops
     and not @rules[at].earlier_branches.has(earlier)
-    and @may_overlap(earlier, at)
+    and @may_overlap_ignoring_stops(earlier, at)
 }

@@ -314,7 +314,7 @@ pub spec fn will_fit(filters: [Filter], analysis: Analysis, at: Size, limits: Li
   all_fit(filters, limits)
     or (not limits.can_forward
       and not analysis.rules[at].forwards()
-      and analysis.first_forwarder(at, deletes_among(filters)) is not none
+      and analysis.forwarder_of_deleted(at, deletes_among(filters)) is not none
       and every filter in filters {
         length_of(filter.condition) <= limits.max_length or filter.actions == [:delete]
       })
@@ -358,7 +358,7 @@ fn convert_next(analysis: Analysis, outcomes: [Outcome], limits: Limits) -> Outc
     return Outcome { verdict: :untranslatable(problem), interceptors }
   }
 
-  needed = interceptors + analysis.forwarders(at)
+  needed = interceptors + analysis.earlier_forwarders(at)
   if first_blocker(needed, outcomes, analysis) is some(blocker) {
     return Outcome { verdict: :held_back(blocker), interceptors }
   }
@@ -423,7 +423,7 @@ fn first_blocker(needed: [Size], outcomes: [Outcome], analysis: Analysis) -> Siz
 
   at = outcomes.size
   needed.first_where(other => {
-    other < at and outcomes[other].is_left_out() and analysis.may_run_on_mail_of(other, at)
+    other < at and outcomes[other].is_left_out() and analysis.may_affect_past_all_stops(other, at)
   })
 }
 
@@ -502,7 +502,7 @@ fn rule_filters(analysis: Analysis, at: Size, limits: Limits, has_late_flag: Boo
 
     // A delete that may meet forwarded mail is later replaced or held back, so it needn't fit.
     deletes: List<Filter> = [Filter { condition: deleting, actions: [:delete] }]
-    if analysis.first_forwarder(at, deletes) is none { fail problem }
+    if analysis.forwarder_of_deleted(at, deletes) is none { fail problem }
     spec asked = deletes
     filters = split_filters(without_action(unsplit, :delete), limits, analysis.scope) + deletes
     prove identical(deletes_among(filters), asked)

@@ -97,7 +97,7 @@ fn Analysis.saving_condition(self, at: Size) -> Condition {
 }
 
 fn Analysis.saving_role(self, other: Size, at: Size) -> Role {
-  if not @may_accompany(other, at) { return :ignored }
+  if not @may_overlap_past_own_stop(other, at) { return :ignored }
   if @rules[other].saves() { :wanted } else if @rules[other].stops { :unwanted } else { :ignored }
 }
 
@@ -134,7 +134,7 @@ pub fn Analysis.forwarding_condition(self, at: Size, forwarders: Set<Int>) -> Co
 }
 
 fn Analysis.forwarding_role(self, other: Size, at: Size, forwarders: Set<Int>) -> Role {
-  if not @may_accompany(other, at) { return :ignored }
+  if not @may_overlap_past_own_stop(other, at) { return :ignored }
   if @rules[other].saves() { return :ruled_out }
   if forwarders.has(other) { :wanted } else if @rules[other].stops { :unwanted } else { :ignored }
 }

@@ -1,5 +1,7 @@
 // Finds the rules that have a say in what another rule does. A search may find a rule that has
-// none, but it never misses one.
+// none, but it never misses one. Those that return a list are quick, as they ignore the `stop`s of
+// third rules. So before one of their finds holds a rule back, `may_affect_past_all_stops` has to
+// agree.
 part of analysis
 
 // Returns the positions of the earlier rules that may intercept this one.
@@ -28,12 +30,12 @@ fn Analysis.may_intercept(self, earlier: Size, at: Size) -> Bool {
     true
   } else {
     (other.may_stop() or (other.saves() and rule.actions.has(:delete)))
-      and @may_overlap(earlier, at)
+      and @may_overlap_ignoring_stops(earlier, at)
   }
 }
 
 // Returns the positions of the earlier rules that may forward what this one deletes.
-pub fn Analysis.forwarders(self, at: Size) -> List<Size> {
+pub fn Analysis.earlier_forwarders(self, at: Size) -> List<Size> {
   require at < @rules.size
   claim every earlier in result { earlier < at }
   claim every earlier in 0..at {
@@ -55,7 +57,9 @@ pub fn Analysis.forwarders(self, at: Size) -> List<Size> {
 
 // Whether this rule has a delete, and the other may forward a message that both of them match.
 fn Analysis.may_share_forward(self, other: Size, at: Size) -> Bool {
-  @rules[other].forwards() and @rules[at].actions.has(:delete) and @may_overlap(other, at)
+  @rules[other].forwards()
+    and @rules[at].actions.has(:delete)
+    and @may_overlap_ignoring_stops(other, at)
 }
 
 // Returns the positions of the rules that may store a message before this one has flagged it. The
@@ -89,8 +93,7 @@ fn Analysis.is_early_saver(self, saver: Size, at: Size) -> Bool {
 fn Analysis.may_store_first(self, saver: Size, at: Size, flag: Action) -> Bool {
   other = @rules[saver]
   if other.adds_first(flag) or not other.may_save() { return false }
-  is_cut_off = other.stops or @rules[at].earlier_branches.has(saver)
-  saver == at or (not is_cut_off and @may_overlap(saver, at))
+  saver == at or (not @cuts_off(saver, at) and @may_overlap_ignoring_stops(saver, at))
 }
 
 // Whether this rule has to be held back if the earlier one is left out.
@@ -101,21 +104,23 @@ pub fn Analysis.depends_on(self, at: Size, earlier: Size) -> Bool {
   }
 
   (@may_intercept(earlier, at) or @may_share_forward(earlier, at) or @is_early_saver(earlier, at))
-    and @may_run_on_mail_of(earlier, at)
+    and @may_affect_past_all_stops(earlier, at)
 }
 
-// Whether the earlier rule may run on a message that this one would otherwise get. Unlike the
-// searches for interceptors, forwarders and savers, this allows for each `stop`, so it's slower.
-pub fn Analysis.may_run_on_mail_of(self, earlier: Size, at: Size) -> Bool {
+// Whether the earlier rule may run on a message that this one would otherwise get.
+pub fn Analysis.may_affect_past_all_stops(self, earlier: Size, at: Size) -> Bool {
   require earlier < at < @rules.size
   claim every message: Message {
     if @scope.covers(message) and relies_on(@rules, at, earlier, message) { result }
   }
 
-  if @rules[at].earlier_branches.has(earlier) { return @may_reach(@rules[at].condition, earlier) }
-  if @rules[at].editors.has(earlier) { return @may_reach(everything, earlier) }
-  if @rules[earlier].may_stop() { return @may_reach(@applying[at], earlier) }
-  @may_both_run(earlier, at)
+  if @rules[at].earlier_branches.has(earlier) {
+    return @may_reach_past_all_stops(@rules[at].condition, earlier)
+  }
+
+  if @rules[at].editors.has(earlier) { return @may_reach_past_all_stops(everything, earlier) }
+  if @rules[earlier].may_stop() { return @may_reach_past_all_stops(@applying[at], earlier) }
+  @may_overlap_past_all_stops(earlier, at)
 }
 
 // Returns the position of the first later rule that may undo this one.
@@ -131,7 +136,9 @@ pub fn Analysis.undoer(self, at: Size) -> Size? {
 
   if @rules[at].stops { return none }
   for later in at + 1..@rules.size {
-    if @rules[later].may_undo(@rules[at]) and @may_both_run(at, later) { return later }
+    if @rules[later].may_undo(@rules[at]) and @may_overlap_past_all_stops(at, later) {
+      return later
+    }
   }
 
   none
@@ -150,14 +157,15 @@ pub fn Analysis.may_forward_deleted(self, other: Size, at: Size, filters: [Filte
     }
   }
 
-  is_cut_off = other <= at or @rules[at].stops or @rules[other].earlier_branches.has(at)
-  if is_cut_off or not @may_share_forward(other, at) or @rules[other].saves() { return false }
-  filters.any(filter => filter.actions.has(:delete) and @may_reach(filter.condition, other))
+  if other <= at or not @may_forward_only_copy(other, at) { return false }
+  filters.any(
+    filter => filter.actions.has(:delete) and @may_reach_past_all_stops(filter.condition, other)
+  )
 }
 
-// Returns the position of the first other rule that may forward what these filters of this one
-// delete.
-pub fn Analysis.first_forwarder(self, at: Size, deletes: [Filter]) -> Size? {
+// Returns the position of the first other rule, earlier or later, that may forward what these
+// filters of this one delete.
+pub fn Analysis.forwarder_of_deleted(self, at: Size, deletes: [Filter]) -> Size? {
   require at < @rules.size
   claim if result is some(other) {
     other < @rules.size and @rules[other].forwards() and @rules[at].actions.has(:delete)
@@ -176,8 +184,7 @@ pub fn Analysis.first_forwarder(self, at: Size, deletes: [Filter]) -> Size? {
 
   if deletes.is_empty() { return none }
   for earlier in 0..at {
-    is_cut_off = @rules[earlier].stops or @rules[at].earlier_branches.has(earlier)
-    if is_cut_off or not @may_share_forward(earlier, at) or @rules[earlier].saves() { continue }
+    if not @may_forward_only_copy(earlier, at) { continue }
     if deletes.any(filter => not filter.condition.excludes(@applying[earlier], @scope)) {
       return earlier
     }
@@ -188,4 +195,12 @@ pub fn Analysis.first_forwarder(self, at: Size, deletes: [Filter]) -> Size? {
   }
 
   none
+}
+
+// Like `may_share_forward`, but not if the first of the two cuts the second off, or if the other
+// rule saves the message too.
+fn Analysis.may_forward_only_copy(self, other: Size, at: Size) -> Bool {
+  not @cuts_off(min(other, at), max(other, at))
+    and @may_share_forward(other, at)
+    and not @rules[other].saves()
 }

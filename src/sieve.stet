@@ -37,7 +37,7 @@ fn mark_second_replies(edit rules: List<Rule>, scope: Scope) {
   var repliers = List<Size>()
   for at in 0..rules.size {
     if not rules[at].unsupported.any(command => command.replies) { continue }
-    var has_replied = repliers.any(earlier => analysis.may_both_run(earlier, at))
+    var has_replied = repliers.any(earlier => analysis.may_overlap_past_all_stops(earlier, at))
     for edit command in rules[at].unsupported {
       if not command.replies { continue }
       if has_replied {

@@ -144,7 +144,7 @@ fn narrow_delete(
   claim is_spared(old outcome, outcome, analysis, at, limits)
 
   if outcome.is_left_out() or outcome.spares() { return }
-  forwarder = analysis.first_forwarder(at, deletes_among(outcome.filters)) else return
+  forwarder = analysis.forwarder_of_deleted(at, deletes_among(outcome.filters)) else return
   forwarded = analysis.forwarding_condition(at, dropped)
   condition =
     simplify(all_of([analysis.deleting_condition(at), forwarded.negated()]), analysis.scope)
