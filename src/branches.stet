@@ -1,5 +1,18 @@
 // Builds one condition about many rules. Each branch of an `if` excludes all those before it, but
 // to repeat that for every branch would take space that grows with the square of their number.
+//
+// Say that the question is which mail these rules save:
+//
+//     if A { stop; }       # unwanted
+//     if B { addflag …; }  # ignored
+//     elsif C { stop; }    # unwanted
+//     elsif D { keep; }    # wanted
+//
+// The caller gives each rule a role, as shown, and a message's answer is the role of the first rule
+// that applies to it and isn't ignored. Each such rule is an exit: a condition, and the answer for
+// the mail that leaves there. The exits are tried in order, so D's needn't exclude A or C. But B
+// has no exit, and still takes mail from C and D, which makes it their rival. So their exits are
+// joined under one `not B`, and the result is `not A and not C and D and not B`.
 import ./condition { Condition, all_of, any_of, everything, nothing }
 import ./message { Message, Scope }
 import ./old_rules { Rule, applies }
