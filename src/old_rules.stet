@@ -13,6 +13,12 @@ pub data Unsupported {
   removes: Flags = :named([]),  // The flags that it may take off the message.
   replies: Bool = false,        // It's a `vacation`, which may only run once.
   is_unfamiliar: Bool = false,  // Like `include`, it may or may not save, stop or end in an error.
+  edits: Bool = false,          // It may change the message that later rules test.
+}
+
+// An error drops what the script has asked for, so an unfamiliar command may take off any flag too.
+pub fn Unsupported.as_unfamiliar(self) -> Unsupported {
+  Unsupported { ..self, removes: :any_flag, is_unfamiliar: true }
 }
 
 fn Unsupported.may_remove(self, flag: Str) -> Bool {
@@ -35,6 +41,7 @@ pub data Rule {
 }
 
 pub fn Rule.is_unfamiliar(self) -> Bool { @unsupported.any(command => command.is_unfamiliar) }
+pub fn Rule.may_edit(self) -> Bool { @unsupported.any(command => command.edits) }
 
 // Whether this rule is sure to put the message in the inbox or a folder. An unfamiliar command
 // might stop it first.
