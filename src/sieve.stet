@@ -1,8 +1,9 @@
 // Reads a Sieve script as a flat list of rules. Each branch of an `if` is a rule, and so is each
-// other run of commands. Once all are read, replies.stet analyzes them to mark each `vacation` that
-// may fail.
+// other run of commands. Two passes then add what depends on other rules: editors.stet marks those
+// that follow a change to the message, and replies.stet analyzes which `vacation`s may fail.
 import scan
 import ./condition { Condition, all_of, everything, nothing }
+import ./editors { Branch, Step, mark_editors }
 import ./message { Scope }
 import ./old_rules { Rule }
 import ./replies { mark_second_replies }
@@ -18,77 +19,106 @@ pub fn parse_rules(
   lacking: Set<Text> = Set(),
   scope: Scope = :any_message,
 ) -> List<Rule> {
-  var rules = List<Rule>()
   commands = parse_script(script)
-  top = Rule { condition: everything }
-  _ = add_commands(edit rules, commands, top, lacking, has_open_rule: false) catch e {
+  var reader = Reader { lacking }
+  steps = reader.read_block(commands, Rule { condition: everything }) catch e {
     fail scan.new(script).error_at(e.offset, e.message)
   }
 
+  var rules = take reader.rules
+  mark_editors(edit rules, steps)
   mark_second_replies(edit rules, scope)
   rules
 }
 
-// `enclosing` is an empty rule that applies wherever these commands are reached. If a rule is open,
-// it's the last in the list, and the first commands are added to it. Returns the rules that may
-// have changed a message that gets to the end of these commands.
-fn add_commands(
-  edit rules: List<Rule>,
-  commands: [Command],
-  enclosing: Rule,
-  lacking: Set<Text>,
-  has_open_rule: Bool,
-) -> Set<Int> {
-  var is_open = has_open_rule, editors = copy enclosing.editors
-  var chain = List<Int>()         // The branches so far of an `if` that may go on.
-  var chain_editors = Set<Int>()  // The editors of a message that has taken none of them.
-  for Command { call, block } in commands {
-    if call.name is "if" | "elsif" | "else" {
-      if call.name == "if" {
-        chain.clear()
-        chain_editors = editors
-      } else if chain.is_empty() {
-        fail misplaced(call, "has no `if` before it")
+type Reader { lacking: Set<Text>, rules: List<Rule> = [] }
+
+// Returns the rule's position.
+fn Reader.add(edit self, take rule: Rule) -> Size {
+  @rules.push(rule)
+  @rules.size - 1
+}
+
+// `enclosing` is an empty rule that applies wherever these commands are reached.
+fn Reader.read_block(edit self, commands: [Command], enclosing: Rule) -> List<Step> {
+  var steps = List<Step>(), rest = commands
+  while not rest.is_empty() {
+    if is_branch(rest[0].call) {
+      chain = leading_chain(rest)
+      steps.push(:choice(@read_chain(chain, enclosing)))
+      rest = rest[chain.size..]
+    } else {
+      run = leading_run(rest)
+      rule = with_commands(copy enclosing, run)
+      if run.first_where(command => command.call.name != "require") is some(first) {
+        steps.push(:rule(@add(Rule { ..rule, line: first.call.line })))
       }
 
-      var branch = Rule {
-        line: call.line,
-        condition: all_of([copy enclosing.condition, branch_condition(call, lacking)]),
-        earlier_branches: Set.of(chain).union(enclosing.earlier_branches),
-      }
+      rest = rest[run.size..]
+    }
+  }
 
-      // Such a test runs even if its branch isn't taken, so it's a rule of its own.
-      if editing_test(call.tests) is some(test) {
-        chain_editors.add(rules.size)
-        editors.add(rules.size)
-        rules.push(Rule { ..branch, condition: enclosing.condition, unsupported: [test] })
-      }
+  steps
+}
 
-      // No change to a message can take it into a branch that's switched off.
-      is_off = branch.condition == nothing
-      if not is_off { branch.editors = chain_editors }
-      if call.name == "else" { chain.clear() } else { chain.push(rules.size) }
-      rules.push(branch)
-      inner = block else fail misplaced(call, "needs a block")
-      branch_editors = add_commands(edit rules, inner, branch, lacking, has_open_rule: true)
-      if not is_off { editors.add_all(branch_editors) }
-      is_open = false
-      continue
+fn Reader.read_chain(edit self, chain: [Command], enclosing: Rule) -> List<Branch> {
+  if chain[0].call.name != "if" { fail misplaced(chain[0].call, "has no `if` before it") }
+  var branches = List<Branch>(), earlier_branches = copy enclosing.earlier_branches
+  for Command { call, block } in chain {
+    condition = all_of([copy enclosing.condition, branch_condition(call, @lacking)])
+    branch = Rule { line: call.line, condition, earlier_branches: copy earlier_branches }
+    commands = block else fail misplaced(call, "needs a block")
+
+    // A test that changes the message runs even if its branch isn't taken, so it's a rule of its
+    // own.
+    test_at = if editing_test(call.tests) is some(test) {
+      @add(Rule { ..branch, condition: enclosing.condition, unsupported: [test] })
+    } else {
+      none
     }
 
+    // The branch's own rule has the commands that its block starts with, if there are any.
+    opening = leading_run(commands)
+    at = @add(with_commands(branch, opening))
+    steps = [Step.rule(at)] + @read_block(commands[opening.size..], branch)
+    branches.push(Branch { editing_test: test_at, is_off: condition == nothing, block: steps })
+    earlier_branches.add(at)
+  }
+
+  branches
+}
+
+fn is_branch(call: Call) -> Bool { call.name is "if" | "elsif" | "else" }
+
+// The first branch, with each `elsif` and any `else` that follows it.
+fn leading_chain(commands: [Command]) -> [Command] {
+  for at in 1..commands.size {
+    goes_on = commands[at - 1].call.name != "else" and commands[at].call.name is "elsif" | "else"
+    if not goes_on { return commands[..at] }
+  }
+
+  commands
+}
+
+// The commands before the first branch, as far as the first `stop`.
+fn leading_run(commands: [Command]) -> [Command] {
+  for at, command in commands {
+    if is_branch(command.call) { return commands[..at] }
+    if command.call.name == "stop" { return commands[..at + 1] }
+  }
+
+  commands
+}
+
+fn with_commands(take rule: Rule, run: [Command]) -> Rule {
+  for Command { call, block } in run {
     // The grammar would take the `stop` in `discard stop;` for a test.
     if not call.tests.is_empty() { fail misplaced(call, "needs a `;` after it") }
     if block is not none and refuses_block(call) { fail misplaced(call, "takes no block") }
-    chain.clear()
-    if call.name == "require" { continue }
-    if not is_open { rules.push(Rule { ..enclosing, line: call.line, editors }) }
-    add_command(edit rules[rules.size - 1], call)
-    if rules[rules.size - 1].may_edit() { editors.add(rules.size - 1) }
-    if rules[rules.size - 1].stops { editors.clear() }
-    is_open = call.name != "stop"
+    if call.name != "require" { add_command(edit rule, call) }
   }
 
-  editors
+  rule
 }
 
 fn misplaced(call: Call, complaint: Str) -> Misplaced {
