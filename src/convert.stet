@@ -14,6 +14,7 @@ import ./old_rules {
   Rule, Unsupported, does_in_time, first_is_in_time, is_forwarded, is_saved, is_stored_without,
   rule_does, rules_do,
 }
+import ./service { Service }
 import ./sparing { is_ready_to_spare, spare_forwarded }
 import ./split { Limits, SplitError, split }
 
@@ -59,7 +60,7 @@ spec fn new_set_does(outcomes: [Outcome], message: Message, action: Action) -> B
   any outcome in outcomes { filters_do(outcome.filters, message, action) }
 }
 
-pub fn convert(rules: [Rule], limits: Limits, scope: Scope) -> List<Outcome> {
+pub fn convert(rules: [Rule], service: Service, scope: Scope) -> List<Outcome> {
   // Every rule gets a verdict.
   claim result.size == rules.size
 
@@ -90,13 +91,13 @@ pub fn convert(rules: [Rule], limits: Limits, scope: Scope) -> List<Outcome> {
   claim if result.all(outcome => not outcome.is_left_out()) { is_complete(rules, result, scope) }
 
   // If the new service can't forward, no filter has a forward.
-  claim if not limits.can_forward {
+  claim if not service.can_forward {
     every outcome in result { never_forward(outcome.filters) }
   }
 
   // Each forward that this drops is reported, unless its rule is left out. Otherwise none is
   // dropped, and nor is a delete.
-  claim every at in 0..rules.size { reports_drops(result[at], rules, at, limits) }
+  claim every at in 0..rules.size { reports_drops(result[at], rules, at, service) }
 
   // A rule with an untranslatable test or command is never converted.
   claim every at in 0..rules.size {
@@ -128,7 +129,7 @@ pub fn convert(rules: [Rule], limits: Limits, scope: Scope) -> List<Outcome> {
   claim every at in 0..rules.size { names_undoer(result[at], rules, at) }
 
   // No condition is too long.
-  claim every outcome in result { all_fit(outcome.filters, limits) }
+  claim every outcome in result { all_fit(outcome.filters, service.limits) }
 
   analysis = Analysis(rules, scope)
   var outcomes = List<Outcome>()
@@ -143,13 +144,13 @@ pub fn convert(rules: [Rule], limits: Limits, scope: Scope) -> List<Outcome> {
     }
 
     invariant blames_earlier(outcomes)
-    invariant every done in 0..at { is_ready_to_spare(outcomes[done], analysis, done, limits) }
+    invariant every done in 0..at { is_ready_to_spare(outcomes[done], analysis, done, service) }
 
-    outcomes.push(convert_next(analysis, outcomes, limits))
+    outcomes.push(convert_next(analysis, outcomes, service))
   }
 
   hold_back_deletes(edit outcomes, analysis)
-  if not limits.can_forward { spare_forwarded(edit outcomes, analysis, limits) }
+  if not service.can_forward { spare_forwarded(edit outcomes, analysis, service) }
   prove if outcomes.all(outcome => outcome.is_converted()) { is_exact(rules, outcomes, scope) } by {
     all_converted(rules, outcomes, scope)
   }
@@ -259,20 +260,20 @@ spec fn is_dropped(gaps: Gaps, rules: [Rule], message: Message, action: Action) 
   }
 }
 
-pub spec fn reports_drops(outcome: Outcome, rules: [Rule], at: Int, limits: Limits) -> Bool {
+pub spec fn reports_drops(outcome: Outcome, rules: [Rule], at: Int, service: Service) -> Bool {
   require 0 <= at < rules.size
 
   if outcome.is_left_out() { return true }
   is_delete_explained = match outcome.gaps().spared {
     none => true
-    some(:with_own_forward) => not limits.can_forward and rules[at].forwards()
+    some(:with_own_forward) => not service.can_forward and rules[at].forwards()
     some(:forwarded_by(other) | :all_mail(other)) =>
-      not limits.can_forward and other < rules.size and rules[other].forwards()
+      not service.can_forward and other < rules.size and rules[other].forwards()
   }
 
   is_delete_explained and every address: Text {
     outcome.gaps().addresses.has(address)
-      == (not limits.can_forward and rules[at].actions.has(:forward(address)))
+      == (not service.can_forward and rules[at].actions.has(:forward(address)))
   }
 }
 
@@ -303,20 +304,16 @@ spec fn names_undoer(outcome: Outcome, rules: [Rule], at: Int) -> Bool {
   }
 }
 
-pub spec fn all_fit(filters: [Filter], limits: Limits) -> Bool {
-  every filter in filters { length_of(filter.condition) <= limits.max_length }
-}
-
 // Whether the filters fit, apart from a delete that `spare_forwarded` is sure to replace.
-pub spec fn will_fit(filters: [Filter], analysis: Analysis, at: Size, limits: Limits) -> Bool {
+pub spec fn will_fit(filters: [Filter], analysis: Analysis, at: Size, service: Service) -> Bool {
   require at < analysis.rules.size
 
-  all_fit(filters, limits)
-    or (not limits.can_forward
+  all_fit(filters, service.limits)
+    or (not service.can_forward
       and not analysis.rules[at].forwards()
       and analysis.forwarder_of_deleted(at, deletes_among(filters)) is not none
       and every filter in filters {
-        length_of(filter.condition) <= limits.max_length or filter.actions == [:delete]
+        length_of(filter.condition) <= service.limits.max_length or filter.actions == [:delete]
       })
 }
 
@@ -335,14 +332,14 @@ pub spec fn is_faithful(outcome: Outcome, rules: [Rule], at: Int, scope: Scope) 
 }
 
 // Converts the first rule that has no outcome yet.
-fn convert_next(analysis: Analysis, outcomes: [Outcome], limits: Limits) -> Outcome {
+fn convert_next(analysis: Analysis, outcomes: [Outcome], service: Service) -> Outcome {
   require outcomes.size < analysis.rules.size
   proved require every done in 0..outcomes.size {
     if not outcomes[done].is_left_out() { is_translatable(analysis.rules[done]) }
   }
 
   claim is_faithful(result, analysis.rules, outcomes.size, analysis.scope)
-  claim is_ready_to_spare(result, analysis, outcomes.size, limits)
+  claim is_ready_to_spare(result, analysis, outcomes.size, service)
   claim if not result.is_left_out() { is_translatable(analysis.rules[outcomes.size]) }
   claim names_undoer(result, analysis.rules, outcomes.size)
   claim flags_in_time(result, analysis.rules, analysis.scope)
@@ -376,7 +373,12 @@ fn convert_next(analysis: Analysis, outcomes: [Outcome], limits: Limits) -> Outc
     return Outcome { verdict: :held_back(blocker), interceptors }
   }
 
-  filters = rule_filters(analysis, at, limits, has_late_flag: not savers.is_empty()) catch problem {
+  filters = rule_filters(
+    analysis,
+    at,
+    service,
+    has_late_flag: not savers.is_empty(),
+  ) catch problem {
     return Outcome { verdict: :untranslatable(problem), interceptors }
   }
 
@@ -386,7 +388,7 @@ fn convert_next(analysis: Analysis, outcomes: [Outcome], limits: Limits) -> Outc
   }
 
   prove gaps.saver is not none or is_never_late(analysis.rules, at, analysis.scope)
-  if not limits.can_forward and analysis.rules[at].forwards() {
+  if not service.can_forward and analysis.rules[at].forwards() {
     gaps.addresses = analysis.rules[at].forward_addresses()
     if analysis.may_delete(at) { gaps.spared = :with_own_forward }
   }
@@ -396,7 +398,7 @@ fn convert_next(analysis: Analysis, outcomes: [Outcome], limits: Limits) -> Outc
 }
 
 // Whether any rule that was too long would fit if each message had one sender and one subject.
-pub fn one_sender_would_help(rules: [Rule], outcomes: [Outcome], limits: Limits) -> Bool {
+pub fn one_sender_would_help(rules: [Rule], outcomes: [Outcome], service: Service) -> Bool {
   require outcomes.size == rules.size
 
   if not outcomes.any(outcome => outcome.is_too_long()) { return false }
@@ -404,7 +406,7 @@ pub fn one_sender_would_help(rules: [Rule], outcomes: [Outcome], limits: Limits)
   for at, outcome in outcomes {
     if not outcome.is_too_long() { continue }
     has_late_flag = not analysis.early_savers(at).is_empty()
-    _ = rule_filters(analysis, at, limits, has_late_flag) catch _ { continue }
+    _ = rule_filters(analysis, at, service, has_late_flag) catch _ { continue }
     return true
   }
 
@@ -432,25 +434,30 @@ fn own_problem(rule: Rule) -> Problem? {
   :unsupported(try rule.unsupported.first())
 }
 
-spec fn is_kept(action: Action, rule: Rule, limits: Limits) -> Bool {
-  limits.can_forward or not rule.forwards() or action is not :forward(_) | :delete
+spec fn is_kept(action: Action, rule: Rule, service: Service) -> Bool {
+  service.can_forward or not rule.forwards() or action is not :forward(_) | :delete
 }
 
 // A rule that loses its forward loses its delete too, which would destroy the only copy.
-fn kept_actions(rule: Rule, limits: Limits) -> List<Action> {
+fn kept_actions(rule: Rule, service: Service) -> List<Action> {
   claim every action: Action {
-    result.has(action) == (rule.actions.has(action) and is_kept(action, rule, limits))
+    result.has(action) == (rule.actions.has(action) and is_kept(action, rule, service))
   }
 
-  claim limits.can_forward or has_no_forward(result)
+  claim service.can_forward or has_no_forward(result)
 
-  if limits.can_forward or not rule.forwards() { return rule.actions }
+  if service.can_forward or not rule.forwards() { return rule.actions }
   rule.actions.filter(action => action is not :forward(_) | :delete)
 }
 
 // A delete or a flag gets filters of its own if it applies to fewer messages than the rule's other
 // actions.
-fn rule_filters(analysis: Analysis, at: Size, limits: Limits, has_late_flag: Bool) -> List<Filter> {
+fn rule_filters(
+  analysis: Analysis,
+  at: Size,
+  service: Service,
+  has_late_flag: Bool,
+) -> List<Filter> {
   require at < analysis.rules.size
   proved require has_late_flag or is_never_late(analysis.rules, at, analysis.scope)
   claim if succeeds {
@@ -458,7 +465,7 @@ fn rule_filters(analysis: Analysis, at: Size, limits: Limits, has_late_flag: Boo
       every action: Action {
         if analysis.scope.covers(message) and is_undisturbed(analysis.rules, at, message) {
           filters_do(result, message, action)
-            == (is_kept(action, analysis.rules[at], limits)
+            == (is_kept(action, analysis.rules[at], service)
               and does_in_time(analysis.rules, at, message, action))
         }
       }
@@ -466,10 +473,10 @@ fn rule_filters(analysis: Analysis, at: Size, limits: Limits, has_late_flag: Boo
   }
 
   claim never fails Problem.undone(_)
-  claim if succeeds { will_fit(result, analysis, at, limits) }
-  claim if succeeds and not limits.can_forward { never_forward(result) }
+  claim if succeeds { will_fit(result, analysis, at, service) }
+  claim if succeeds and not service.can_forward { never_forward(result) }
 
-  actions = kept_actions(analysis.rules[at], limits)
+  actions = kept_actions(analysis.rules[at], service)
   if actions.is_empty() { return [] }  // Working out the exclusions can take long.
 
   running = analysis.running_condition(at)
@@ -485,7 +492,7 @@ fn rule_filters(analysis: Analysis, at: Size, limits: Limits, has_late_flag: Boo
       }
     }
 
-    invariant limits.can_forward or never_forward(unsplit)
+    invariant service.can_forward or never_forward(unsplit)
 
     match action {
       :delete => add_action(edit unsplit, deleting, action)
@@ -495,8 +502,8 @@ fn rule_filters(analysis: Analysis, at: Size, limits: Limits, has_late_flag: Boo
     }
   }
 
-  split_filters(unsplit, limits, analysis.scope) catch problem {
-    if limits.can_forward or not actions.has(:delete) or problem is not :too_long(_) {
+  split_filters(unsplit, service.limits, analysis.scope) catch problem {
+    if service.can_forward or not actions.has(:delete) or problem is not :too_long(_) {
       fail problem
     }
 
@@ -504,10 +511,15 @@ fn rule_filters(analysis: Analysis, at: Size, limits: Limits, has_late_flag: Boo
     deletes: List<Filter> = [Filter { condition: deleting, actions: [:delete] }]
     if analysis.forwarder_of_deleted(at, deletes) is none { fail problem }
     spec asked = deletes
-    filters = split_filters(without_action(unsplit, :delete), limits, analysis.scope) + deletes
+    filters =
+      split_filters(without_action(unsplit, :delete), service.limits, analysis.scope) + deletes
     prove identical(deletes_among(filters), asked)
     filters
   }
+}
+
+pub spec fn all_fit(filters: [Filter], limits: Limits) -> Bool {
+  every filter in filters { length_of(filter.condition) <= limits.max_length }
 }
 
 fn split_filters(unsplit: [Filter], limits: Limits, scope: Scope) -> List<Filter> {

@@ -5,11 +5,11 @@ import ./filter { run_filters }
 import ./notation { length_of }
 import ./old_rules { run_rules }
 
-const roomy = Limits { max_length: 100_000, max_parts: 100 }
+const roomy = Service(max_length: 100_000, max_parts: 100)
 const needs_body: Verdict = :untranslatable(:unknown_test(body_test))
 
-fn verdicts(rules: [Rule], limits: Limits = roomy) -> List<Verdict> {
-  convert(rules, limits, :any_message).map(outcome => outcome.verdict)
+fn verdicts(rules: [Rule], service: Service = roomy) -> List<Verdict> {
+  convert(rules, service, :any_message).map(outcome => outcome.verdict)
 }
 
 test "holding back passes down a chain of rules, and spares the unrelated ones" {
@@ -27,7 +27,7 @@ test "a rule that's too long holds back the ones that it intercepts" {
     Rule { condition: about("a"), actions: [:keep], stops: true },
     Rule { condition: everything, actions: [:delete] },
   ]
-  expect verdicts(rules, Limits { max_length: 19, max_parts: 9 })
+  expect verdicts(rules, Service(max_length: 19, max_parts: 9))
     == [:untranslatable(:too_long(:indivisible(20))), :held_back(0)]
 }
 
@@ -70,7 +70,7 @@ test "new filters do no more than the old rules, and no less if all convert" (
   extra: u8,
 ) {
   rules = random_rules(seed)
-  outcomes = convert(rules, Limits { max_length: 30 + Int(extra), max_parts: 20 }, scope)
+  outcomes = convert(rules, Service(max_length: 30 + Int(extra), max_parts: 20), scope)
   filters = outcomes.flat_map(outcome => outcome.filters)
   is_complete = outcomes.all(outcome => outcome.is_converted())
   for sample in messages_in(scope) {
@@ -98,9 +98,9 @@ test "dropping forwards leaves out no more rules, and changes only those that fo
   extra: u8,
 ) {
   rules = random_rules(seed)
-  limits = Limits { max_length: 30 + Int(extra), max_parts: 20 }
-  before = convert(rules, limits, scope)
-  after = convert(rules, Limits { ..limits, can_forward: false }, scope)
+  service = Service(max_length: 30 + Int(extra), max_parts: 20)
+  before = convert(rules, service, scope)
+  after = convert(rules, Service { ..service, can_forward: false }, scope)
   if not rules.any(rule => rule.forwards()) { expect after == before }
   for at, rule in rules {
     expect after[at].interceptors == before[at].interceptors
@@ -111,7 +111,7 @@ test "dropping forwards leaves out no more rules, and changes only those that fo
 }
 
 test "a delete that has room skips just the forwarded mail" (seed: u64, scope: Scope) {
-  outcomes = convert(random_rules(seed), Limits { ..roomy, can_forward: false }, scope)
+  outcomes = convert(random_rules(seed), Service { ..roomy, can_forward: false }, scope)
   expect not outcomes.any(outcome => outcome.gaps().spared is some(:all_mail(_)))
 }
 
@@ -124,8 +124,8 @@ test "a limit that every written filter fits changes nothing" (
   forwarding = Rule { condition: each(copy everything, over(10)), actions: [:forward("me@x")] }
   rules = random_rules(seed) + [forwarding]
   if rules.any(rule => rule.condition.first_unknown() is not none) { return }
-  outcomes = convert(rules, Limits { ..roomy, can_forward }, scope)
+  outcomes = convert(rules, Service { ..roomy, can_forward }, scope)
   lengths = outcomes.flat_map(outcome => outcome.filters.map(filter => length_of(filter.condition)))
-  tight = Limits { max_length: lengths.max() else 1, max_parts: 1, can_forward }
+  tight = Service(max_length: lengths.max() else 1, max_parts: 1, can_forward)
   expect convert(rules, tight, scope) == outcomes
 }

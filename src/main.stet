@@ -11,8 +11,9 @@ import ./message { Scope }
 import ./notation { parse_filters }
 import ./report { conversion_report, filter_file, needed_headers }
 import ./samples { parse_message }
+import ./service { Service }
 import ./sieve { parse_rules }
-import ./split { Limits, Positive }
+import ./split { Positive }
 
 // Turns ordered Sieve mail rules into filters that can all fire at once.
 data Options { command: Command }
@@ -57,13 +58,8 @@ fn run_convert(rules_file: cli.File, options: ConvertOptions) -> Bool {
     fail Failure.bad_input("--out would overwrite the old rules")
   }
 
-  limits = Limits {
-    max_length: options.max_length,
-    max_parts: options.max_parts,
-    can_forward: not options.no_forward,
-  }
-
-  outcomes = convert(rules, limits, scope)
+  service = Service(options.max_length, options.max_parts, can_forward: not options.no_forward)
+  outcomes = convert(rules, service, scope)
   if needed_headers(outcomes).any(header => lacking.has(header)) {
     panic("a test of a header in --no-header is read as untranslatable, so no filter has one")
   }
@@ -72,7 +68,7 @@ fn run_convert(rules_file: cli.File, options: ConvertOptions) -> Bool {
     fail Failure.write_failed("{e}")
   }
 
-  print(conversion_report(rules, outcomes, limits, scope))
+  print(conversion_report(rules, outcomes, service, scope))
   outcomes.all(outcome => outcome.is_converted())
 }
 

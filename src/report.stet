@@ -5,6 +5,7 @@ import ./filter { add_filter_headers, filters_test }
 import ./message { Scope }
 import ./notation { filter_text }
 import ./old_rules { Rule }
+import ./service { Service }
 import ./split { Limits }
 
 pub fn rule_name(rules: [Rule], at: Size) -> Text { "rule {at + 1} (line {rules[at].line})" }
@@ -27,14 +28,19 @@ pub fn filter_file(rules: [Rule], outcomes: [Outcome], scope: Scope) -> Text {
   text
 }
 
-pub fn conversion_report(rules: [Rule], outcomes: [Outcome], limits: Limits, scope: Scope) -> Text {
+pub fn conversion_report(
+  rules: [Rule],
+  outcomes: [Outcome],
+  service: Service,
+  scope: Scope,
+) -> Text {
   var text = ""
   for at, outcome in outcomes {
     status = match outcome.verdict {
       :converted => converted_status(rules[at], outcome, outcomes)
       :in_part(gaps) =>
         "{converted_status(rules[at], outcome, outcomes)}; IN PART: {explain_gaps(gaps, rules, at)}"
-      :untranslatable(problem) => "UNTRANSLATABLE: {explain(problem, rules, limits)}"
+      :untranslatable(problem) => "UNTRANSLATABLE: {explain(problem, rules, service.limits)}"
       :held_back(blocker) if blocker > at =>
         "HELD BACK: {rule_name(rules, blocker)} may forward what it deletes"
       :held_back(blocker) => "HELD BACK: it depends on {rule_name(rules, blocker)}"
@@ -49,7 +55,7 @@ pub fn conversion_report(rules: [Rule], outcomes: [Outcome], limits: Limits, sco
     text.add("The filters need these headers: {headers.join(", ")}.\n")
   }
 
-  if scope is :any_message and one_sender_would_help(rules, outcomes, limits) {
+  if scope is :any_message and one_sender_would_help(rules, outcomes, service) {
     text.add("If the new service refuses mail with two senders or subjects, try --one-sender.\n")
   }
 

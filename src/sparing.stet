@@ -9,14 +9,14 @@ import ./holding { has_needs, is_explained, is_sound, still_explained }
 import ./interference { is_undisturbed, relies_on_forward }
 import ./message { Message }
 import ./old_rules { is_forwarded }
+import ./service { Service }
 import ./simplify { simplify }
-import ./split { Limits }
 
 // What holds of a rule's outcome both before and after its delete is narrowed.
-spec fn suits_service(outcome: Outcome, analysis: Analysis, at: Int, limits: Limits) -> Bool {
+spec fn suits_service(outcome: Outcome, analysis: Analysis, at: Int, service: Service) -> Bool {
   0 <= at < analysis.rules.size
-    and (limits.can_forward or never_forward(outcome.filters))
-    and reports_drops(outcome, analysis.rules, at, limits)
+    and (service.can_forward or never_forward(outcome.filters))
+    and reports_drops(outcome, analysis.rules, at, service)
 }
 
 // Only a rule's own forward has cost it a delete so far, and such a rule deletes nothing.
@@ -24,16 +24,17 @@ pub spec fn is_ready_to_spare(
   outcome: Outcome,
   analysis: Analysis,
   at: Int,
-  limits: Limits,
+  service: Service,
 ) -> Bool {
-  suits_service(outcome, analysis, at, limits)
-    and will_fit(outcome.filters, analysis, at, limits)
-    and (not (outcome.is_left_out() or outcome.spares()) or all_fit(outcome.filters, limits))
+  suits_service(outcome, analysis, at, service)
+    and will_fit(outcome.filters, analysis, at, service)
+    and (not (outcome.is_left_out() or outcome.spares())
+      or all_fit(outcome.filters, service.limits))
     and (not outcome.spares() or outcome.gaps().spared is some(:with_own_forward))
     and every message: Message {
       if analysis.scope.covers(message) and not outcome.is_left_out() {
         is_undisturbed(analysis.rules, at, message)
-          and (limits.can_forward
+          and (service.can_forward
             or not analysis.rules[at].forwards()
             or not filters_do(outcome.filters, message, :delete))
       }
@@ -65,27 +66,27 @@ spec fn is_spared(
   after: Outcome,
   analysis: Analysis,
   at: Int,
-  limits: Limits,
+  service: Service,
 ) -> Bool {
   only_spares(before, after)
-    and suits_service(after, analysis, at, limits)
-    and all_fit(after.filters, limits)
+    and suits_service(after, analysis, at, service)
+    and all_fit(after.filters, service.limits)
     and is_faithful(after, analysis.rules, at, analysis.scope)
     and deletes_no_forwarded(after, analysis)
 }
 
 // This comes after the holding back, and leaves out no more rules.
-pub fn spare_forwarded(edit outcomes: List<Outcome>, analysis: Analysis, limits: Limits) {
-  proved require not limits.can_forward and is_sound(outcomes, analysis)
+pub fn spare_forwarded(edit outcomes: List<Outcome>, analysis: Analysis, service: Service) {
+  proved require not service.can_forward and is_sound(outcomes, analysis)
   proved require every at in 0..outcomes.size {
-    is_ready_to_spare(outcomes[at], analysis, at, limits)
+    is_ready_to_spare(outcomes[at], analysis, at, service)
       and has_needs(outcomes, analysis, at, [])
       and is_explained(outcomes, at)
   }
 
   claim outcomes.size == (old outcomes).size
   claim every at in 0..outcomes.size {
-    is_spared((old outcomes)[at], outcomes[at], analysis, at, limits)
+    is_spared((old outcomes)[at], outcomes[at], analysis, at, service)
   }
 
   claim every at in 0..outcomes.size { is_explained(outcomes, at) }
@@ -105,12 +106,12 @@ pub fn spare_forwarded(edit outcomes: List<Outcome>, analysis: Analysis, limits:
   for at in 0..outcomes.size {
     invariant outcomes.size == (old outcomes).size
     invariant every done in 0..at {
-      is_spared((old outcomes)[done], outcomes[done], analysis, done, limits)
+      is_spared((old outcomes)[done], outcomes[done], analysis, done, service)
     }
 
     invariant every later in at..outcomes.size { identical(outcomes[later], (old outcomes)[later]) }
 
-    narrow_delete(edit outcomes[at], at, dropped, analysis, limits)
+    narrow_delete(edit outcomes[at], at, dropped, analysis, service)
   }
 
   prove every at in 0..outcomes.size {
@@ -126,9 +127,9 @@ fn narrow_delete(
   at: Size,
   dropped: Set<Int>,
   analysis: Analysis,
-  limits: Limits,
+  service: Service,
 ) {
-  proved require not limits.can_forward and is_ready_to_spare(outcome, analysis, at, limits)
+  proved require not service.can_forward and is_ready_to_spare(outcome, analysis, at, service)
   proved require is_faithful(outcome, analysis.rules, at, analysis.scope)
   proved require every other in 0..analysis.rules.size {
     if dropped.has(other) {
@@ -141,7 +142,7 @@ fn narrow_delete(
     }
   }
 
-  claim is_spared(old outcome, outcome, analysis, at, limits)
+  claim is_spared(old outcome, outcome, analysis, at, service)
 
   if outcome.is_left_out() or outcome.spares() { return }
   forwarder = analysis.forwarder_of_deleted(at, deletes_among(outcome.filters)) else return
@@ -149,7 +150,7 @@ fn narrow_delete(
   condition =
     simplify(all_of([analysis.deleting_condition(at), forwarded.negated()]), analysis.scope)
   var spared = Spared.forwarded_by(forwarder)
-  deletes = filters_for(condition, [:delete], limits, analysis.scope) catch _ {
+  deletes = filters_for(condition, [:delete], service.limits, analysis.scope) catch _ {
     spared = :all_mail(forwarder)
     []
   }

@@ -8,7 +8,7 @@ import ./simplify { simplify_narrowed }
 pub type Positive = Int where it >= 1
 
 // `max_parts` bounds the work too, since each "or" that's split can double the number of parts.
-pub data Limits { max_length: Positive, max_parts: Positive, can_forward: Bool = true }
+pub data Limits { max_length: Positive, max_parts: Positive }
 
 pub type SplitError =
   | indivisible(length: Int)  // A part is too long, and has no "or" left to split at.

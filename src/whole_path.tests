@@ -13,11 +13,11 @@ import ./notation { action_text, parse_filters }
 import ./old_rules { Rule }
 import ./report { conversion_report, filter_file }
 import ./samples { parse_message }
+import ./service { Service }
 import ./sieve { parse_rules }
 import ./sieve_model { Form, Mail, Part, Run, Step, Test, all_mail }
-import ./split { Limits }
 
-const unlimited = Limits { max_length: 1_000_000, max_parts: 1 }
+const unlimited = Service(max_length: 1_000_000, max_parts: 1)
 const all_headers = Set.of<Text>(["from", "subject", "to", "cc", "list-id"])
 
 // The rules that the program reads from a script's text.
@@ -93,20 +93,20 @@ fn is_stored_before(rule: Reported, run: Run, reported: [Reported]) -> Bool {
 // report says is left out or dropped.
 fn expect_converted_rules_kept(
   script: Script,
-  limits: Limits,
+  service: Service,
   scope: Scope,
   mails: [Mail],
   lacking: Set<Text> = Set(),
 ) {
   rules = rules_of(script, lacking)
-  outcomes = convert(rules, limits, scope)
-  report = conversion_report(rules, outcomes, limits, scope)
+  outcomes = convert(rules, service, scope)
+  report = conversion_report(rules, outcomes, service, scope)
   reported = reported_rules(report)
   written = filter_file(rules, outcomes, scope)
   expect written.count("# Left out") == reported.count(rule => rule.is_left_out)
   expect not reported.any(rule => rule.needs_no_filter and rule.is_in_part)
 
-  if limits.can_forward {
+  if service.can_forward {
     expect reported.all(
       rule => rule.forwards.is_empty() and not rule.drops_delete and not rule.skips_deletes
     )
@@ -171,7 +171,7 @@ test "each text test is written as a filter that matches the same mail" {
   for word in part.words.split(',') {
     test = Test.text(part, form, [word])
     rules = parse_rules("if {test.source()} \{ keep; }")
-    outcomes = convert(rules, Limits { max_length: 200, max_parts: 1 }, :any_message)
+    outcomes = convert(rules, Service(max_length: 200, max_parts: 1), :any_message)
     expect outcomes[0].is_converted() == form.is_translatable
 
     filters = parse_filters(filter_file(rules, outcomes, :any_message))
@@ -184,11 +184,13 @@ test "each text test is written as a filter that matches the same mail" {
 test "the written filters agree with a Sieve interpreter" (seed: u64, scope: Scope, extra: u8) {
   script = random_script(seed)
   rules = rules_of(script)
-  limits = Limits { max_length: 60 + Int(extra), max_parts: 30 }
-  outcomes = convert(rules, limits, scope)
+  service = Service(max_length: 60 + Int(extra), max_parts: 30)
+  outcomes = convert(rules, service, scope)
   written = filter_file(rules, outcomes, scope)
   for line in written.lines() {
-    if line.strip_prefix("when ") is some(condition) { expect condition.size <= limits.max_length }
+    if line.strip_prefix("when ") is some(condition) {
+      expect condition.size <= service.limits.max_length
+    }
   }
 
   filters = parse_filters(written)
@@ -205,29 +207,29 @@ test "the filters do all that the rules reported as converted did" (
   extra: u8,
 ) {
   script = random_script(seed)
-  limits = Limits { max_length: 60 + 4 * Int(extra), max_parts: 30 }
-  expect_converted_rules_kept(script, limits, scope, all_mail(scope))
+  service = Service(max_length: 60 + 4 * Int(extra), max_parts: 30)
+  expect_converted_rules_kept(script, service, scope, all_mail(scope))
 }
 
 test "no filter tests a header that the new service lacks" (seed: u64, scope: Scope) {
   header = each("cc", "list-id")
   (script, lacking) = (random_script(seed), Set.of<Text>([header]))
   rules = rules_of(script, lacking)
-  limits = Limits { max_length: 400, max_parts: 30 }
-  expect not filter_file(rules, convert(rules, limits, scope), scope).contains("\"{header}\"")
-  expect_converted_rules_kept(script, limits, scope, all_mail(scope), lacking)
+  service = Service(max_length: 400, max_parts: 30)
+  expect not filter_file(rules, convert(rules, service, scope), scope).contains("\"{header}\"")
+  expect_converted_rules_kept(script, service, scope, all_mail(scope), lacking)
 }
 
 test "the filters do all that overlapping rules did" (seed: u64, scope: Scope, extra: u8) {
   script = overlapping_script(seed, overlapping_tests)
-  limits = Limits { max_length: 30 + Int(extra), max_parts: 30 }
-  expect_converted_rules_kept(script, limits, scope, all_mail(scope))
+  service = Service(max_length: 30 + Int(extra), max_parts: 30)
+  expect_converted_rules_kept(script, service, scope, all_mail(scope))
 }
 
 test "the filters do all that rules with joinable tests did" (seed: u64, scope: Scope, extra: u8) {
   script = overlapping_script(seed, joinable_tests)
-  limits = Limits { max_length: 30 + Int(extra), max_parts: 30 }
-  expect_converted_rules_kept(script, limits, scope, all_mail(scope))
+  service = Service(max_length: 30 + Int(extra), max_parts: 30)
+  expect_converted_rules_kept(script, service, scope, all_mail(scope))
 }
 
 test "with no forwarding, the filters do all but what's reported as dropped" (
@@ -241,30 +243,30 @@ test "with no forwarding, the filters do all but what's reported as dropped" (
     random_script(seed)
   }
 
-  limits = Limits { max_length: 30 + Int(extra), max_parts: 30, can_forward: false }
-  expect_converted_rules_kept(script, limits, scope, all_mail(scope))
+  service = Service(max_length: 30 + Int(extra), max_parts: 30, can_forward: false)
+  expect_converted_rules_kept(script, service, scope, all_mail(scope))
 }
 
 test "the filters do all that long chains of branches did" (seed: u64, scope: Scope) {
   script = chain_script(seed)
-  limits = Limits { max_length: 200, max_parts: 30, can_forward: each(false, true) }
+  service = Service(max_length: 200, max_parts: 30, can_forward: each(false, true))
   mails = all_mail(scope).filter(mail => mail.list_ids.is_empty())
-  expect_converted_rules_kept(script, limits, scope, mails)
+  expect_converted_rules_kept(script, service, scope, mails)
 }
 
 test "branches that all stop give the same filters as separate ifs" (seed: u64, can_forward: Bool) {
-  limits = Limits { ..unlimited, can_forward }
+  service = Service { ..unlimited, can_forward }
   chain = rules_of(topic_script(seed, is_chain: true, all_stop: true))
   separate = rules_of(topic_script(seed, is_chain: false, all_stop: true))
-  expect filter_file(chain, convert(chain, limits, :any_message), :any_message)
-    == filter_file(separate, convert(separate, limits, :any_message), :any_message)
+  expect filter_file(chain, convert(chain, service, :any_message), :any_message)
+    == filter_file(separate, convert(separate, service, :any_message), :any_message)
 }
 
 // A filter may ask whether a chain stops the mail and whether it saves it. A delete that skips
 // forwarded mail may ask two such questions more.
 test "a filter grows no faster than the chain that it excludes" (seed: u64, can_forward: Bool) {
   rules = rules_of(topic_script(seed, is_chain: true, all_stop: false))
-  outcomes = convert(rules, Limits { ..unlimited, can_forward }, :any_message)
+  outcomes = convert(rules, Service { ..unlimited, can_forward }, :any_message)
   expect not outcomes.any(outcome => outcome.is_left_out())
   for line in filter_file(rules, outcomes, :any_message).lines() {
     for topic in 0..20 {
@@ -277,20 +279,20 @@ test "a filter grows no faster than the chain that it excludes" (seed: u64, can_
 test "each step is converted rightly, or left out, before each other step" {
   (first, second) = (each(Step.all), each(Step.all))
   mails = plain_mail()
-  limits = Limits { max_length: 200, max_parts: 1 }
+  service = Service(max_length: 200, max_parts: 1)
   for first_test in [about_big, :negation(about_big)] {
     for second_test in [about_big, :negation(about_big), :large] {
       for stops in [false, true] {
         script = two_rule_script(first_test, first, stops, second_test, second)
-        expect_converted_rules_kept(script, limits, :any_message, mails)
+        expect_converted_rules_kept(script, service, :any_message, mails)
         if [first, second].any(step => step is :redirect | :send_copy) {
-          no_forward = Limits { ..limits, can_forward: false }
+          no_forward = Service { ..service, can_forward: false }
           expect_converted_rules_kept(script, no_forward, :any_message, mails)
         }
 
         // A rule may only be left out if one of the two can't be translated. Otherwise, it's only
         // converted in part if a flag is late.
-        outcomes = convert(rules_of(script), limits, :any_message)
+        outcomes = convert(rules_of(script), service, :any_message)
         is_translatable = first.is_translatable() and second.is_translatable()
         is_ever_in_doubt = mails.any(mail => Run(script.statements, mail).has_doubt)
         expect outcomes.any(outcome => outcome.is_left_out()) != is_translatable
@@ -339,21 +341,21 @@ test "--one-sender is advised just if a rule that's too long fits with it" (
   can_forward: Bool,
 ) {
   rules = rules_of(overlapping_script(seed, single_valued_tests))
-  limits = Limits { max_length: each(20, 30, 50), max_parts: each(1, 9), can_forward }
-  (outcomes, with_option) = (convert(rules, limits, scope), convert(rules, limits, :one_sender))
+  service = Service(max_length: each(20, 30, 50), max_parts: each(1, 9), can_forward)
+  (outcomes, with_option) = (convert(rules, service, scope), convert(rules, service, :one_sender))
   would_help = any at in 0..rules.size {
     outcomes[at].verdict is :untranslatable(:too_long(_))
       and with_option[at].verdict is not :untranslatable(_)
   }
 
-  report = conversion_report(rules, outcomes, limits, scope)
+  report = conversion_report(rules, outcomes, service, scope)
   expect report.ends_with("try --one-sender.\n") == would_help
 }
 
 test "a comparison is unknown just if something untranslatable has a say" (seed: u64) {
   script = random_script(seed)
   rules = rules_of(script)
-  outcomes = convert(rules, Limits { max_length: 200, max_parts: 30 }, :any_message)
+  outcomes = convert(rules, Service(max_length: 200, max_parts: 30), :any_message)
   filters = outcomes.flat_map(outcome => outcome.filters)
   for mail in all_mail(:any_message) {
     run = Run(script.statements, mail)
