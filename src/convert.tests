@@ -3,7 +3,7 @@ import ./condition { all_of, any_of, everything }
 import ./examples { about, body_test, in_body, messages_in, over, random_condition }
 import ./filter { run_filters }
 import ./notation { length_of }
-import ./old_rules { run_rules }
+import ./old_rules { Unsupported, run_rules }
 
 const roomy = Service(max_length: 100_000, max_parts: 100)
 const needs_body: Verdict = :untranslatable(:unknown_test(body_test))

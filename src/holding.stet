@@ -1,14 +1,24 @@
 // Holds back each delete whose mail a later rule would have forwarded, if that rule is left out.
 import ./analysis { Analysis }
-import ./convert { Outcome, is_faithful }
+import ./guarantees { is_faithful }
 import ./interference { deletes_before, relies_on }
 import ./message { Message }
 import ./old_rules { Rule }
+import ./outcome { Outcome }
 
 // Whether this rule relies on the other for some message in the scope.
 pub spec fn needs(analysis: Analysis, at: Int, other: Int) -> Bool {
   any message: Message {
     analysis.scope.covers(message) and relies_on(analysis.rules, at, other, message)
+  }
+}
+
+// Whether no earlier rule that this one needs is left out.
+pub spec fn has_earlier_needs(analysis: Analysis, outcomes: [Outcome], at: Int) -> Bool {
+  require 0 <= at <= outcomes.size
+
+  every earlier in 0..at {
+    if needs(analysis, at, earlier) { not outcomes[earlier].is_left_out() }
   }
 }
 
@@ -71,11 +81,7 @@ pub fn hold_back_deletes(edit outcomes: List<Outcome>, analysis: Analysis) {
   proved require is_sound(outcomes, analysis)
   proved require blames_earlier(outcomes)
   proved require every at in 0..outcomes.size {
-    every earlier in 0..at {
-      if not outcomes[at].is_left_out() and needs(analysis, at, earlier) {
-        not outcomes[earlier].is_left_out()
-      }
-    }
+    if not outcomes[at].is_left_out() { has_earlier_needs(analysis, outcomes, at) }
   }
 
   claim only_holds_back(old outcomes, outcomes) and is_sound(outcomes, analysis)

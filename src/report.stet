@@ -1,10 +1,11 @@
 // The two results of a conversion: the file of new filters, and a report on every rule.
 import json
-import ./convert { Gaps, Outcome, Problem, Spared, one_sender_would_help }
+import ./advice { one_sender_would_help }
 import ./filter { add_filter_headers, filters_test }
 import ./message { Scope }
 import ./notation { filter_text }
 import ./old_rules { Rule }
+import ./outcome { Gaps, Outcome, Problem, Spared }
 import ./service { Service }
 import ./split { Limits }
 

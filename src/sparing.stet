@@ -1,14 +1,14 @@
 // Keeps each delete away from the mail whose forward is dropped, since that's now the only copy.
 import ./analysis { Analysis }
+import ./building { filters_for, will_fit }
 import ./condition { all_of }
-import ./convert {
-  Gaps, Outcome, Spared, all_fit, filters_for, is_faithful, reports_drops, will_fit,
-}
 import ./filter { Action, deletes_among, filters_do, never_forward, without_action }
+import ./guarantees { all_fit, is_faithful, reports_drops }
 import ./holding { has_needs, is_explained, is_sound, still_explained }
 import ./interference { is_undisturbed, relies_on_forward }
 import ./message { Message }
 import ./old_rules { is_forwarded }
+import ./outcome { Gaps, Outcome, Spared }
 import ./service { Service }
 import ./simplify { simplify }
 
