@@ -1,6 +1,6 @@
 // Decides whether the report should suggest --one-sender.
 import ./analysis { Analysis }
-import ./building { rule_filters }
+import ./convert { translate }
 import ./old_rules { Rule }
 import ./outcome { Outcome }
 import ./service { Service }
@@ -14,7 +14,7 @@ pub fn one_sender_would_help(rules: [Rule], outcomes: [Outcome], service: Servic
   for at, outcome in outcomes {
     if not outcome.is_too_long() { continue }
     has_late_flag = not analysis.early_savers(at).is_empty()
-    _ = rule_filters(analysis, at, service, has_late_flag) catch _ { continue }
+    _ = translate(analysis, at, service, has_late_flag) catch _ { continue }
     return true
   }
 

@@ -1,21 +1,23 @@
 // Converts ordered rules to independent filters, and says what became of each rule. The claims on
 // `convert` are the main promises of the program, and guarantees.stet defines their terms.
 import ./analysis { Analysis }
-import ./building { rule_filters }
+import ./building { split_filters, unsplit_filters }
 import ./filter { Action, never_forward }
 import ./guarantees {
   all_converted, all_fit, flags_in_time, is_complete, is_exact, is_faithful, is_translatable,
   keeps_forwards, names_undoer, new_set_does, none_left_out, reports_drops, respects_interceptors,
+  suits_service,
 }
 import ./holding {
   blames_earlier, has_earlier_needs, hold_back_deletes, is_explained, names_forwarder, needs,
+  shows_deletes,
 }
-import ./interference { is_never_late, is_undisturbed }
+import ./interference { is_never_disturbed, is_never_late }
 import ./message { Message, Scope }
+import ./no_forward { is_ready_to_spare, spare_forwarded, translate_without_forwards }
 import ./old_rules { Rule, is_saved, rules_do }
-import ./outcome { Gaps, Outcome, Problem, Verdict }
+import ./outcome { Gaps, Outcome, Problem }
 import ./service { Service }
-import ./sparing { is_ready_to_spare, spare_forwarded }
 
 pub fn convert(rules: [Rule], service: Service, scope: Scope) -> List<Outcome> {
   // Every rule gets a verdict.
@@ -91,7 +93,7 @@ pub fn convert(rules: [Rule], service: Service, scope: Scope) -> List<Outcome> {
   analysis = Analysis(rules, scope)
   var outcomes = List<Outcome>()
   for at in 0..rules.size {
-    invariant every done in 0..at { is_faithful(outcomes[done], rules, done, scope) }
+    invariant every done in 0..at { is_drafted(outcomes[done], analysis, done, service) }
     invariant every done in 0..at {
       if not outcomes[done].is_left_out() { has_earlier_needs(analysis, outcomes, done) }
     }
@@ -101,7 +103,6 @@ pub fn convert(rules: [Rule], service: Service, scope: Scope) -> List<Outcome> {
     }
 
     invariant blames_earlier(outcomes)
-    invariant every done in 0..at { is_ready_to_spare(outcomes[done], analysis, done, service) }
 
     outcomes.push(convert_next(analysis, outcomes, service))
   }
@@ -121,6 +122,14 @@ pub fn convert(rules: [Rule], service: Service, scope: Scope) -> List<Outcome> {
   outcomes
 }
 
+// What holds of a rule's first outcome, before any delete is held back or narrowed.
+spec fn is_drafted(outcome: Outcome, analysis: Analysis, at: Int, service: Service) -> Bool {
+  suits_service(outcome, analysis.rules, at, service)
+    and is_faithful(outcome, analysis.rules, at, analysis.scope)
+    and shows_deletes(outcome, analysis, at)
+    and (service.can_forward or is_ready_to_spare(outcome, analysis, at))
+}
+
 // Converts the first rule that has no outcome yet.
 fn convert_next(analysis: Analysis, outcomes: [Outcome], service: Service) -> Outcome {
   require outcomes.size < analysis.rules.size
@@ -128,8 +137,7 @@ fn convert_next(analysis: Analysis, outcomes: [Outcome], service: Service) -> Ou
     if not outcomes[done].is_left_out() { is_translatable(analysis.rules[done]) }
   }
 
-  claim is_faithful(result, analysis.rules, outcomes.size, analysis.scope)
-  claim is_ready_to_spare(result, analysis, outcomes.size, service)
+  claim is_drafted(result, analysis, outcomes.size, service)
   claim if not result.is_left_out() { is_translatable(analysis.rules[outcomes.size]) }
   claim names_undoer(result, analysis.rules, outcomes.size)
   claim flags_in_time(result, analysis.rules, analysis.scope)
@@ -154,37 +162,40 @@ fn convert_next(analysis: Analysis, outcomes: [Outcome], service: Service) -> Ou
     return Outcome { verdict: :untranslatable(:undone(later)), interceptors }
   }
 
-  prove every message: Message {
-    if analysis.scope.covers(message) { is_undisturbed(analysis.rules, at, message) }
-  }
-
+  prove is_never_disturbed(analysis.rules, at, analysis.scope)
   savers = analysis.early_savers(at)
   if first_blocker(savers, outcomes, analysis) is some(blocker) {
     return Outcome { verdict: :held_back(blocker), interceptors }
   }
 
-  filters = rule_filters(
-    analysis,
-    at,
-    service,
-    has_late_flag: not savers.is_empty(),
-  ) catch problem {
+  has_late_flag = not savers.is_empty()
+  var outcome = translate(analysis, at, service, has_late_flag) catch problem {
     return Outcome { verdict: :untranslatable(problem), interceptors }
   }
 
   // A saver that's left out has been found not to run on this rule's mail.
-  var gaps = Gaps {
-    saver: savers.first_where(saver => saver == at or not outcomes[saver].is_left_out()),
+  saver = savers.first_where(other => other == at or not outcomes[other].is_left_out())
+  prove saver is not none or is_never_late(analysis.rules, at, analysis.scope)
+  if saver is not none { outcome.verdict = :in_part(Gaps { ..outcome.gaps(), saver }) }
+  outcome.interceptors = interceptors
+  outcome
+}
+
+// Builds the filters of a rule that no other rule keeps from being converted.
+pub fn translate(analysis: Analysis, at: Size, service: Service, has_late_flag: Bool) -> Outcome {
+  require at < analysis.rules.size
+  proved require has_late_flag or is_never_late(analysis.rules, at, analysis.scope)
+  claim never fails Problem.undone(_)
+  claim if succeeds and is_never_disturbed(analysis.rules, at, analysis.scope) {
+    not result.is_left_out() and is_drafted(result, analysis, at, service)
   }
 
-  prove gaps.saver is not none or is_never_late(analysis.rules, at, analysis.scope)
-  if not service.can_forward and analysis.rules[at].forwards() {
-    gaps.addresses = analysis.rules[at].forward_addresses()
-    if analysis.may_delete(at) { gaps.spared = :with_own_forward }
+  if not service.can_forward {
+    return translate_without_forwards(analysis, at, service, has_late_flag)
   }
 
-  verdict: Verdict = if gaps == Gaps {} { :converted } else { :in_part(gaps) }
-  Outcome { verdict, interceptors, filters }
+  unsplit = unsplit_filters(analysis, at, analysis.rules[at].actions, has_late_flag)
+  Outcome { verdict: :converted, filters: split_filters(unsplit, service.limits, analysis.scope) }
 }
 
 // Returns the first of these rules that's left out, and may run on the next rule's mail.

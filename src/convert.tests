@@ -4,6 +4,7 @@ import ./examples { about, body_test, in_body, messages_in, over, random_conditi
 import ./filter { run_filters }
 import ./notation { length_of }
 import ./old_rules { Unsupported, run_rules }
+import ./outcome { Verdict }
 
 const roomy = Service(max_length: 100_000, max_parts: 100)
 const needs_body: Verdict = :untranslatable(:unknown_test(body_test))

@@ -1,6 +1,6 @@
 // Defines the terms in the claims on `convert`, apart from those for a held-back rule's reasons,
 // which are in holding.stet. None of this runs.
-import ./filter { Action, Filter, filters_do }
+import ./filter { Action, Filter, filters_do, never_forward }
 import ./interference { intercepts, is_never_late }
 import ./message { Message, Scope }
 import ./notation { length_of }
@@ -137,6 +137,14 @@ pub spec fn names_undoer(outcome: Outcome, rules: [Rule], at: Int) -> Bool {
 
 pub spec fn all_fit(filters: [Filter], limits: Limits) -> Bool {
   every filter in filters { length_of(filter.condition) <= limits.max_length }
+}
+
+// Whether the new service accepts a rule's filters, and the user is told what that cost.
+pub spec fn suits_service(outcome: Outcome, rules: [Rule], at: Int, service: Service) -> Bool {
+  0 <= at < rules.size
+    and all_fit(outcome.filters, service.limits)
+    and (service.can_forward or never_forward(outcome.filters))
+    and reports_drops(outcome, rules, at, service)
 }
 
 pub proof fn all_converted(rules: [Rule], outcomes: [Outcome], scope: Scope) {

@@ -1,9 +1,10 @@
 // Holds back each delete whose mail a later rule would have forwarded, if that rule is left out.
 import ./analysis { Analysis }
+import ./filter { filters_do }
 import ./guarantees { is_faithful }
 import ./interference { deletes_before, relies_on }
 import ./message { Message }
-import ./old_rules { Rule }
+import ./old_rules { Rule, rule_does }
 import ./outcome { Outcome }
 
 // Whether this rule relies on the other for some message in the scope.
@@ -55,9 +56,19 @@ spec fn only_holds_back(before: [Outcome], after: [Outcome]) -> Bool {
   }
 }
 
+// Whether the outcome shows all the mail that its rule deletes, unless it has given up its delete.
+pub spec fn shows_deletes(outcome: Outcome, analysis: Analysis, at: Int) -> Bool {
+  outcome.is_left_out() or outcome.loses_own_delete() or every message: Message {
+    if analysis.scope.covers(message) and rule_does(analysis.rules, at, message, :delete) {
+      filters_do(outcome.deleting_filters(), message, :delete)
+    }
+  }
+}
+
 pub spec fn is_sound(outcomes: [Outcome], analysis: Analysis) -> Bool {
   outcomes.size == analysis.rules.size and every at in 0..outcomes.size {
     is_faithful(outcomes[at], analysis.rules, at, analysis.scope)
+      and shows_deletes(outcomes[at], analysis, at)
       and names_forwarder(outcomes[at], analysis.rules, at)
   }
 }
@@ -70,7 +81,7 @@ pub spec fn has_needs(outcomes: [Outcome], analysis: Analysis, at: Int, excused:
   every other in 0..outcomes.size {
     if not outcomes[at].is_left_out() and needs(analysis, at, other) {
       not outcomes[other].is_left_out()
-        or (other > at and (excused.has(other) or outcomes[at].spares()))
+        or (other > at and (excused.has(other) or outcomes[at].loses_own_delete()))
     }
   }
 }
@@ -151,7 +162,7 @@ fn find_blocker(
   analysis: Analysis,
 ) -> Size? {
   proved require at < analysis.rules.size and not outcome.is_left_out()
-  proved require is_faithful(outcome, analysis.rules, at, analysis.scope)
+  proved require shows_deletes(outcome, analysis, at)
   proved require every earlier in held { earlier < at }
   claim if result is some(blocker) { blocker < at or deletes_before(analysis.rules, at, blocker) }
   claim if result is some(blocker) { held.has(blocker) or lost.has(blocker) }
@@ -159,12 +170,13 @@ fn find_blocker(
     every other in held { not needs(analysis, at, other) }
   }
 
-  claim if result is none and not outcome.spares() {
+  claim if result is none and not outcome.loses_own_delete() {
     every other in lost { other <= at or not needs(analysis, at, other) }
   }
 
+  deletes = outcome.deleting_filters()
   held.first_where(earlier => analysis.depends_on(at, earlier))
-    else lost.first_where(later => analysis.may_forward_deleted(later, at, outcome.filters))
+    else lost.first_where(later => analysis.may_forward_deleted(later, at, deletes))
 }
 
 fn hold_back(edit outcomes: List<Outcome>, at: Size, blocker: Size) {
@@ -176,6 +188,7 @@ fn hold_back(edit outcomes: List<Outcome>, at: Size, blocker: Size) {
 
   outcomes[at].verdict = :held_back(blocker)
   outcomes[at].filters.clear()
+  outcomes[at].long_deletes.clear()
   prove every other in 0..outcomes.size {
     every steps: Steps {
       if ends_within(old outcomes, other, steps.count) { ends_within(outcomes, other, steps.count) }

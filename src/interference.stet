@@ -85,3 +85,9 @@ pub spec fn is_undisturbed(rules: [Rule], at: Int, message: Message) -> Bool {
     and not follows_unfamiliar(rules, at, message)
     and not may_be_undone(rules, at, message)
 }
+
+pub spec fn is_never_disturbed(rules: [Rule], at: Int, scope: Scope) -> Bool {
+  every message: Message {
+    if scope.covers(message) { is_undisturbed(rules, at, message) }
+  }
+}

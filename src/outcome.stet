@@ -29,7 +29,14 @@ pub type Verdict =
   | untranslatable(Problem)
   | held_back(blocker: Size)  // If that's a later rule, it may forward what this one deletes.
 
-pub data Outcome { verdict: Verdict, interceptors: List<Size>, filters: List<Filter> = [] }
+pub data Outcome {
+  verdict: Verdict,
+  interceptors: List<Size> = [],
+  filters: List<Filter> = [],
+  // With --no-forward, the filters of a delete that's too long, until it's tried again without the
+  // forwarded mail. They're never written.
+  long_deletes: List<Filter> = [],
+}
 
 pub fn Outcome.is_converted(self) -> Bool { @verdict is :converted }
 pub fn Outcome.is_left_out(self) -> Bool { @verdict is :untranslatable(_) | :held_back(_) }
@@ -39,4 +46,9 @@ pub fn Outcome.gaps(self) -> Gaps {
   if @verdict is :in_part(gaps) { gaps } else { Gaps {} }
 }
 
-pub fn Outcome.spares(self) -> Bool { @gaps().spared is not none }
+pub fn Outcome.loses_own_delete(self) -> Bool { @gaps().spared is some(:with_own_forward) }
+
+// The filters to look in for the mail that the rule deletes, before --no-forward spares any.
+pub fn Outcome.deleting_filters(self) -> [Filter] {
+  if @long_deletes.is_empty() { @filters } else { @long_deletes }
+}
