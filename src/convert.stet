@@ -10,7 +10,7 @@ import ./guarantees {
 }
 import ./holding {
   blames_earlier, has_earlier_needs, hold_back_deletes, is_explained, names_forwarder, needs,
-  shows_deletes,
+  shows_deletes, still_explained,
 }
 import ./interference { is_never_disturbed, is_never_late }
 import ./message { Message, Scope }
@@ -109,6 +109,7 @@ pub fn convert(rules: [Rule], service: Service, scope: Scope) -> List<Outcome> {
 
   hold_back_deletes(edit outcomes, analysis)
   if not service.can_forward { spare_forwarded(edit outcomes, analysis, service) }
+  drop_left_out_interceptors(edit outcomes)
   prove if outcomes.all(outcome => outcome.is_converted()) { is_exact(rules, outcomes, scope) } by {
     all_converted(rules, outcomes, scope)
   }
@@ -148,29 +149,29 @@ fn convert_next(analysis: Analysis, outcomes: [Outcome], service: Service) -> Ou
   }
 
   at = outcomes.size
-  interceptors = analysis.interceptors(at)
   if own_problem(analysis.rules[at]) is some(problem) {
-    return Outcome { verdict: :untranslatable(problem), interceptors }
+    return Outcome { verdict: :untranslatable(problem) }
   }
 
+  interceptors = analysis.interceptors(at)
   needed = interceptors + analysis.earlier_forwarders(at)
   if first_blocker(needed, outcomes, analysis) is some(blocker) {
-    return Outcome { verdict: :held_back(blocker), interceptors }
+    return Outcome { verdict: :held_back(blocker) }
   }
 
   if analysis.undoer(at) is some(later) {
-    return Outcome { verdict: :untranslatable(:undone(later)), interceptors }
+    return Outcome { verdict: :untranslatable(:undone(later)) }
   }
 
   prove is_never_disturbed(analysis.rules, at, analysis.scope)
   savers = analysis.early_savers(at)
   if first_blocker(savers, outcomes, analysis) is some(blocker) {
-    return Outcome { verdict: :held_back(blocker), interceptors }
+    return Outcome { verdict: :held_back(blocker) }
   }
 
   has_late_flag = not savers.is_empty()
   var outcome = translate(analysis, at, service, has_late_flag) catch problem {
-    return Outcome { verdict: :untranslatable(problem), interceptors }
+    return Outcome { verdict: :untranslatable(problem) }
   }
 
   // A saver that's left out has been found not to run on this rule's mail.
@@ -217,4 +218,27 @@ fn first_blocker(needed: [Size], outcomes: [Outcome], analysis: Analysis) -> Siz
 fn own_problem(rule: Rule) -> Problem? {
   if rule.condition.first_unknown() is some(unknown) { return :unknown_test(unknown) }
   :unsupported(try rule.unsupported.first())
+}
+
+// One that's left out can't run on a rule's mail, or it would have held that rule back.
+fn drop_left_out_interceptors(edit outcomes: List<Outcome>) {
+  proved require every at in 0..outcomes.size { is_explained(outcomes, at) }
+  claim outcomes.size == (old outcomes).size
+  claim every at in 0..outcomes.size { is_same_result((old outcomes)[at], outcomes[at]) }
+  claim every at in 0..outcomes.size { is_explained(outcomes, at) }
+
+  is_left_out = outcomes.map(outcome => outcome.is_left_out())
+  for edit outcome in outcomes {
+    outcome.interceptors.retain(earlier => not is_left_out[earlier])
+  }
+
+  prove every at in 0..outcomes.size {
+    if outcomes[at].is_left_out() { is_explained(outcomes, at) }
+  } by {
+    still_explained(old outcomes, outcomes, at)
+  }
+}
+
+spec fn is_same_result(before: Outcome, after: Outcome) -> Bool {
+  identical(after.verdict, before.verdict) and identical(after.filters, before.filters)
 }

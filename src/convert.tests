@@ -93,6 +93,14 @@ test "nothing is refused without a reason" (seed: u64, scope: Scope) {
   }
 }
 
+// Which rules can intercept another hangs on nothing but the script, and on which are left out.
+fn expect_interceptors(outcomes: [Outcome], analysis: Analysis) {
+  for at, outcome in outcomes {
+    found = analysis.interceptors(at).filter(earlier => not outcomes[earlier].is_left_out())
+    expect outcome.interceptors == if outcome.is_left_out() { [] } else { found }
+  }
+}
+
 test "dropping forwards leaves out no more rules, and changes only those that forward or delete" (
   seed: u64,
   scope: Scope,
@@ -102,9 +110,10 @@ test "dropping forwards leaves out no more rules, and changes only those that fo
   service = Service(max_length: 30 + Int(extra), max_parts: 20)
   before = convert(rules, service, scope)
   after = convert(rules, Service { ..service, can_forward: false }, scope)
+  expect_interceptors(before, Analysis(rules, scope))
+  expect_interceptors(after, Analysis(rules, scope))
   if not rules.any(rule => rule.forwards()) { expect after == before }
   for at, rule in rules {
-    expect after[at].interceptors == before[at].interceptors
     if before[at].is_left_out() { continue }
     expect not after[at].is_left_out()
     if not rule.forwards() and not rule.actions.has(:delete) { expect after[at] == before[at] }

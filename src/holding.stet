@@ -186,9 +186,7 @@ fn hold_back(edit outcomes: List<Outcome>, at: Size, blocker: Size) {
   claim only_holds_back(old outcomes, outcomes) and outcomes[at].is_left_out()
   claim every other in 0..outcomes.size { is_explained(outcomes, other) }
 
-  outcomes[at].verdict = :held_back(blocker)
-  outcomes[at].filters.clear()
-  outcomes[at].long_deletes.clear()
+  outcomes[at] = Outcome { verdict: :held_back(blocker) }
   prove every other in 0..outcomes.size {
     every steps: Steps {
       if ends_within(old outcomes, other, steps.count) { ends_within(outcomes, other, steps.count) }
@@ -232,7 +230,7 @@ proof fn earlier_reasons_end(outcomes: [Outcome], at: Int, steps: Int) {
 // Whether each rule that was left out still is, for the same reason.
 pub spec fn keeps_reasons(before: [Outcome], after: [Outcome]) -> Bool {
   after.size == before.size and every at in 0..before.size {
-    if before[at].is_left_out() { identical(after[at], before[at]) }
+    if before[at].is_left_out() { identical(after[at].verdict, before[at].verdict) }
   }
 }
 

@@ -31,7 +31,7 @@ pub type Verdict =
 
 pub data Outcome {
   verdict: Verdict,
-  interceptors: List<Size> = [],
+  interceptors: List<Size> = [],  // Empty if the rule is left out.
   filters: List<Filter> = [],
   // With --no-forward, the filters of a delete that's too long, until it's tried again without the
   // forwarded mail. They're never written.

@@ -38,9 +38,9 @@ pub fn conversion_report(
   var text = ""
   for at, outcome in outcomes {
     status = match outcome.verdict {
-      :converted => converted_status(rules[at], outcome, outcomes)
+      :converted => converted_status(rules[at], outcome)
       :in_part(gaps) =>
-        "{converted_status(rules[at], outcome, outcomes)}; IN PART: {explain_gaps(gaps, rules, at)}"
+        "{converted_status(rules[at], outcome)}; IN PART: {explain_gaps(gaps, rules, at)}"
       :untranslatable(problem) => "UNTRANSLATABLE: {explain(problem, rules, service.limits)}"
       :held_back(blocker) if blocker > at =>
         "HELD BACK: {rule_name(rules, blocker)} may forward what it deletes"
@@ -91,7 +91,7 @@ spec fn is_tested(outcomes: [Outcome], header: Text) -> Bool {
   any outcome in outcomes { filters_test(outcome.filters, header) }
 }
 
-fn converted_status(rule: Rule, outcome: Outcome, outcomes: [Outcome]) -> Text {
+fn converted_status(rule: Rule, outcome: Outcome) -> Text {
   if rule.actions.is_empty() { return "needs no filter, since it has no actions of its own" }
   status = if outcome.filters.is_empty() and outcome.is_converted() {
     "needs no filter, since it never has any effect"
@@ -99,9 +99,7 @@ fn converted_status(rule: Rule, outcome: Outcome, outcomes: [Outcome]) -> Text {
     outcome.filters.size.with_noun("filter", "filters")
   }
 
-  // One that's left out can't run on this rule's mail, or it would have held the rule back.
-  interceptors = outcome.interceptors.filter(earlier => not outcomes[earlier].is_left_out())
-  match interceptors.map(earlier => "{earlier + 1}") {
+  match outcome.interceptors.map(earlier => "{earlier + 1}") {
     [] => status
     [only] => "{status}; rule {only} can intercept it"
     several => "{status}; rules {several.join(", ")} can intercept it"
