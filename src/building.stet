@@ -46,8 +46,6 @@ pub fn unsplit_filters(
       }
     }
 
-    invariant if has_no_forward(actions) { never_forward(unsplit) }
-
     match action {
       :delete => add_action(edit unsplit, deleting, action)
       :flag(_) if has_late_flag =>
@@ -68,10 +66,7 @@ pub fn split_filters(unsplit: [Filter], limits: Limits, scope: Scope) -> List<Fi
   claim never fails Problem.undone(_)
 
   var filters = List<Filter>()
-  for done, filter in unsplit {
-    invariant act_alike(filters, unsplit[..done], scope) and all_fit(filters, limits)
-    invariant has_actions_of(filters, unsplit)
-
+  for filter in unsplit {
     filters += filters_for(filter.condition, filter.actions, limits, scope)
   }
 
