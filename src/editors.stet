@@ -34,13 +34,17 @@ fn follow_block(edit rules: List<Rule>, block: [Step], take editors: Set<Int>) -
 
 // A message meets each test up to that of the branch that it takes, and no other branch's block.
 fn follow_choice(edit rules: List<Rule>, branches: [Branch], take editors: Set<Int>) -> Set<Int> {
-  var from_blocks = Set<Int>()
+  var leaving = copy editors
   for branch in branches {
-    if branch.editing_test is some(at) { editors.add(at) }
+    if branch.editing_test is some(at) {
+      editors.add(at)
+      leaving.add(at)
+    }
+
     if not branch.is_off {
-      from_blocks.add_all(follow_block(edit rules, branch.block, editors))
+      leaving.add_all(follow_block(edit rules, branch.block, editors))
     }
   }
 
-  editors.union(from_blocks)
+  leaving
 }
