@@ -1,6 +1,6 @@
 #!/bin/sh
 # Times deletes with no `stop`, whose conditions are nested a level deeper for each rule after them.
-# Whatever those rules test, and however they're written, a delete is converted or refused in seconds.
+# Whatever those rules test, and however they're written, each is converted or refused in seconds.
 set -eu
 . "$(dirname "$0")/helpers.sh"
 

@@ -1,5 +1,5 @@
-# What the scripts in this folder share. Each of them runs in an empty folder, with the built program
-# in $PROGRAM. A check that fails names the command that ran last, and so the rules that it was given.
+# What the scripts in this folder share. Each of them runs in an empty folder, with the built
+# program in $PROGRAM. A check that fails names the last command, and so the set that it was given.
 
 fail() {
   echo "$last_command: $1"
@@ -13,7 +13,8 @@ expect_exit() {
   last_command="$*"
   code=0
   "$@" > out 2> err || code=$?
-  [ "$code" = "$expected_code" ] || fail "expected exit code $expected_code, but got $code: $(cat err)"
+  [ "$code" = "$expected_code" ] ||
+    fail "expected exit code $expected_code, but got $code: $(cat err)"
 }
 
 # Takes a file, and a regular expression that some line of it has to match.
