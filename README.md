@@ -1,12 +1,18 @@
 # mail-rules
 
-Turns ordered mail rules with `stop` into independent filters that can all fire at once, for a move
-to a service that ignores order. It reads a Sieve script, excludes from each rule whatever an earlier
-one would have intercepted, simplifies the conditions, and splits any that are too long.
+This command helps you move your mail rules to a new service that ignores their order. Your old
+rules run one after another, and one of them can `stop` the rest. The new service fires every filter
+that matches, so a plain copy of your rules could delete or forward mail that an earlier rule used
+to protect.
 
-## Using it
+The command reads your old rules as a Sieve script (RFC 5228), and adds to each rule's condition
+whatever it takes to exclude the mail that an earlier rule would have intercepted. It writes filters
+that can run in any order, and tells you which rules it couldn't convert.
 
-Build it with `stet build`, which writes tmp/main. Then convert your rules:
+## Converting your rules
+
+Build the command with `stet build`, which writes tmp/main. Every example here then runs from this
+folder. This one converts a script of five rules:
 
     $ tmp/main convert example/old.sieve --out tmp/new.txt
     rule 1 (line 3): 1 filter
@@ -16,23 +22,34 @@ Build it with `stet build`, which writes tmp/main. Then convert your rules:
     rule 5 (line 7): HELD BACK: it depends on rule 4 (line 6)
     Converted 2 of 5 rules into 2 filters.
 
-The file has filters like this one, for you to enter at the new service:
+A rule is a branch of an `if`, or any other run of commands, and rules are numbered in the script's
+order. A rule is converted in full unless its line has one of these marks:
+
+- `UNTRANSLATABLE` means that the rule is left out, because it needs something that the new service
+  lacks or its filters would be too long.
+- `HELD BACK` means that it's left out because it depends on another rule that's left out.
+- `IN PART` means that it's converted, apart from a flag, a forward or a delete that the line names.
+
+The filters are written even if some rules are left out. You enter them at the new service yourself:
+
+    $ cat tmp/new.txt
+    # These filters may run in any order.
+
+    # From rule 1 (line 3)
+    when sender is "boss@work.example"
+    then keep
 
     # From rule 2 (line 4)
     when sender ends with "@work.example" and not sender is "boss@work.example"
     then move to "Work"
 
-The new service is taken to do an action once, however many filters ask for it. **A service that
-doesn't could forward a message twice,** since several filters may match it, even from one rule.
+    # Left out: rule 3 (line 5)
 
-Tests that differ only in their text are joined into a list, and then so are those that differ only
-in their header's name. Such a test passes if any name matches any text, and `not` means none does:
+    # Left out: rule 4 (line 6)
 
-    when sender is ["a@x.example", "b@x.example"] and not address in ["to", "cc"] is "c@me.example"
+    # Left out: rule 5 (line 7)
 
-A list that's too long is split into several filters, unless it's negated.
-
-Compare both sets on your own mail, in .eml or mbox files:
+Before you do, compare both sets on your own mail, in .eml or mbox files:
 
     $ tmp/main compare example/old.sieve tmp/new.txt example/samples.mbox
     example/samples.mbox #1: same: keep
@@ -41,33 +58,66 @@ Compare both sets on your own mail, in .eml or mbox files:
     example/samples.mbox #4: DIFFERENT: old: forward to "books@home.example"; new: left alone
     Messages: 2 the same, 2 different, 0 unknown.
 
-| Option of `convert` | Meaning |
-|-|-|
-| `--max-length N` | The most characters in a condition, as it's written here. The default is 1500. |
-| `--max-parts N` | The most filters to split one condition into. The default is 100. |
-| `--one-sender` | Assume that no message has two senders or two subjects. Rules for different senders then needn't exclude each other, so filters are far shorter. Use it if the new service refuses such mail. It assumes nothing about recipients or other headers. |
-| `--no-header NAMES` | Headers that the new service lacks, with commas between them. A test that names one is untranslatable. From and Subject can't be named. |
-| `--no-forward` | Drop every `forward to`, for a service that refuses them. Mail that was forwarded is then never deleted. |
-
-The report suggests `--one-sender` just if a rule that's too long would fit with it.
+A message is `UNKNOWN` if something that can't be translated may decide what the old rules do to it.
 
 The exit code is 0 if every rule was converted in full or every message compared the same, and 1 if
 not. It's 2 for a wrong option or input, and 3 if the output couldn't be written.
 
+## Before you trust the filters
+
+Nothing has been tried against a real mail service. The new one is taken to have `and`, `or` and
+`not`, and to match text as Sieve does. Check each of these points too, since an exit code of 0
+doesn't rule them out.
+
+- **The new service has to do an action once, however many filters ask for it.** Several filters may
+  match a message, even from one rule, so a service that doesn't could forward it twice.
+- **Your mail has to have the headers that the filters test.** The report names them, apart from
+  From and Subject. Your old service may have added some itself, such as X-Spam-Flag or
+  X-Original-To. Without them, a filter that needs one never fires, and an exclusion that needs one
+  stops protecting your mail. `compare` won't show that on mail that the old service delivered, so
+  name any such headers in `--no-header`.
+- **The script has to be one that worked at the old service.** One that lacks a `require`, names a
+  missing folder or redirects more often than the service allows is converted as if it had worked.
+  Its filters may then delete or forward mail that was really left alone.
+- **`--one-sender` is only safe if the new service refuses mail with two senders or two subjects.**
+  Otherwise a filter may delete such a message, though an old rule saved it.
+- **Filing into Trash, or flagging `\Deleted`, isn't guarded as a delete is.** With `--no-forward`,
+  `redirect "me@x.example"; fileinto "Trash";` puts the only copy in Trash.
+- **`address :domain :is` of From also matches an invalid address** such as `a@b@x.example`, which
+  Sieve wouldn't match. It's written as `sender ends with`, and `compare` doesn't see the
+  difference.
+
+## Options
+
+| Option of `convert` | Meaning |
+|-|-|
+| `--out FILE` | The filters replace this file, which can't be the old rules. |
+| `--max-length N` | A condition may have this many characters, as it's written here. A longer one is split into several filters. The default is 1500. |
+| `--max-parts N` | One condition may be split into this many filters. The default is 100. |
+| `--one-sender` | No message is taken to have two senders or two subjects. Rules for different senders then needn't exclude each other, so filters are far shorter. It assumes nothing about recipients or other headers. |
+| `--no-header NAMES` | The new service lacks these headers, which have commas between them. A test that names one is untranslatable. From and Subject can't be named. |
+| `--no-forward` | The new service can't forward, so every `forward to` is dropped. Mail that was forwarded is then never deleted. |
+
+The report suggests `--one-sender` just if a rule that's too long would fit with it.
+
 ### Headers that won't be there
 
-If the filters test any header but From and Subject, the report names them after its summary:
+This script tests a header that the old service added:
 
-    The filters need these headers: cc, list-id, to, x-spam-flag.
+    $ cat example/spam.sieve
+    require "fileinto";
+    if header :contains "list-id" "gardening" { fileinto "Garden"; stop; }
+    if header :is "x-spam-flag" "yes" { fileinto "Junk"; stop; }
+    if address "to" "old@me.example" { discard; }
 
-Check that mail at the new service will have each one. Your old service may have added some itself,
-such as X-Spam-Flag or X-Original-To. Without them, a filter that needs one never fires, and **an
-exclusion that needs one stops protecting your mail.** `compare` won't show that on mail that the
-old service delivered. Name any such headers, and convert again:
+If you name that header, the rule that tests it is left out, and so is the rule that depends on it:
 
-    $ tmp/main convert old.sieve --out new.txt --no-header x-spam-flag,x-spam-score
-
-The rules that test them are then left out, and so are the rules that depend on those.
+    $ tmp/main convert example/spam.sieve --out tmp/new.txt --no-header x-spam-flag,x-spam-score
+    rule 1 (line 2): 1 filter
+    rule 2 (line 3): UNTRANSLATABLE: it needs a test of the header "x-spam-flag" on line 3
+    rule 3 (line 4): HELD BACK: it depends on rule 2 (line 3)
+    Converted 1 of 3 rules into 1 filter.
+    The filters need these headers: list-id.
 
 ### A service that can't forward
 
@@ -75,12 +125,20 @@ With `--no-forward`, a rule that forwards is converted `IN PART`, and its line e
 addresses. It still intercepts later rules, and a filter with no action left isn't written.
 `compare` shows each dropped forward as a difference.
 
-**Mail that your old rules forwarded and then deleted now stays in the inbox,** since that's the
-only copy. So a plain `redirect` loses its delete too, and another rule's `discard` skips that mail:
+Mail that your old rules forwarded and then deleted now stays in the inbox, since that's the only
+copy. So a plain `redirect` loses its delete too, and another rule's `discard` skips that mail:
 
+    $ cat example/forwards.sieve
+    require ["fileinto", "copy"];
+    if header :contains "subject" "invoice" { redirect :copy "books@home.example"; fileinto "Money"; }
+    if address "from" "ann@x.example" { redirect "me@home.example"; }
+    if header :contains "subject" "lottery" { discard; }
+
+    $ tmp/main convert example/forwards.sieve --out tmp/new.txt --no-forward
     rule 1 (line 2): 1 filter; IN PART: it forwards to "books@home.example"
-    rule 2 (line 3): 0 filters; IN PART: its delete is dropped with its forward; it forwards to "me@home.example"
-    rule 3 (line 4): 1 filter; IN PART: its delete skips mail that rule 2 (line 3) may forward
+    rule 2 (line 3): 0 filters; rule 1 can intercept it; IN PART: its delete is dropped with its forward; it forwards to "me@home.example"
+    rule 3 (line 4): 1 filter; rule 1 can intercept it; IN PART: its delete skips mail that rule 2 (line 3) may forward
+    Converted 0 of 3 rules, and 3 in part, into 2 filters.
 
 The line names the first such rule, but the delete skips the mail of them all. If no filter within
 `--max-length` and `--max-parts` can do that, the whole delete is dropped, and the line says so.
@@ -105,9 +163,16 @@ Only the filters that are written have to fit those limits.
 A test passes if any occurrence of its header, or any address in one, matches. A missing header
 matches nothing, and an empty one exists.
 
-Anything else, such as `envelope`, is reported as untranslatable. So is a rule that a later
-untranslatable command may undo, such as an `addflag` before a `removeflag`, or a `discard` or
-`redirect` with no `stop` before an `include` or a `reject`.
+Tests that differ only in their text are joined into a list, and then so are those that differ only
+in their header's name. Such a test passes if any name matches any text, and `not` means none does:
+
+    when sender is ["a@x.example", "b@x.example"] and not address in ["to", "cc"] is "c@me.example"
+
+A list that's too long is split into several filters, unless it's negated.
+
+Anything that isn't in the table, such as `envelope`, is reported as untranslatable. So is a rule
+that a later untranslatable command may undo, such as an `addflag` before a `removeflag`, or a
+`discard` or `redirect` with no `stop` before an `include` or a `reject`.
 
 An `addflag` that may come after a `keep` or `fileinto` is late, since the stored copy misses it.
 Its rule is converted `IN PART`: the flag goes on just the messages that it was in time for, and the
@@ -122,11 +187,11 @@ other rule out. Where it can't be told whether a command runs, it's assumed that
 
 ## What's proved
 
-These hold for every set of rules and every message, however many recipients or repeated headers it
-has. With `--one-sender`, they only cover messages with at most one sender and one subject. They
-hold whatever an untranslatable test would answer, and whether or not an untranslatable command
-saves the message, stops, takes a flag off or cancels a forward. The claims are on `convert` in
-src/convert.stet.
+The compiler proves these for every set of rules and every message, however many recipients or
+repeated headers it has. With `--one-sender`, they only cover messages with at most one sender and
+one subject. They hold whatever an untranslatable test would answer, and whether or not an
+untranslatable command saves the message, stops, takes a flag off or cancels a forward. The claims
+are on `convert` in src/convert.stet. Here "delete" means just that action, and not a move to Trash.
 
 - No new filter deletes, forwards or does anything else to a message unless the old rules did.
 - No new filter deletes a message that the old rules would have kept or filed.
@@ -175,8 +240,8 @@ differs from a real service in these ways:
   have left in the inbox.
 - The old service accepts the script, and translatable commands succeed, even if a folder is missing
   or the service limits redirects.
-- Only a translatable `redirect` forwards. Any other `redirect`, or an `include`, is taken to be able
-  to save the message, so no filter deletes the mail that reaches one.
+- Only a translatable `redirect` forwards. Any other `redirect`, or an `include`, is taken to be
+  able to save the message, so no filter deletes the mail that reaches one.
 - A message stays as it arrived. It's proved that a rule is left out if a command such as
   `deleteheader` or `include` was found on the way to it, and can run. It's only tested that every
   such command is found, and that leaving those rules out is enough.
@@ -185,50 +250,61 @@ differs from a real service in these ways:
 
 ## What's only tested
 
-- Reading Sieve and mail, what each test and action means, what each untranslatable command may do,
-  and writing, measuring and reading filters. These are compared with a separate Sieve interpreter,
-  on generated scripts, on each kind of text test alone, and on every pair of 25 commands. Its mail
-  may have no sender or subject, or two, and may have groups of recipients and repeated headers.
-- That every list which could be joined is, and that `compare` reads each header that either set
-  tests.
-- That rules aren't left out or converted in part needlessly, that `compare` doesn't say UNKNOWN
-  needlessly, and that conditions come out short. That includes that a command which can't run on a
-  rule's mail doesn't leave it out, and that an `elsif` chain whose branches all stop gives the same
-  filters as separate `if`s.
-- The reports and exit codes, including that the user is told of each rule that's left out, and
-  that the needed headers and the dropped addresses are printed once each and in order. The advice
-  to try `--one-sender` is compared with a run that has it.
-- That `--no-forward` drops no delete needlessly, leaves out no rule that converts without it, and
+Reading Sieve and mail is only tested. So is what each test and action means, what each
+untranslatable command may do, and how filters are written, measured and read. These are compared
+with a separate Sieve interpreter, on generated scripts, on each kind of text test alone, and on
+every pair of 25 commands. Its mail may have no sender or subject, or two, and may have groups of
+recipients and repeated headers.
+
+The tests also check these points, which no proof covers:
+
+- Every list that could be joined is, and conditions come out short. An `elsif` chain whose branches
+  all stop gives the same filters as separate `if`s.
+- No rule is left out or converted in part needlessly, such as for a command that can't run on its
+  mail.
+- `compare` reads each header that either set tests, and doesn't say `UNKNOWN` needlessly.
+- The reports and exit codes are right. You're told of each rule that's left out, and the needed
+  headers and the dropped addresses are printed once each and in order. The advice to try
+  `--one-sender` agrees with a run that has it.
+- `--no-forward` drops no delete needlessly, leaves out no rule that converts without it, and
   changes nothing if no rule forwards.
-- That the filter file is never left half written, and never replaces the old rules.
+- The filter file is never left half written, and never replaces the old rules.
 
-That no untranslatable test is written into a filter is checked on every run. So is that no filter
-tests a header in `--no-header`.
-
-Nothing has been tried against a real mail service. NOTES.md says what's assumed of the new one.
+Every run also checks that no filter has an untranslatable test, or tests a header in `--no-header`.
 
 ## Large sets
 
-With `--one-sender`, thousands of rules for different senders convert in about a second. Without it,
-each has to exclude all those that stop before it, so only about 85 fit the default length. An
-`elsif` chain of them is slow then: 1,000 branches take about 4 seconds, and 2,000 about 30.
+A rule has to exclude each earlier rule that may stop its mail, so only so many rules that stop fit
+the default `--max-length`. How many depends on the addresses: about 85 fit with ones like
+`u12@x.example`, and about 55 with ones like `person12@firm12.example`. With `--one-sender`, rules
+for different senders needn't exclude each other, and 5,000 of them convert in under a second. That
+doesn't help rules for different recipients.
 
-A `discard` with no `stop` has to allow for each later rule that may stop or save its mail. 30 of
-them take about 3 seconds before 300 subject rules that stop and delete or file by turns, and about
-25 before 1,000. They're refused, as they'd need too many filters. Before an `elsif` chain of 300 in
-which some branches neither stop nor save, and then a rule that saves, they take about 17 seconds.
+A list may be refused though it could fit `--max-parts`. For example, 5,000 senders give 70 filters,
+and 5,300 are refused until you raise that limit.
 
-Rules for different recipients always have to exclude each other, so about 85 of those that stop fit
-the default length, with or without `--one-sender`. One rule that lists 3,000 aliases for To and Cc
-becomes 64 filters in under two seconds.
+Most scripts take a few seconds at most. These kinds are slower:
 
-In any case, 1,000 flags that are each late for 1,000 rules take about 20 seconds. And 1,000 deletes
-take under a second if 1,000 rules may stop their mail before a forward that's left out.
+| Script | Time |
+|-|-|
+| An `elsif` chain of senders, without `--one-sender` | 4 seconds for 1,000 branches, and 25 for 2,000 |
+| 30 `discard`s with no `stop`, before subject rules that stop and delete or file by turns | 4 seconds before 300 rules, and 40 before 1,000 |
+| Flags that may come after other rules have stored the message | 20 seconds for 1,000 of each |
+| With `--no-forward`, a `redirect` of all mail before rules that delete and stop | 6 seconds for 500 rules, and 40 for 1,000 |
 
-Without `--one-sender`, the times for discards and flags can double, since each rule that's too long
-is tried again with that option, until one fits.
+## Finding your way in the code
 
-With `--no-forward`, 5,000 redirects take about a second. Each `discard` with no `stop` takes about
-0.2 seconds if 200 forwards and 200 other stopping rules alternate after it. After a `redirect` of
-all mail, 500 rules that each delete an alias's mail and stop take about 7 seconds, and 1,000 about
-50.
+NOTES.md has the rules that must always hold, and the finer points that this page leaves out. A
+change has to pass `stet prove --thorough` and `stet test --thorough --scripts`.
+
+| Job | Where it's done in src/ |
+|-|-|
+| Reading the old rules | sieve.stet leads, and old_rules.stet says what they mean. |
+| Working out what their order means | analysis.stet leads, with the terms in interference.stet. |
+| Converting them | convert.stet leads, and calls building.stet, holding.stet and no_forward.stet. |
+| Writing the results | report.stet writes the report, and notation.stet each filter. |
+| Comparing both sets | compare.stet runs them on the mail that samples.stet reads. |
+
+The tests of the whole command are in src/end_to_end/, with a file for each feature, and
+src/whole_path.tests compares the filters with the interpreter. The scripts in test/ run the built
+command on large sets, and on this page's examples.
