@@ -116,7 +116,10 @@ test "dropping forwards leaves out no more rules, and changes only those that fo
   for at, rule in rules {
     if before[at].is_left_out() { continue }
     expect not after[at].is_left_out()
-    if not rule.forwards() and not rule.actions.has(:delete) { expect after[at] == before[at] }
+    if rule.forwards() or rule.actions.has(:delete) { continue }
+
+    // A rule that only converts with the option may be a new interceptor, as is checked above.
+    expect after[at] == Outcome { ..before[at], interceptors: after[at].interceptors }
   }
 }
 
